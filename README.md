@@ -1,0 +1,3 @@
+# The Aunts Count Blushes
+
+A logic puzzle for the browser, written in Stet. SPEC.md has the brief.

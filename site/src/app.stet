@@ -1,0 +1,3 @@
+view Page() {
+  <main><h1>"The Aunts Count Blushes"</h1></main>
+}

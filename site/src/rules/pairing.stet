@@ -1,0 +1,137 @@
+// Who is in love with whom, and all the ways that it could be.
+import random
+
+pub const guest_count = 12
+pub const max_couples = guest_count / 2
+
+pub type Guest = Int where 0 <= it < guest_count
+pub type CoupleCount = Int where 0 <= it <= max_couples
+
+pub const guests: List<Guest> = [0, 1, 2, 3, 4, 5, 6, 7, 8, 9, 10, 11]
+
+pub data Couple { first: Guest, second: Guest } where first < second
+
+pub const all_couples: List<Couple> = guests.flat_map(first => {
+  guests.filter(second => second > first).map(second => Couple { first, second })
+})
+
+pub fn Couple.of(one: Guest, other: Guest) -> Couple {
+  require one != other
+
+  Couple { first: min(one, other), second: max(one, other) }
+}
+
+pub fn Couple.has(self, guest: Guest) -> Bool { @first == guest or @second == guest }
+
+// The couples are kept in order, so that there's only one way to write each pairing.
+fn Couple.can_precede(self, later: Couple) -> Bool {
+  @first < later.first and not later.has(@second)
+}
+
+// One answer to the puzzle. A guest who is in none of its couples is unattached.
+pub type Pairing { pub readonly couples: List<Couple> }
+  claim every later in 0..@couples.size {
+    every earlier in 0..later { @couples[earlier].can_precede(@couples[later]) }
+  }
+
+pub proof fn has_one_sweetheart_at_most(pairing: Pairing, guest: Guest) {
+  claim every i, one in pairing.couples {
+    every j, other in pairing.couples { i == j or not (one.has(guest) and other.has(guest)) }
+  }
+}
+
+// Returns none if the couples are out of order, or if two of them share a guest.
+pub fn Pairing.of(couples: [Couple]) -> Pairing? {
+  claim if result is some(pairing) { pairing.couples == couples }
+
+  for at, couple in couples {
+    if not can_follow(couples[..at], couple) { return none }
+  }
+
+  Pairing { couples }
+}
+
+// Every pairing that has this many couples is as likely as any other.
+pub fn Pairing.draw(couple_count: CoupleCount, edit rng: random.Rng) -> Pairing {
+  claim result.couples.size == couple_count
+
+  var queue = copy guests
+  rng.shuffle(edit queue)
+  var couples = List.filled_by(couple_count, at => Couple.of(queue[2 * at], queue[2 * at + 1]))
+  couples.sort_by(couple => couple.first)
+  Pairing.of(couples) else panic("a shuffle repeats nobody")
+}
+
+pub fn Pairing.sweetheart_of(self, guest: Guest) -> Guest? {
+  couple = try @couples.first_where(couple => couple.has(guest))
+  if couple.first == guest { couple.second } else { couple.first }
+}
+
+fn can_follow(couples: [Couple], next: Couple) -> Bool {
+  couples.all(earlier => earlier.can_precede(next))
+}
+
+spec fn Pairing.without_last(self) -> Pairing {
+  Pairing { couples: @couples[..max(0, @couples.size - 1)] }
+}
+
+spec fn Pairing.extends(self, start: Pairing) -> Bool {
+  @couples.size > 0 and @without_last() == start
+}
+
+spec fn Pairing.last_guests(self) -> (Int, Int) {
+  last = @couples.last() else return (0, 0)
+  (last.first, last.second)
+}
+
+// Each pairing that is this one with one more couple at its end.
+fn Pairing.extensions(self) -> List<Pairing> {
+  claim every longer in result { longer.couples.size == @couples.size + 1 }
+  claim every longer: Pairing {
+    if longer.extends(self) { result.has(longer) }
+  }
+
+  earliest = if @couples.last() is some(last) { last.first + 1 } else { 0 }
+  var found = List<Pairing>()
+  for first in earliest..guest_count {
+    invariant every longer in found { longer.couples.size == @couples.size + 1 }
+    invariant every longer: Pairing {
+      if longer.extends(self) and longer.last_guests().0 < first { found.has(longer) }
+    }
+
+    for second in first + 1..guest_count {
+      invariant every longer in found { longer.couples.size == @couples.size + 1 }
+      invariant every longer: Pairing {
+        if longer.extends(self) and longer.last_guests() < (first, second) { found.has(longer) }
+      }
+
+      next = Couple { first, second }
+      if can_follow(@couples, next) { found.push(Pairing { couples: @couples + [next] }) }
+    }
+  }
+
+  found
+}
+
+pub fn all_pairings(couple_count: CoupleCount) -> List<Pairing> {
+  claim every pairing in result { pairing.couples.size == couple_count }
+  claim every pairing: Pairing {
+    if pairing.couples.size == couple_count { result.has(pairing) }
+  }
+
+  if couple_count == 0 { return [Pairing { couples: [] }] }
+  starts = all_pairings(couple_count - 1)
+  var found = List<Pairing>()
+  for at, start in starts {
+    invariant every pairing in found { pairing.couples.size == couple_count }
+    invariant every pairing: Pairing {
+      if pairing.couples.size == couple_count and starts[..at].has(pairing.without_last()) {
+        found.has(pairing)
+      }
+    }
+
+    found.append(start.extensions())
+  }
+
+  found
+}
