@@ -1,0 +1,52 @@
+// What the aunts say after a dinner.
+import ./pairing { Pairing }
+import ./party { Aunt, Table }
+import ./seating { Seating }
+
+pub type Report = exactly(couples: Int) | odd | even
+
+// Whether this report is true of a table that had so many couples.
+pub fn Report.allows(self, couples: Int) -> Bool {
+  match self {
+    :exactly(reported) => couples == reported
+    :odd => couples % 2 == 1
+    :even => couples % 2 == 0
+  }
+}
+
+pub fn report_of(aunt: Aunt, couples: Size) -> Report {
+  claim result.allows(couples)
+  claim (result is :exactly(_)) == not aunt.is_coy
+
+  if not aunt.is_coy { return :exactly(couples) }
+  if couples % 2 == 1 { :odd } else { :even }
+}
+
+// What each table's aunt would report if `pairing` were the truth.
+pub fn reports_for(tables: [Table], seating: Seating, pairing: Pairing) -> List<Report> {
+  tables.map(table => {
+    report_of(
+      table.aunt,
+      pairing.couples.count(couple => seating.has_both_in(table.circle, couple)),
+    )
+  })
+}
+
+pub data Dinner { seating: Seating, reports: List<Report> }
+
+pub fn Dinner.fits(self, tables: [Table], pairing: Pairing) -> Bool {
+  claim result == @is_true_of(tables, pairing)
+
+  @reports == reports_for(tables, @seating, pairing)
+}
+
+// Each aunt's report is true of the couples among the guests at her table, and it gives their
+// number unless she's coy.
+pub spec fn Dinner.is_true_of(self, tables: [Table], pairing: Pairing) -> Bool {
+  @reports.size == tables.size and every at, table in tables {
+    company = @seating.guests_in(table.circle)
+    couples =
+      pairing.couples.count(couple => company.has(couple.first) and company.has(couple.second))
+    @reports[at].allows(couples) and (@reports[at] is :exactly(_)) == not table.aunt.is_coy
+  }
+}

@@ -1,0 +1,50 @@
+// One party's secret, and what its dinners have given away.
+import random
+import ./dinner { Dinner, reports_for }
+import ./pairing { Pairing, all_pairings }
+import ./party { Party, Table }
+import ./seating { Seating }
+
+pub type Game {
+  pub readonly party: Party,
+  pub readonly tables: List<Table>,
+  pub readonly secret: Pairing,
+  pub readonly dinners: List<Dinner>,
+}
+  claim @secret.couples.size == @party.couple_count
+  // The aunts are never wrong.
+  claim every dinner in @dinners { dinner.is_true_of(@tables, @secret) }
+
+// The same party and seed always hide the same couples.
+pub fn Game.new(party: Party, seed: Int) -> Game {
+  var rng = random.stream(seed, Int(party))
+  Game {
+    party,
+    tables: party.tables(),
+    secret: Pairing.draw(party.couple_count, edit rng),
+    dinners: [],
+  }
+}
+
+pub fn Game.serve(edit self, seating: Seating) {
+  claim @dinners.size == old @dinners.size + 1 and @dinners[old @dinners.size].seating == seating
+  claim (old @dinners).is_prefix_of(@dinners)
+  claim identical(self, Game { ..old self, dinners: @dinners })
+
+  dinner = Dinner { seating, reports: reports_for(@tables, seating, @secret) }
+  prove dinner.fits(@tables, @secret)
+  @dinners.push(dinner)
+}
+
+// The pairings that nothing the aunts have said rules out.
+pub fn Game.possibilities(self) -> List<Pairing> {
+  claim result.has(@secret)
+  claim every pairing: Pairing {
+    result.has(pairing)
+      == (pairing.couples.size == @party.couple_count
+        and every dinner in @dinners { dinner.is_true_of(@tables, pairing) })
+  }
+
+  all_pairings(@party.couple_count)
+    .filter(pairing => @dinners.all(dinner => dinner.fits(@tables, pairing)))
+}

@@ -1,0 +1,14 @@
+test "a dinner at which nobody blushes leaves the pairings that part every couple" {
+  var game = Game(:vicarage, 1)
+  game.serve(Seating.in_order())
+  expect game.dinners[0].reports == [:exactly(0), :exactly(0), :exactly(0)]
+
+  // Three couples can join three tables of four in these ways: all between the same two tables
+  // (3 × 96), two between one pair and one between another (6 × 72 × 8), or one for each (12³).
+  expect game.possibilities().size == 3 * 96 + 6 * 72 * 8 + 12 * 12 * 12
+}
+
+test "an invitation always hides the same couples, so that saved games and links keep their meaning" {
+  expect Game(:vicarage, 1).secret.couples.map(couple => (couple.first, couple.second))
+    == [(0, 6), (2, 7), (4, 11)]
+}

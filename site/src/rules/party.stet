@@ -1,0 +1,61 @@
+// The parties of the season, and the aunts who watch their tables.
+import json { Json }
+import ./pairing { CoupleCount }
+import ./seating { Circle }
+
+// A coy aunt will only say whether her number was odd.
+pub table Aunt | label: Str | is_coy: Bool {
+  maud         | "Maud"     | false
+  prudence     | "Prudence" | false
+  winifred     | "Winifred" | false
+  tabitha      | "Tabitha"  | false
+  odile        | "Odile"    | true
+}
+
+pub data Table { aunt: Aunt, circle: Circle }
+
+// `par` is how many dinners a careful host usually needs.
+pub table Party | title: Str               | couple_count: CoupleCount | par: Int {
+  vicarage      | "Supper at the Vicarage" | 3                         | 6
+  harvest       | "The Harvest Home"       | 6                         | 6
+  regatta       | "Regatta Week"           | 4                         | 7
+  riviera       | "Back from the Riviera"  | 6                         | 7
+  hunt          | "The Hunt Ball"          | 4                         | 7
+  masquerade    | "The Winter Masquerade"  | 5                         | 8
+}
+
+pub Party is Json
+
+pub fn Party.tables(self) -> List<Table> {
+  lay_tables(match self {
+    :vicarage | :harvest => [(:maud, 4), (:prudence, 4), (:winifred, 4)]
+    :regatta => [(:maud, 3), (:prudence, 3), (:winifred, 3), (:tabitha, 3)]
+    :riviera => [(:maud, 4), (:odile, 4), (:winifred, 4)]
+    :hunt => [(:prudence, 4), (:odile, 5), (:tabitha, 3)]
+    :masquerade => [(:maud, 3), (:odile, 6), (:prudence, 3)]
+  })
+}
+
+fn lay_tables(sizes: [(Aunt, Int)]) -> List<Table> {
+  var tables = List<Table>(), first_chair = 0
+  for (aunt, size) in sizes {
+    tables.push(Table { aunt, circle: Circle { first_chair, size } })
+    first_chair += size
+  }
+
+  tables
+}
+
+pub fn Party.has_coy_aunt(self) -> Bool { @tables().any(table => table.aunt.is_coy) }
+
+pub fn Party.next(self) -> Party? { Party.all.get(Int(self) + 1) }
+
+test "every chair is at exactly one table" (party: Party, chair: seating.Chair) {
+  expect party.tables().count(table => table.circle.has(chair)) == 1
+}
+
+test "the later parties have one coy aunt, at a table where two couples could hide" {
+  coy_tables = Party.all.map(party => party.tables().filter(table => table.aunt.is_coy))
+  expect coy_tables.map(tables => tables.size) == [0, 0, 0, 1, 1, 1]
+  expect coy_tables.all(tables => tables.all(table => table.circle.size >= 4))
+}
