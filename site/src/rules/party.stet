@@ -14,14 +14,14 @@ pub table Aunt | label: Str | is_coy: Bool {
 
 pub data Table { aunt: Aunt, circle: Circle }
 
-// `par` is how many dinners a careful host usually needs.
+// `par` is a dinner or two more than the planner needs, on average, to be certain of the couples.
 pub table Party | title: Str               | couple_count: CoupleCount | par: Int {
   vicarage      | "Supper at the Vicarage" | 3                         | 6
   harvest       | "The Harvest Home"       | 6                         | 6
   regatta       | "Regatta Week"           | 4                         | 7
-  riviera       | "Back from the Riviera"  | 6                         | 7
+  riviera       | "Back from the Riviera"  | 6                         | 6
   hunt          | "The Hunt Ball"          | 4                         | 7
-  masquerade    | "The Winter Masquerade"  | 5                         | 8
+  masquerade    | "The Winter Masquerade"  | 5                         | 7
 }
 
 pub Party is Json
