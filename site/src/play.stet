@@ -1,0 +1,35 @@
+// The page's state. The views read it, and change it only through the functions here.
+import storage
+import ./rules/evening { Evening, Seed, seed_count }
+import ./rules/pairing { Guest }
+
+var first_seed = new_seed()
+
+live saved = storage.slot("season", Evening(:vicarage, @first_seed))
+
+// The guest who has been picked, and is waiting for someone to change places with.
+pub var picked: Guest? = none
+
+pub live evening = @saved.value
+pub live party = @evening.party
+pub live tables = @party.tables()
+
+fn new_seed() -> Seed { Random.below(seed_count) }
+
+fn change(make_change: pure fn(edit Evening)) {
+  @picked = none
+  @saved.change(evening => make_change(edit evening))
+}
+
+pub fn pick(guest: Guest) {
+  if @picked is some(other) { swap(other, guest) } else { @picked = guest }
+}
+
+pub fn put_down() { @picked = none }
+
+pub fn swap(one: Guest, other: Guest) { change(evening => evening.swap(one, other)) }
+
+pub fn shuffle() {
+  seed = new_seed()
+  change(evening => evening.shuffle(seed))
+}
