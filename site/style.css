@@ -17,7 +17,7 @@
 html, body { background: var(--paper); }
 body { font-variant-numeric: lining-nums; }
 
-.page { max-width: 82rem; margin-inline: auto; padding: 0 clamp(0.5rem, 2vw, 1.5rem) 3rem; outline: none; }
+h3 { margin-bottom: 0.35rem; font-size: 1.15rem; letter-spacing: 0; }
 
 @media (prefers-reduced-motion: reduce) {
   *, ::before, ::after { animation: none !important; transition: none !important; }

@@ -1,13 +1,16 @@
-import icons { Icon }
 import ./play
+import ./views/controls { Controls }
+import ./views/diary { Diary }
+import ./views/heading { Heading }
 import ./views/room { Room }
 
 view Page() {
   <div class="page" on.keydown.escape={play.put_down()}>
     <header class="masthead"><h1>"The Aunts Count Blushes"</h1></header>
     <main>
-      <Room/>
-      <button on.click={play.shuffle()}><Icon name={icons.shuffle}/>"Shuffle"</button>
+      <Heading/>
+      <div class="floor"><Room/><Controls/></div>
+      <div class="record"><Diary/></div>
     </main>
   </div>
 }

@@ -1,6 +1,7 @@
 // The page's state. The views read it, and change it only through the functions here.
 import storage
 import ./rules/evening { Evening, Seed, seed_count }
+import ./rules/game { Game }
 import ./rules/pairing { Guest }
 
 var first_seed = new_seed()
@@ -13,6 +14,12 @@ pub var picked: Guest? = none
 pub live evening = @saved.value
 pub live party = @evening.party
 pub live tables = @party.tables()
+
+// Finding the possibilities is slow, so the game follows only the parts of the evening it needs.
+live seed = @evening.seed
+live served = @evening.served
+pub live game = Game.replay(@party, @seed, @served)
+pub live possibilities = @game.possibilities()
 
 fn new_seed() -> Seed { Random.below(seed_count) }
 
@@ -30,6 +37,8 @@ pub fn put_down() { @picked = none }
 pub fn swap(one: Guest, other: Guest) { change(evening => evening.swap(one, other)) }
 
 pub fn shuffle() {
-  seed = new_seed()
-  change(evening => evening.shuffle(seed))
+  luck = new_seed()
+  change(evening => evening.shuffle(luck))
 }
+
+pub fn serve() { change(evening => evening.serve()) }

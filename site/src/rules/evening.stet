@@ -14,6 +14,7 @@ pub type Evening {
   pub readonly seed: Seed,
   // The seating that's being planned for the next dinner.
   pub readonly seating: Seating,
+  pub readonly served: List<Seating> = [],
 }
 
 pub Evening is Json
@@ -27,4 +28,17 @@ pub fn Evening.swap(edit self, one: Guest, other: Guest) { @seating.swap(one, ot
 pub fn Evening.shuffle(edit self, seed: Seed) {
   var rng = random.new(seed)
   @seating = Seating.shuffled(edit rng)
+}
+
+// Whether every aunt would see just the same guests as at some earlier dinner.
+pub fn Evening.would_repeat(self) -> Bool {
+  @served.any(earlier => {
+    @party.tables()
+      .all(table => earlier.guests_in(table.circle) == @seating.guests_in(table.circle))
+  })
+}
+
+// A dinner is never repeated, so a second press of the button can't cost the player one.
+pub fn Evening.serve(edit self) {
+  if not @would_repeat() { @served.push(@seating) }
 }

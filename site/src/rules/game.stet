@@ -1,6 +1,6 @@
 // One party's secret, and what its dinners have given away.
 import random
-import ./dinner { Dinner, reports_for }
+import ./dinner { Dinner, Report, reports_for }
 import ./pairing { Pairing, all_pairings }
 import ./party { Party, Table }
 import ./seating { Seating }
@@ -26,6 +26,15 @@ pub fn Game.new(party: Party, seed: Int) -> Game {
   }
 }
 
+pub fn Game.replay(party: Party, seed: Int, served: [Seating]) -> Game {
+  claim result.party == party and result.dinners.map(dinner => dinner.seating) == served
+
+  var game = Game(party, seed)
+  for seating in served { game.serve(seating) }
+
+  game
+}
+
 pub fn Game.serve(edit self, seating: Seating) {
   claim @dinners.size == old @dinners.size + 1 and @dinners[old @dinners.size].seating == seating
   claim (old @dinners).is_prefix_of(@dinners)
@@ -34,6 +43,14 @@ pub fn Game.serve(edit self, seating: Seating) {
   dinner = Dinner { seating, reports: reports_for(@tables, seating, @secret) }
   prove dinner.fits(@tables, @secret)
   @dinners.push(dinner)
+}
+
+// What a table's aunt has said about just the guests whom `seating` puts with her, if anything.
+pub fn Game.recall(self, table_index: Size, seating: Seating) -> Report? {
+  circle = @tables[table_index].circle
+  company = seating.guests_in(circle)
+  dinner = try @dinners.first_where(dinner => dinner.seating.guests_in(circle) == company)
+  dinner.reports[table_index]
 }
 
 // The pairings that nothing the aunts have said rules out.

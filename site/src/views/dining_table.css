@@ -10,3 +10,17 @@
 .frame { fill: #c9a24e; stroke: #c9a24e; stroke-width: 6; stroke-dasharray: 0 7; stroke-linecap: round; }
 .name { fill: #f0d48c; font-size: 19px; font-weight: 700; }
 .habit { fill: #cfe0d6; font-size: 18px; font-style: italic; }
+
+/* The aunts speak in turn, from left to right. */
+.bubble { transform-origin: 40px 9px; animation: speak 0.35s calc(var(--turn) * 0.25s) backwards; }
+.bubble path { fill: #fdf6e6; }
+.bubble text { fill: #33202a; text-anchor: middle; }
+.bubble.blushing path { fill: #ffd3dc; }
+.bubble.blushing .report { fill: #a01640; }
+.report { font-size: 26px; font-weight: 700; }
+.remark { font-size: 17px; font-style: italic; }
+
+@keyframes speak {
+  from { scale: 0.3; opacity: 0; }
+  70% { scale: 1.05; }
+}

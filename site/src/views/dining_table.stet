@@ -2,12 +2,14 @@
 import ../cast { look_of_aunt }
 import ../floor_plan { table_center, toward_chair }
 import ../rules/party { Aunt, Table }
+import ../rules/dinner { Report }
+import ../words { remark, report_label }
 import ./portrait { Portrait }
 
 const plate_radius = 50.0
 
-pub view DiningTable(table: Table) {
-  <Chaperone aunt={table.aunt}/>
+pub view DiningTable(table: Table, report: Report?) {
+  <Chaperone aunt={table.aunt} report={report}/>
   <g transform="translate({table_center.x} {table_center.y})">
     <circle class="shadow" cy="6" r="88"/>
     <circle class="hem" r="81"/>
@@ -22,13 +24,25 @@ pub view DiningTable(table: Table) {
   </g>
 }
 
-view Chaperone(aunt: Aunt) {
+view Chaperone(aunt: Aunt, report: Report?) {
   <g class="aunt" transform="translate(-96 -152)">
     <circle class="frame" r="39"/>
     <g transform="scale(1.12)"><Portrait look={look_of_aunt(aunt)}/></g>
-    <text class="name" x="52" y="-24">"Aunt {aunt.label}"</text>
-    <text class="habit" x="52" y="2">
-      if aunt.is_coy { "says odd or even" } else { "counts the couples" }
-    </text>
+    <text class="name" x="54" y="-26">"Aunt {aunt.label}"</text>
+    if report is some(said) {
+      <Bubble report={said}/>
+    } else {
+      <text class="habit" x="54" y="0">
+        if aunt.is_coy { "says odd or even" } else { "counts the couples" }
+      </text>
+    }
+  </g>
+}
+
+view Bubble(report: Report) {
+  <g class="bubble" class.blushing={not report.allows(0)}>
+    <path d="M62-17h162a10 10 0 0 1 10 10v39a10 10 0 0 1-10 10H62a10 10 0 0 1-10-10V16L38 9 52 2V-7a10 10 0 0 1 10-10z"/>
+    <text class="report" x="143" y="10">{report_label(report)}</text>
+    <text class="remark" x="143" y="32">{remark(report)}</text>
   </g>
 }

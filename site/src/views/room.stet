@@ -31,8 +31,8 @@ pub view Room() {
       aria-label="The room"
     >
       for at, table in play.tables key at {
-        <g transform="translate({@plan.bay(at).x} {@plan.bay(at).y})">
-          <DiningTable table={table}/>
+        <g transform="translate({@plan.bay(at).x} {@plan.bay(at).y})" style.--turn={at}>
+          <DiningTable table={table} report={play.game.recall(at, play.evening.seating)}/>
         </g>
       }
       for guest in guests { <Figure guest={guest} spot={@spots[guest]}/> }

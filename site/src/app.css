@@ -1,0 +1,23 @@
+.page { max-width: 80rem; margin-inline: auto; padding: 0 clamp(0.5rem, 2vw, 1.5rem) 3rem; outline: none; }
+
+.masthead {
+  display: flex;
+  align-items: center;
+  gap: 0.25rem;
+  margin-bottom: 0.75rem;
+  padding-block: 0.5rem;
+  border-bottom: 3px double var(--rule);
+}
+
+h1 { margin-right: auto; color: var(--rose); font-size: clamp(1.15rem, 4.5vw, 1.5rem); font-style: italic; letter-spacing: 0; }
+
+main { display: grid; grid-template-columns: minmax(0, 1fr); gap: 1rem 1.5rem; }
+.floor { display: grid; gap: 0.6rem; }
+
+/* On a wide screen the notebook stays in view, beside the room and the diary. */
+@media (min-width: 66rem) {
+  main { grid-template-columns: minmax(0, 1fr) 24.5rem; grid-template-rows: auto auto 1fr; }
+  main > :global(header) { grid-column: 1 / -1; }
+  .floor, .record { grid-column: 1; }
+  .aside { position: sticky; top: 0.75rem; grid-area: 2 / 2 / 4; align-self: start; }
+}

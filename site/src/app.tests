@@ -1,0 +1,63 @@
+import test_tabs { css }
+import ./helpers { open_party, serve, swap }
+
+with test_tabs
+
+test "the aunts report on a dinner, and the possibilities shrink" {
+  tab = open_party()
+  expect tab.texts(css(".heading dd")) == ["0", "6", "13,860"]
+  expect tab.count(css(".bubble")) == 0
+  tab.click("Serve dinner 1")
+  expect tab.texts(css(".bubble .report")) == ["No couples", "No couples", "No couples"]
+
+  // game.tests works this number out.
+  expect tab.texts(css(".heading dd")) == ["1", "6", "5,472"]
+}
+
+test "the diary has each dinner, newest first, and outlasts a reload" {
+  tab = open_party()
+  serve(tab)
+  swap(tab, "Basil", "Greta")
+  swap(tab, "Dev", "Hugo")
+  swap(tab, "Felix", "Leela")
+  serve(tab)
+  expect tab.texts(css(".bubble .report")) == ["2 couples", "1 couple", "No couples"]
+  tab.reload()
+  expect tab.texts(css(".diary .ordinal")) == ["2", "1"]
+  expect tab.texts(css(".diary .entry")) == [
+    "Maud: 2 couples Ada Clara Greta Hugo",
+    "Prudence: 1 couple Basil Dev Edith Leela",
+    "Winifred: No couples Felix Iris Jasper Kit",
+    "Maud: No couples Ada Basil Clara Dev",
+    "Prudence: No couples Edith Felix Greta Hugo",
+    "Winifred: No couples Iris Jasper Kit Leela",
+  ]
+}
+
+test "a report only stays over a table while its guests are the same" {
+  tab = open_party()
+  serve(tab)
+  swap(tab, "Ada", "Edith")
+  expect tab.texts(css(".aunt:has(.bubble) .name")) == ["Aunt Winifred"]
+}
+
+test "the same dinner can't be served twice, even with the chairs changed round" {
+  tab = open_party()
+  tab.double_click("Serve dinner 1")
+  expect tab.count(css(".diary li")) == 1
+  swap(tab, "Ada", "Basil")
+  expect tab.is_disabled("Serve dinner 2")
+  swap(tab, "Ada", "Edith")
+  expect not tab.is_disabled("Serve dinner 2")
+}
+
+test "Odile gives no number, in the room or in the diary" {
+  tab = open_party(:riviera)
+
+  // Felix and Greta are the one couple at her table, until Clara joins Edith there.
+  serve(tab)
+  swap(tab, "Clara", "Hugo")
+  serve(tab)
+  expect tab.texts(css(".bubble .report")) == ["1 couple", "Even", "1 couple"]
+  expect tab.texts(css(".coy .said")) == ["Even", "Odd"]
+}

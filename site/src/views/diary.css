@@ -1,0 +1,34 @@
+.diary > p { margin: 0; }
+ol { display: grid; gap: 0.4rem; margin: 0; padding: 0; list-style: none; }
+li { display: grid; grid-template-columns: 1.5rem 1fr; align-items: center; }
+.ordinal { color: var(--gold); font-size: 1.2rem; }
+
+.tables { display: flex; flex-wrap: wrap; gap: 0.4rem; }
+
+.entry {
+  flex-basis: 0;
+  padding: 0.25rem 0.4rem;
+  border: 1px solid var(--rule);
+  border-radius: 0.5rem;
+  background: var(--sheet);
+}
+
+.entry p { margin: 0; font-size: 0.85rem; text-align: center; white-space: nowrap; }
+.entry.coy { border-color: light-dark(#a98fd6, #7a62a8); }
+.entry.blushing { background: light-dark(#ffe9ec, #3d2229); }
+.entry.blushing .said { color: var(--rose); }
+
+.company { display: flex; justify-content: center; }
+
+.diner {
+  display: grid;
+  flex: 0 1 3.1rem;
+  justify-items: center;
+  min-width: 2.2rem;
+  padding-top: 0.1rem;
+  border-radius: 0.4rem;
+  font-size: 0.75rem;
+  line-height: 1.3;
+}
+
+.diner.picked { background: #ffd76a; color: #33202a; }

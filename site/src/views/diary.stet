@@ -1,0 +1,59 @@
+// Every dinner so far: who sat together, and what each aunt said.
+import ../cast { look_of, name_of }
+import ../play
+import ../rules/dinner { Dinner, Report }
+import ../rules/pairing { Guest }
+import ../rules/party { Aunt }
+import ../words { report_label }
+import ./portrait { Cameo }
+
+pub view Diary() {
+  <section class="diary" aria-label="Diary">
+    <h3>"Diary"</h3>
+    if play.game.dinners.is_empty() {
+      <p class="muted">
+        "Each dinner will be written down here, with who sat where and what the aunts said."
+      </p>
+    }
+    <ol aria-live="polite">
+      for at, dinner in reverse play.game.dinners key at {
+        <li><b class="ordinal">"{at + 1}"</b><DinnerTables dinner={dinner}/></li>
+      }
+    </ol>
+  </section>
+}
+
+pub view DinnerTables(dinner: Dinner) {
+  <div class="tables">
+    for at, table in play.game.tables key at {
+      <Entry
+        aunt={table.aunt}
+        company={dinner.seating.guests_in(table.circle)}
+        report={dinner.reports[at]}
+      />
+    }
+  </div>
+}
+
+view Entry(aunt: Aunt, company: List<Guest>, report: Report) {
+  <div
+    class="entry"
+    class.blushing={not report.allows(0)}
+    class.coy={aunt.is_coy}
+    style.flex-grow={company.size}
+  >
+    <p><span class="muted">"{aunt.label}: "</span><b class="said">{report_label(report)}</b></p>
+    <Company company={company}/>
+  </div>
+}
+
+pub view Company(company: List<Guest>) {
+  <div class="company">
+    for guest in company {
+      <span class="diner" class.picked={play.picked == guest}>
+        <Cameo look={look_of(guest)}/>
+        {name_of(guest)}
+      </span>
+    }
+  </div>
+}
