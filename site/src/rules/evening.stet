@@ -1,6 +1,7 @@
 // What the player has done at one party. This is what's saved, and the rest is worked out from it.
 import json { Json }
 import random
+import ./notebook { Notebook }
 import ./pairing { Guest }
 import ./party { Party }
 import ./seating { Seating }
@@ -15,6 +16,7 @@ pub type Evening {
   // The seating that's being planned for the next dinner.
   pub readonly seating: Seating,
   pub readonly served: List<Seating> = [],
+  pub notebook: Notebook = Notebook(),
 }
 
 pub Evening is Json

@@ -62,8 +62,14 @@ pub fn Pairing.draw(couple_count: CoupleCount, edit rng: random.Rng) -> Pairing 
   Pairing.of(couples) else panic("a shuffle repeats nobody")
 }
 
-pub fn Pairing.sweetheart_of(self, guest: Guest) -> Guest? {
-  couple = try @couples.first_where(couple => couple.has(guest))
+// The guest's sweetheart, or the same guest for one who is unattached.
+pub fn Pairing.match_of(self, guest: Guest) -> Guest {
+  claim (result == guest) == not @couples.any(couple => couple.has(guest))
+  claim every couple in @couples {
+    if couple.has(guest) { couple.has(result) }
+  }
+
+  couple = @couples.first_where(couple => couple.has(guest)) else return guest
   if couple.first == guest { couple.second } else { couple.first }
 }
 

@@ -13,8 +13,8 @@ test "a guest can't be in two couples" {
 
 test "love is returned, and some guests have no sweetheart" {
   pairing = Pairing.of([Couple { first: 0, second: 5 }]) else panic("that's a pairing")
-  expect pairing.sweetheart_of(0) == 5 and pairing.sweetheart_of(5) == 0
-  expect pairing.sweetheart_of(1) is none
+  expect pairing.match_of(0) == 5 and pairing.match_of(5) == 0
+  expect pairing.match_of(1) == 1
 }
 
 test "a drawn pairing favors nobody" {

@@ -1,0 +1,71 @@
+// What the reports have settled about two guests. To ask about one guest twice is to ask whether
+// that guest is unattached.
+import ./game { Game }
+import ./pairing { Couple, Guest, Pairing, guest_count, guests, max_couples }
+
+pub type Fact = open | ruled_out | certain
+
+pub spec fn Fact.is_true_of(self, pairing: Pairing, one: Guest, other: Guest) -> Bool {
+  match self {
+    :open => true
+    :ruled_out => pairing.match_of(one) != other
+    :certain => pairing.match_of(one) == other
+  }
+}
+
+// Whether two guests have shared a table where the aunt counted no couples. It takes no thought to
+// cross them out, so the notebook does it for the player.
+pub fn have_dined_coldly(game: Game, pair: Couple) -> Bool {
+  claim if result { not game.secret.couples.has(pair) }
+
+  for dinner in game.dinners {
+    for at, table in game.tables {
+      if dinner.reports[at] == :exactly(0) and dinner.seating.has_both_in(table.circle, pair) {
+        return true
+      }
+    }
+  }
+
+  false
+}
+
+pub fn plain_fact(game: Game, one: Guest, other: Guest) -> Fact {
+  is_ruled_out = if one == other {
+    game.party.couple_count == max_couples
+  } else {
+    have_dined_coldly(game, Couple.of(one, other))
+  }
+
+  if is_ruled_out { :ruled_out } else { :open }
+}
+
+// For one guest, how many of the possible pairings give each match.
+pub fn tally(possibilities: [Pairing], guest: Guest) -> List<Int> {
+  claim result.size == guest_count
+  claim every other: Guest {
+    result[other] == possibilities.count(pairing => pairing.match_of(guest) == other)
+  }
+
+  var counts = List.filled(guest_count, 0)
+  for at, pairing in possibilities {
+    invariant counts.size == guest_count
+    invariant every other: Guest {
+      counts[other] == possibilities[..at].count(pairing => pairing.match_of(guest) == other)
+    }
+
+    counts[pairing.match_of(guest)] += 1
+  }
+
+  counts
+}
+
+// What the butler makes of two guests, who are matched in `count` of the `total` possibilities.
+pub fn deduced_fact(count: Int, total: Int) -> Fact {
+  if count == 0 { :ruled_out } else if count == total { :certain } else { :open }
+}
+
+pub proof fn the_butler_is_never_wrong(game: Game, one: Guest, other: Guest) {
+  spec possibilities = game.possibilities()
+  claim deduced_fact(tally(possibilities, one)[other], possibilities.size)
+    .is_true_of(game.secret, one, other)
+}
