@@ -9,6 +9,8 @@
   --paper: light-dark(#f7efe0, #1d1719);
   --sheet: light-dark(#fffbf2, #292123);
   --rule: light-dark(#dfd0b4, #4a3d3d);
+  --heavy-rule: light-dark(#b9a37a, #7d6a64);
+  --pencil: light-dark(#3458a8, #9dbbff);
   --rose: light-dark(#b8264f, #ff8aa5);
   --gold: light-dark(#8a6416, #e3c073);
   --leaf: light-dark(#24694f, #7fd0ab);

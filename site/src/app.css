@@ -9,9 +9,10 @@
   border-bottom: 3px double var(--rule);
 }
 
-h1 { margin-right: auto; color: var(--rose); font-size: clamp(1.15rem, 4.5vw, 1.5rem); font-style: italic; letter-spacing: 0; }
+h1 { margin: 0 auto 0 0; color: var(--rose); font-size: clamp(1.15rem, 4.5vw, 1.5rem); font-style: italic; letter-spacing: 0; }
 
 main { display: grid; grid-template-columns: minmax(0, 1fr); gap: 1rem 1.5rem; }
+.aside { width: 100%; max-width: 30rem; margin-inline: auto; }
 .floor { display: grid; gap: 0.6rem; }
 
 /* On a wide screen the notebook stays in view, beside the room and the diary. */

@@ -1,7 +1,10 @@
+import widgets/dialog
+import widgets/tooltips
 import ./play
 import ./views/controls { Controls }
 import ./views/diary { Diary }
 import ./views/heading { Heading }
+import ./views/notebook { NotebookPanel }
 import ./views/room { Room }
 
 view Page() {
@@ -10,7 +13,10 @@ view Page() {
     <main>
       <Heading/>
       <div class="floor"><Room/><Controls/></div>
+      <div class="aside"><NotebookPanel/></div>
       <div class="record"><Diary/></div>
     </main>
+    <dialog.ConfirmDialog/>
+    <tooltips.Tooltips/>
   </div>
 }

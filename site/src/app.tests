@@ -1,5 +1,5 @@
 import test_tabs { css }
-import ./helpers { open_party, serve, swap }
+import ./helpers { open_party, serve, serve_two_dinners, swap }
 
 with test_tabs
 
@@ -16,11 +16,7 @@ test "the aunts report on a dinner, and the possibilities shrink" {
 
 test "the diary has each dinner, newest first, and outlasts a reload" {
   tab = open_party()
-  serve(tab)
-  swap(tab, "Basil", "Greta")
-  swap(tab, "Dev", "Hugo")
-  swap(tab, "Felix", "Leela")
-  serve(tab)
+  serve_two_dinners(tab)
   expect tab.texts(css(".bubble .report")) == ["2 couples", "1 couple", "No couples"]
   tab.reload()
   expect tab.texts(css(".diary .ordinal")) == ["2", "1"]

@@ -32,3 +32,33 @@ pub fn company_of(tab: BrowserTab, aunt: Str) -> Text {
     .map(guest => name_of(guest)[..1])
     .join("")
 }
+
+pub fn draw_heart(tab: BrowserTab, square: Str) {
+  tab.click(square)
+  tab.click(square)
+}
+
+// One guest's row of the notebook. Ink is in capitals: X or H. Pencil is x or h, a guest who is
+// spoken for is a dash, and a blank is a dot.
+pub fn notebook_row(tab: BrowserTab, row: Int) -> Text {
+  guests
+    .map(column => match tab.attribute(css("#square-{row}-{column}"), "data-mark") else "" {
+      "ink_cross" => "X"
+      "ink_heart" => "H"
+      "pencil_cross" => "x"
+      "pencil_heart" => "h"
+      "spoken_for" => "-"
+      "blank" => "."
+      else => "?"
+    })
+    .join("")
+}
+
+// At the vicarage, this brings Ada, Clara, Greta and Hugo to Maud, and Edith and Leela to Prudence.
+pub fn serve_two_dinners(tab: BrowserTab) {
+  serve(tab)
+  swap(tab, "Basil", "Greta")
+  swap(tab, "Dev", "Hugo")
+  swap(tab, "Felix", "Leela")
+  serve(tab)
+}

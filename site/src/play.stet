@@ -1,8 +1,11 @@
 // The page's state. The views read it, and change it only through the functions here.
 import storage
 import ./rules/evening { Evening, Seed, seed_count }
+import ./rules/facts { plain_fact }
 import ./rules/game { Game }
+import ./rules/notebook { Notebook }
 import ./rules/pairing { Guest }
+import ./rules/sheet { Sheet }
 
 var first_seed = new_seed()
 
@@ -20,6 +23,9 @@ live seed = @evening.seed
 live served = @evening.served
 pub live game = Game.replay(@party, @seed, @served)
 pub live possibilities = @game.possibilities()
+
+live notebook = @evening.notebook
+pub live sheet = Sheet.of(@notebook, (one, other) => plain_fact(@game, one, other))
 
 fn new_seed() -> Seed { Random.below(seed_count) }
 
@@ -42,3 +48,9 @@ pub fn shuffle() {
 }
 
 pub fn serve() { change(evening => evening.serve()) }
+
+pub fn cycle_mark(one: Guest, other: Guest) {
+  if @sheet.mark(one, other).can_change { change(evening => evening.notebook.cycle(one, other)) }
+}
+
+pub fn erase_marks() { change(evening => evening.notebook = Notebook()) }

@@ -32,3 +32,10 @@ li { display: grid; grid-template-columns: 1.5rem 1fr; align-items: center; }
 }
 
 .diner.picked { background: #ffd76a; color: #33202a; }
+.diner.loved { font-weight: 700; }
+.diner.loved :global(.cameo) { --blush: 0.8; border-radius: 50%; box-shadow: 0 0 0 2px var(--rose); }
+
+.agreement { margin-left: 0.25rem; color: var(--leaf); }
+.agreement :global(svg) { display: inline; width: 1em; height: 1em; vertical-align: -0.15em; stroke-width: 3; }
+.entry[data-agreement="contradicted"] { border-color: var(--gold); background: light-dark(#ffeab0, #463612); }
+.entry[data-agreement="contradicted"] .agreement { color: var(--foreground); }

@@ -1,4 +1,5 @@
 // Every dinner so far: who sat together, and what each aunt said.
+import icons { Icon }
 import ../cast { look_of, name_of }
 import ../play
 import ../rules/dinner { Dinner, Report }
@@ -36,13 +37,37 @@ pub view DinnerTables(dinner: Dinner) {
 }
 
 view Entry(aunt: Aunt, company: List<Guest>, report: Report) {
+  live agreement = play.sheet.agreement(company, report)
+
   <div
     class="entry"
+    data-agreement={@agreement}
     class.blushing={not report.allows(0)}
     class.coy={aunt.is_coy}
     style.flex-grow={company.size}
   >
-    <p><span class="muted">"{aunt.label}: "</span><b class="said">{report_label(report)}</b></p>
+    <p>
+      <span class="muted">"{aunt.label}: "</span>
+      <b class="said">{report_label(report)}</b> match @agreement {
+        :explained => <span
+          class="agreement"
+          role="img"
+          aria-label="Your hearts explain this"
+          data-tip="Your hearts explain this"
+        >
+          <Icon name={icons.check}/>
+        </span>
+        :contradicted => <span
+          class="agreement"
+          role="img"
+          aria-label="Your marks contradict this"
+          data-tip="Your marks contradict this"
+        >
+          <Icon name={icons.triangle_alert}/>
+        </span>
+        :undecided => {}
+      }
+    </p>
     <Company company={company}/>
   </div>
 }
@@ -50,7 +75,13 @@ view Entry(aunt: Aunt, company: List<Guest>, report: Report) {
 pub view Company(company: List<Guest>) {
   <div class="company">
     for guest in company {
-      <span class="diner" class.picked={play.picked == guest}>
+      <span
+        class="diner"
+        class.picked={play.picked == guest}
+        class.loved={company.any(
+          other => other != guest and play.sheet.mark(guest, other).is_heart
+        )}
+      >
         <Cameo look={look_of(guest)}/>
         {name_of(guest)}
       </span>

@@ -4,8 +4,10 @@
 .cloth.coy { fill: #e6dbf4; }
 .embroidery { fill: none; stroke: #c9a24e; stroke-dasharray: 2 4; }
 .plate { fill: #fff; stroke: #c9a24e; stroke-width: 1.5; }
-.glow { fill: #ffd76a44; }
-.candle { fill: #ffb938; stroke: #fff; stroke-width: 3; }
+
+.thread line { stroke: #cf7f93; stroke-width: 2; stroke-dasharray: 5 4; }
+.thread.tied line { stroke: #b8264f; stroke-width: 3.5; stroke-dasharray: none; }
+.thread path { fill: #b8264f; stroke: #f8efdb; stroke-width: 1.5; }
 
 .frame { fill: #c9a24e; stroke: #c9a24e; stroke-width: 6; stroke-dasharray: 0 7; stroke-linecap: round; }
 .name { fill: #f0d48c; font-size: 19px; font-weight: 700; }

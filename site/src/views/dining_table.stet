@@ -1,10 +1,13 @@
 // One table and its aunt, drawn round the middle of their bay.
-import ../cast { look_of_aunt }
+import ../cast { look_of_aunt, name_of }
 import ../floor_plan { table_center, toward_chair }
-import ../rules/party { Aunt, Table }
+import ../play
 import ../rules/dinner { Report }
+import ../rules/pairing { all_couples }
+import ../rules/party { Aunt, Table }
 import ../words { remark, report_label }
 import ./portrait { Portrait }
+import ./symbols
 
 const plate_radius = 50.0
 
@@ -15,13 +18,34 @@ pub view DiningTable(table: Table, report: Report?) {
     <circle class="hem" r="81"/>
     <circle class="cloth" class.coy={table.aunt.is_coy} r="81"/>
     <circle class="embroidery" r="73"/>
+    <Threads table={table}/>
     for chair in table.circle.first_chair..table.circle.first_chair + table.circle.size {
       plate = toward_chair(table, chair, plate_radius)
       <circle class="plate" cx={plate.x} cy={plate.y} r="11"/>
     }
-    <circle class="glow" r="20"/>
-    <circle class="candle" r="5"/>
   </g>
+}
+
+// A thread joins each two guests at a table who might still be a couple, going by the notebook.
+view Threads(table: Table) {
+  seating = play.evening.seating
+
+  for pair in all_couples if seating.has_both_in(table.circle, pair) key (pair.first, pair.second) {
+    mark = play.sheet.mark(pair.first, pair.second)
+    if mark.is_cross { continue }
+    from = toward_chair(table, seating.chairs[pair.first], plate_radius)
+    to = toward_chair(table, seating.chairs[pair.second], plate_radius)
+    <g class="thread" class.tied={mark.is_heart}>
+      <title>"{name_of(pair.first)} and {name_of(pair.second)}"</title>
+      <line x1={from.x} y1={from.y} x2={to.x} y2={to.y}/>
+      if mark.is_heart {
+        <path
+          d={symbols.heart}
+          transform="translate({(from.x + to.x) / 2.0} {(from.y + to.y) / 2.0})"
+        />
+      }
+    </g>
+  }
 }
 
 view Chaperone(aunt: Aunt, report: Report?) {

@@ -1,0 +1,11 @@
+.notebook {
+  padding: 0.5rem clamp(0.35rem, 2vw, 0.75rem) 0.75rem;
+  border: 1px solid var(--rule);
+  border-radius: 0.75rem;
+  background: var(--sheet);
+  box-shadow: 0 2px 10px #3a200f14;
+}
+
+header { display: flex; align-items: center; gap: 0.5rem; margin-bottom: 0.3rem; }
+h3 { margin: 0 auto 0 0; }
+.hearts { color: var(--muted-foreground); font-size: 0.85rem; }

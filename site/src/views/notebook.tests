@@ -1,0 +1,79 @@
+import test_tabs { css }
+import ../helpers { draw_heart, notebook_row, open_party, serve, serve_two_dinners, swap }
+
+with test_tabs
+
+test "a square takes a cross, then a heart, then nothing, and so does its mirror" {
+  tab = open_party()
+  tab.click("Ada and Clara")
+  expect notebook_row(tab, 0) == "..x........." and notebook_row(tab, 2) == "x..........."
+  tab.click("Clara and Ada")
+  expect notebook_row(tab, 0) == "--h---------" and notebook_row(tab, 1) == "-.-........."
+  expect tab.is_visible("1 of 3 couples marked")
+  tab.click("Ada and Clara")
+  expect notebook_row(tab, 0) == "............"
+}
+
+test "a guest who is marked as unattached isn't counted as a couple" {
+  tab = open_party()
+  draw_heart(tab, "Basil unattached")
+  expect notebook_row(tab, 1) == "-h----------"
+  expect tab.is_visible("0 of 3 couples marked")
+}
+
+test "nobody can be unattached where there are six couples" {
+  expect notebook_row(open_party(:harvest), 1) == ".X.........."
+}
+
+test "a table with no couples is crossed out in ink, over any heart, and can't be marked" {
+  tab = open_party()
+  draw_heart(tab, "Ada and Basil")
+  serve(tab)
+  expect notebook_row(tab, 0) == ".XXX........"
+  draw_heart(tab, "Ada and Greta")
+  tab.press_in("Ada and Dev", "enter")
+  tab.press_in("Ada and Kit", "enter")
+  tab.click("Ada and Greta")
+  expect notebook_row(tab, 0) == ".XXX........"
+}
+
+test "the diary says which reports the marks explain, and which they contradict" {
+  tab = open_party()
+  serve_two_dinners(tab)
+  draw_heart(tab, "Edith and Leela")
+  draw_heart(tab, "Ada and Kit")
+  expect tab.texts(css(".entry[data-agreement=explained] p")) == ["Prudence: 1 couple"]
+  expect tab.texts(css(".entry[data-agreement=contradicted] p")) == ["Maud: 2 couples"]
+  expect tab.texts(css(".diner.loved")) == ["Edith", "Leela"]
+}
+
+test "threads on the tables join the guests who might be couples" {
+  tab = open_party()
+  serve(tab)
+  expect tab.count(css(".thread")) == 0
+  swap(tab, "Dev", "Greta")
+  expect tab.count(css(".thread")) == 6
+  draw_heart(tab, "Ada and Greta")
+  expect tab.count(css(".thread")) == 4 and tab.count(css(".thread.tied")) == 1
+}
+
+test "the arrow keys move among the squares, and stop at the edge" {
+  tab = open_party()
+  tab.focus("Ada and Basil")
+  for key in ["up", "right", "right", "down", "enter"] { tab.press(key) }
+
+  expect tab.is_focused("Basil and Dev")
+  expect tab.texts(css(".caption")) == ["Basil and Dev: you think not"]
+}
+
+test "marks are only erased after a question" {
+  tab = open_party()
+  tab.click("Ada and Clara")
+  tab.click("Erase my marks")
+  tab.click("Cancel")
+  tab.reload()
+  expect notebook_row(tab, 0) == "..x........."
+  tab.click("Erase my marks")
+  tab.click("Erase")
+  expect notebook_row(tab, 0) == "............"
+}
