@@ -1,10 +1,10 @@
 // The page's state. The views read it, and change it only through the functions here.
 import storage
 import ./rules/evening { Evening, Seed, seed_count }
-import ./rules/facts { plain_fact }
+import ./rules/facts { Fact, deduced_fact, plain_fact, tally }
 import ./rules/game { Game }
 import ./rules/notebook { Notebook }
-import ./rules/pairing { Guest }
+import ./rules/pairing { Guest, guests }
 import ./rules/sheet { Sheet }
 
 var first_seed = new_seed()
@@ -24,8 +24,22 @@ live served = @evening.served
 pub live game = Game.replay(@party, @seed, @served)
 pub live possibilities = @game.possibilities()
 
+pub live has_butler = @evening.butler == :present
+
+// How many of the possibilities match each two guests. Only the butler may tell.
+pub live tallies: List<List<Int>>? = if @has_butler {
+  guests.map(guest => tally(@possibilities, guest))
+} else {
+  none
+}
+
 live notebook = @evening.notebook
-pub live sheet = Sheet.of(@notebook, (one, other) => plain_fact(@game, one, other))
+pub live sheet = Sheet.of(@notebook, (one, other) => known_fact(one, other))
+
+fn known_fact(one: Guest, other: Guest) -> Fact {
+  counts = @tallies else return plain_fact(@game, one, other)
+  deduced_fact(counts[one][other], @possibilities.size)
+}
 
 fn new_seed() -> Seed { Random.below(seed_count) }
 
@@ -54,3 +68,5 @@ pub fn cycle_mark(one: Guest, other: Guest) {
 }
 
 pub fn erase_marks() { change(evening => evening.notebook = Notebook()) }
+
+pub fn toggle_butler() { change(evening => evening.toggle_butler()) }

@@ -10,6 +10,9 @@ pub const seed_count = 1_000_000
 
 pub type Seed = Int where 0 <= it < seed_count
 
+// The butler does the deducing for a player who rings for him.
+pub type Butler = never_called | present | dismissed
+
 pub type Evening {
   pub readonly party: Party,
   pub readonly seed: Seed,
@@ -17,6 +20,7 @@ pub type Evening {
   pub readonly seating: Seating,
   pub readonly served: List<Seating> = [],
   pub notebook: Notebook = Notebook(),
+  pub readonly butler: Butler = :never_called,
 }
 
 pub Evening is Json
@@ -43,4 +47,8 @@ pub fn Evening.would_repeat(self) -> Bool {
 // A dinner is never repeated, so a second press of the button can't cost the player one.
 pub fn Evening.serve(edit self) {
   if not @would_repeat() { @served.push(@seating) }
+}
+
+pub fn Evening.toggle_butler(edit self) {
+  @butler = if @butler == :present { :dismissed } else { :present }
 }

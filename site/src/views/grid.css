@@ -13,6 +13,8 @@
 .squares tbody tr:nth-child(4n) td { border-bottom-color: var(--heavy-rule); }
 
 .square { display: block; width: 100%; min-height: 0; padding: 0; border-radius: 0; cursor: pointer; touch-action: manipulation; }
+.square[data-mark="blank"] { background-color: color-mix(in srgb, #f0567f var(--likelihood), transparent); }
+.square text { fill: var(--foreground); font-size: 13px; text-anchor: middle; }
 .square[aria-disabled="true"] { opacity: 1; cursor: default; }
 .square:hover, .square:focus-visible { outline: 2px solid var(--gold); outline-offset: -2px; }
 .square svg { display: block; width: 100%; height: auto; }

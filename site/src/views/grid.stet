@@ -62,7 +62,7 @@ pub view Grid() {
   <p class="caption">
     if @current is some((row, column)) {
       <b>"{question(row, column)}: "</b>
-      {meaning(play.sheet.mark(row, column))}
+      {answer(row, column)}
     } else {
       "Press a square once for a cross, and again for a heart."
     }
@@ -71,19 +71,22 @@ pub view Grid() {
 
 view Square(row: Guest, column: Guest, ...button) {
   live mark = play.sheet.mark(row, column)
+  live percent = if @mark == :blank { percent_likely(row, column) } else { none }
 
   <button
     id="square-{row}-{column}"
     class="plain square"
     class.diagonal={row == column}
+    style.--likelihood="{@percent else 0}%"
     data-mark={@mark}
     aria-label={question(row, column)}
-    aria-description={meaning(@mark)}
+    aria-description={answer(row, column)}
     aria-disabled={not @mark.can_change}
     on.click={play.cycle_mark(row, column)}
     ...
   >
     <svg viewBox="-13 -13 26 26" aria-hidden="true">
+      if @percent is some(percent) { <text y="4.5">"{percent}"</text> }
       if @mark.is_cross { <path class="cross" d={symbols.cross}/> }
       if @mark.is_heart {
         if row == column {
@@ -98,6 +101,23 @@ view Square(row: Guest, column: Guest, ...button) {
 
 fn question(row: Guest, column: Guest) -> Text {
   if row == column { "{name_of(row)} unattached" } else { "{name_of(row)} and {name_of(column)}" }
+}
+
+// The butler's odds for a square that's still open. They're never rounded to 0 or to 100, which
+// would look settled.
+fn percent_likely(row: Guest, column: Guest) -> Int? {
+  count = (try play.tallies)[row][column]
+  total = play.possibilities.size
+  ((100 * count + total / 2) / total).clamp(1, 99)
+}
+
+fn answer(row: Guest, column: Guest) -> Text {
+  mark = play.sheet.mark(row, column)
+  if mark == :blank and play.tallies is some(tallies) {
+    return "in {tallies[row][column].with_commas()} of {play.possibilities.size.with_commas()} pairings"
+  }
+
+  meaning(mark)
 }
 
 table meaning(mark: Mark) -> Str {

@@ -9,3 +9,6 @@
 header { display: flex; align-items: center; gap: 0.5rem; margin-bottom: 0.3rem; }
 h3 { margin: 0 auto 0 0; }
 .hearts { color: var(--muted-foreground); font-size: 0.85rem; }
+
+.butler { display: flex; align-items: center; gap: 0.75rem; margin-top: 0.5rem; padding-top: 0.6rem; border-top: 1px solid var(--rule); }
+.butler p { flex: 1; margin: 0; color: var(--muted-foreground); font-size: 0.85rem; line-height: 1.25; }

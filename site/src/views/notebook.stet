@@ -31,5 +31,22 @@ pub view NotebookPanel() {
       </button>
     </header>
     <Grid/>
+    <ButlerBell/>
   </section>
+}
+
+view ButlerBell() {
+  <div class="butler">
+    <p>
+      if play.has_butler {
+        "Hobbs has inked in what’s certain. His numbers are the chances out of 100."
+      } else {
+        "Stuck? Hobbs can work out all that follows from the reports so far."
+      }
+    </p>
+    <button class="small" on.click={play.toggle_butler()}>
+      <Icon name={icons.concierge_bell}/>
+      if play.has_butler { "That will be all" } else { "Ring for the butler" }
+    </button>
+  </div>
 }

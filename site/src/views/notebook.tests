@@ -77,3 +77,26 @@ test "marks are only erased after a question" {
   tab.click("Erase")
   expect notebook_row(tab, 0) == "............"
 }
+
+// After these dinners, Ada and Clara have Greta and Hugo between them, one way or the other. The
+// third couple is Edith with Basil, Dev or Leela, or else Leela with Basil or Dev.
+test "the butler gives the odds that follow from the reports, until he's dismissed" {
+  tab = open_party()
+  serve_two_dinners(tab)
+  expect tab.count(css(".square text")) == 0
+  tab.click("Ring for the butler")
+  expect notebook_row(tab, 0) == "XXXXXX..XXXX" and notebook_row(tab, 5) == "XXXXXHXXXXXX"
+  expect tab.texts(css("tbody tr:nth-child(1) .square text")) == ["50", "50"]
+  expect tab.texts(css("tbody tr:nth-child(2) .square text")) == ["60", "20", "20"]
+  tab.hover("Edith unattached")
+  expect tab.texts(css(".caption")) == ["Edith unattached: in 4 of 10 pairings"]
+  tab.click("That will be all")
+  expect notebook_row(tab, 0) == ".XXX........"
+}
+
+test "the butler's odds are rounded to the nearest" {
+  // Before any dinner, Ada loves Basil in one pairing of 22, which is 4.55%.
+  tab = open_party()
+  tab.click("Ring for the butler")
+  expect tab.texts(css("#square-0-1 text")) == ["5"]
+}
