@@ -1,8 +1,10 @@
 // What the player has done at one party. This is what's saved, and the rest is worked out from it.
 import json { Json }
 import random
+import ./dance { Roses, bring_together, roses_for, unites }
+import ./game { Game }
 import ./notebook { Notebook }
-import ./pairing { Guest }
+import ./pairing { Couple, Guest }
 import ./party { Party }
 import ./seating { Seating }
 
@@ -13,6 +15,9 @@ pub type Seed = Int where 0 <= it < seed_count
 // The butler does the deducing for a player who rings for him.
 pub type Butler = never_called | present | dismissed
 
+// Once the guests leave the tables, the stage holds their line-up for the dance.
+pub type Stage = dining | lining_up(Seating) | danced(Seating)
+
 pub type Evening {
   pub readonly party: Party,
   pub readonly seed: Seed,
@@ -21,6 +26,7 @@ pub type Evening {
   pub readonly served: List<Seating> = [],
   pub notebook: Notebook = Notebook(),
   pub readonly butler: Butler = :never_called,
+  pub readonly stage: Stage = :dining,
 }
 
 pub Evening is Json
@@ -29,7 +35,17 @@ pub fn Evening.new(party: Party, seed: Seed) -> Evening {
   Evening { party, seed, seating: Seating.in_order() }
 }
 
-pub fn Evening.swap(edit self, one: Guest, other: Guest) { @seating.swap(one, other) }
+pub fn Evening.is_over(self) -> Bool { @stage is :danced(_) }
+
+pub fn Evening.swap(edit self, one: Guest, other: Guest) {
+  claim if old @is_over() { identical(self, old self) }
+
+  match edit @stage {
+    :dining => @seating.swap(one, other)
+    :lining_up(line_up) => line_up.swap(one, other)
+    :danced(_) => {}
+  }
+}
 
 pub fn Evening.shuffle(edit self, seed: Seed) {
   var rng = random.new(seed)
@@ -46,9 +62,40 @@ pub fn Evening.would_repeat(self) -> Bool {
 
 // A dinner is never repeated, so a second press of the button can't cost the player one.
 pub fn Evening.serve(edit self) {
-  if not @would_repeat() { @served.push(@seating) }
+  claim if old @is_over() { identical(self, old self) }
+
+  if @stage == :dining and not @would_repeat() { @served.push(@seating) }
 }
 
 pub fn Evening.toggle_butler(edit self) {
+  if @is_over() { return }
   @butler = if @butler == :present { :dismissed } else { :present }
 }
+
+// Takes the guests to the dance floor, with the couples that the player believes in side by side.
+pub fn Evening.line_up(edit self, couples: [Couple]) {
+  claim if old @is_over() { identical(self, old self) }
+
+  if @stage == :dining { @stage = :lining_up(@seating) }
+  if edit @stage is :lining_up(line_up) {
+    for couple in couples { bring_together(edit line_up, couple) }
+  }
+}
+
+pub fn Evening.return_to_dinner(edit self) {
+  claim if old @is_over() { identical(self, old self) }
+
+  if @stage is :lining_up(_) { @stage = :dining }
+}
+
+pub fn Evening.dance(edit self) {
+  claim if old @is_over() { identical(self, old self) }
+
+  if @stage is :lining_up(line_up) { @stage = :danced(line_up) }
+}
+
+pub fn Evening.is_won(self) -> Bool {
+  @stage is :danced(line_up) and unites(line_up, Game(@party, @seed).secret)
+}
+
+pub fn Evening.roses(self) -> Roses { roses_for(@is_won(), @served.size, @party.par) }

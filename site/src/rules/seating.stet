@@ -34,6 +34,8 @@ pub fn Seating.swap(edit self, one: Guest, other: Guest) {
 }
 
 pub fn Seating.guest_in(self, chair: Chair) -> Guest {
+  claim @chairs[result] == chair
+
   guests.first_where(guest => @chairs[guest] == chair) else panic("every chair is taken")
 }
 
