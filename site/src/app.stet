@@ -5,6 +5,7 @@ import ./views/controls { Controls }
 import ./views/diary { Diary }
 import ./views/heading { Heading }
 import ./views/notebook { NotebookPanel }
+import ./views/outcome { Outcome }
 import ./views/room { Room }
 
 view Page() {
@@ -12,7 +13,10 @@ view Page() {
     <header class="masthead"><h1>"The Aunts Count Blushes"</h1></header>
     <main>
       <Heading/>
-      <div class="floor"><Room/><Controls/></div>
+      <div class="floor">
+        <Room/>
+        if play.stage is :danced(line_up) { <Outcome line_up={line_up}/> } else { <Controls/> }
+      </div>
       <div class="aside"><NotebookPanel/></div>
       <div class="record"><Diary/></div>
     </main>

@@ -1,6 +1,7 @@
 // Where things are in the picture of the room, in the picture's own units.
 import math { tau }
-import ./rules/party { Table }
+import ./rules/pairing { max_couples }
+import ./rules/party { Table, table_index }
 import ./rules/seating { Chair }
 
 pub data Point { x: F64, y: F64 }
@@ -50,7 +51,15 @@ pub fn toward_chair(table: Table, chair: Chair, distance: F64) -> Point {
 pub data Spot { at: Point, is_card_above: Bool = false }
 
 pub fn Plan.chair_at_table(self, tables: [Table], chair: Chair) -> Spot {
-  index = tables.find_where(table => table.circle.has(chair)) else panic("every chair has a table")
+  index = table_index(tables, chair)
   offset = toward_chair(tables[index], chair, chair_radius)
   Spot { at: @bay(index).plus(table_center).plus(offset), is_card_above: offset.y < -10.0 }
+}
+
+pub fn dance_plan(is_narrow: Bool) -> Plan {
+  Plan { bay_count: max_couples, columns: if is_narrow { 2 } else { 3 }, bay_height: 210.0 }
+}
+
+pub fn Plan.place_on_floor(self, place: Chair) -> Spot {
+  Spot { at: @bay(place / 2).plus(Point { x: if place % 2 == 0 { -42.0 } else { 42.0 }, y: 0.0 }) }
 }

@@ -62,3 +62,12 @@ pub fn serve_two_dinners(tab: BrowserTab) {
   swap(tab, "Felix", "Leela")
   serve(tab)
 }
+
+pub fn mark_vicarage_couples(tab: BrowserTab) {
+  for couple in ["Ada and Greta", "Clara and Hugo", "Edith and Leela"] { draw_heart(tab, couple) }
+}
+
+pub fn dance(tab: BrowserTab) {
+  tab.click("To the dance")
+  tab.click("Strike up the band")
+}

@@ -4,7 +4,7 @@ import ./rules/evening { Evening, Seed, seed_count }
 import ./rules/facts { Fact, deduced_fact, plain_fact, tally }
 import ./rules/game { Game }
 import ./rules/notebook { Notebook }
-import ./rules/pairing { Guest, guests }
+import ./rules/pairing { Couple, Guest, guests }
 import ./rules/sheet { Sheet }
 
 var first_seed = new_seed()
@@ -17,6 +17,8 @@ pub var picked: Guest? = none
 pub live evening = @saved.value
 pub live party = @evening.party
 pub live tables = @party.tables()
+pub live stage = @evening.stage
+pub live is_over = @evening.is_over()
 
 // Finding the possibilities is slow, so the game follows only the parts of the evening it needs.
 live seed = @evening.seed
@@ -37,6 +39,10 @@ live notebook = @evening.notebook
 pub live sheet = Sheet.of(@notebook, (one, other) => known_fact(one, other))
 
 fn known_fact(one: Guest, other: Guest) -> Fact {
+  if @is_over {
+    return if @game.secret.match_of(one) == other { :certain } else { :ruled_out }
+  }
+
   counts = @tallies else return plain_fact(@game, one, other)
   deduced_fact(counts[one][other], @possibilities.size)
 }
@@ -49,6 +55,7 @@ fn change(make_change: pure fn(edit Evening)) {
 }
 
 pub fn pick(guest: Guest) {
+  if @is_over { return }
   if @picked is some(other) { swap(other, guest) } else { @picked = guest }
 }
 
@@ -64,9 +71,25 @@ pub fn shuffle() {
 pub fn serve() { change(evening => evening.serve()) }
 
 pub fn cycle_mark(one: Guest, other: Guest) {
-  if @sheet.mark(one, other).can_change { change(evening => evening.notebook.cycle(one, other)) }
+  if not @sheet.mark(one, other).can_change { return }
+  change(evening => evening.notebook.cycle(one, other))
+  if @stage is :lining_up(_) and one != other and @sheet.mark(one, other).is_heart {
+    change(evening => evening.line_up([Couple.of(one, other)]))
+  }
 }
 
 pub fn erase_marks() { change(evening => evening.notebook = Notebook()) }
 
-pub fn toggle_butler() { change(evening => evening.toggle_butler()) }
+pub fn toggle_butler() {
+  change(evening => evening.toggle_butler())
+  if @stage is :lining_up(_) and @has_butler { line_up() }
+}
+
+pub fn line_up() {
+  couples = @sheet.couples()
+  change(evening => evening.line_up(couples))
+}
+
+pub fn return_to_dinner() { change(evening => evening.return_to_dinner()) }
+
+pub fn dance() { change(evening => evening.dance()) }

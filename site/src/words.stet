@@ -1,5 +1,7 @@
 // Phrases that several views share.
+import ./cast { name_of }
 import ./rules/dinner { Report }
+import ./rules/pairing { Couple }
 import ./rules/party { Party }
 
 pub table report_label(report: Report) -> Text {
@@ -24,4 +26,8 @@ pub table introduction(party: Party) -> Str {
   :riviera    => "Six secret couples. Aunt Odile is home, and will only say if her number is odd."
   :hunt       => "Four secret couples and four unattached guests. Odile has the table of five."
   :masquerade => "Five secret couples and two unattached guests. Odile has half the room."
+}
+
+pub fn couple_names(couple: Couple) -> Text {
+  "{name_of(couple.first)} and {name_of(couple.second)}"
 }

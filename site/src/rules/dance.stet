@@ -6,6 +6,11 @@ pub fn are_partners(line_up: Seating, pair: Couple) -> Bool {
   line_up.chairs[pair.first] / 2 == line_up.chairs[pair.second] / 2
 }
 
+pub fn partner_of(line_up: Seating, guest: Guest) -> Guest {
+  place = line_up.chairs[guest]
+  line_up.guest_in(if place % 2 == 0 { place + 1 } else { place - 1 })
+}
+
 // The guests who dance in one of the floor's six spots.
 pub fn dancers_at(line_up: Seating, spot: Int) -> Couple {
   Couple.of(line_up.guest_in(2 * spot), line_up.guest_in(2 * spot + 1))
@@ -33,8 +38,7 @@ pub fn bring_together(edit line_up: Seating, couple: Couple) {
     }
   }
 
-  place = line_up.chairs[couple.first]
-  line_up.swap(couple.second, line_up.guest_in(if place % 2 == 0 { place + 1 } else { place - 1 }))
+  line_up.swap(couple.second, partner_of(line_up, couple.first))
 }
 
 pub type Roses = Int where 0 <= it <= 3

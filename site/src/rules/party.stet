@@ -1,7 +1,7 @@
 // The parties of the season, and the aunts who watch their tables.
 import json { Json }
 import ./pairing { CoupleCount }
-import ./seating { Circle }
+import ./seating { Chair, Circle }
 
 // A coy aunt will only say whether her number was odd.
 pub table Aunt | label: Str | is_coy: Bool {
@@ -46,11 +46,13 @@ fn lay_tables(sizes: [(Aunt, Int)]) -> List<Table> {
   tables
 }
 
-pub fn Party.has_coy_aunt(self) -> Bool { @tables().any(table => table.aunt.is_coy) }
+pub fn table_index(tables: [Table], chair: Chair) -> Size {
+  tables.find_where(table => table.circle.has(chair)) else panic("every chair has a table")
+}
 
 pub fn Party.next(self) -> Party? { Party.all.get(Int(self) + 1) }
 
-test "every chair is at exactly one table" (party: Party, chair: seating.Chair) {
+test "every chair is at exactly one table" (party: Party, chair: Chair) {
   expect party.tables().count(table => table.circle.has(chair)) == 1
 }
 

@@ -7,19 +7,53 @@ pub view Controls() {
   <div class="controls">
     <p class="prompt" role="status">{prompt()}</p>
     <div class="row">
-      <button class="ghost" on.click={play.shuffle()}><Icon name={icons.shuffle}/>"Shuffle"</button>
-      <button class="primary" disabled={play.evening.would_repeat()} on.click={play.serve()}>
-        <Icon name={icons.utensils}/>
-        "Serve dinner {play.evening.served.size + 1}"
-      </button>
+      if play.stage == :dining { <DinnerButtons/> } else { <DanceButtons/> }
     </div>
   </div>
 }
 
+view DinnerButtons() {
+  live is_solved = play.sheet.couples().size == play.party.couple_count
+
+  <button class="ghost" on.click={play.shuffle()}><Icon name={icons.shuffle}/>"Shuffle"</button>
+  <button
+    class.primary={not @is_solved}
+    disabled={play.evening.would_repeat()}
+    on.click={play.serve()}
+  >
+    <Icon name={icons.utensils}/>
+    "Serve dinner {play.evening.served.size + 1}"
+  </button>
+  <button
+    class.primary={@is_solved}
+    disabled={play.evening.served.is_empty()}
+    on.click={play.line_up()}
+  >
+    <Icon name={icons.music}/>
+    "To the dance"
+  </button>
+}
+
+view DanceButtons() {
+  <button class="ghost" on.click={play.return_to_dinner()}>"Back to dinner"</button>
+  <button class="primary" on.click={play.dance()}>
+    <Icon name={icons.music}/>
+    "Strike up the band"
+  </button>
+}
+
 fn prompt() -> Text {
   if play.picked is some(guest) { return "Who should change places with {name_of(guest)}?" }
+  if play.stage != :dining {
+    return "Swap guests until every couple is side by side. There’s only one dance."
+  }
+
   if play.evening.served.is_empty() {
-    return "Any seating will do to begin. Serve dinner, and listen to the aunts."
+    return "Any seating will do to begin. Serve dinner, and hear what the aunts saw."
+  }
+
+  if play.possibilities.size == 1 {
+    return "Only one pairing fits the reports now. Find it, and go to the dance."
   }
 
   if play.evening.would_repeat() {

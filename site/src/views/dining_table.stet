@@ -5,7 +5,7 @@ import ../play
 import ../rules/dinner { Report }
 import ../rules/pairing { all_couples }
 import ../rules/party { Aunt, Table }
-import ../words { remark, report_label }
+import ../words { couple_names, remark, report_label }
 import ./portrait { Portrait }
 import ./symbols
 
@@ -36,7 +36,7 @@ view Threads(table: Table) {
     from = toward_chair(table, seating.chairs[pair.first], plate_radius)
     to = toward_chair(table, seating.chairs[pair.second], plate_radius)
     <g class="thread" class.tied={mark.is_heart}>
-      <title>"{name_of(pair.first)} and {name_of(pair.second)}"</title>
+      <title>{couple_names(pair)}</title>
       <line x1={from.x} y1={from.y} x2={to.x} y2={to.y}/>
       if mark.is_heart {
         <path

@@ -63,7 +63,7 @@ pub view Grid() {
     if @current is some((row, column)) {
       <b>"{question(row, column)}: "</b>
       {answer(row, column)}
-    } else {
+    } else if not play.is_over {
       "Press a square once for a cross, and again for a heart."
     }
   </p>

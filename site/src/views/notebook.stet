@@ -9,30 +9,36 @@ pub view NotebookPanel() {
   <section class="notebook" aria-label="Notebook">
     <header>
       <h3>"Notebook"</h3>
-      <span class="hearts">
-        "{play.sheet.couples().size} of {play.party.couple_count} couples marked"
-      </span>
-      <button
-        class="ghost icon small"
-        aria-label="Erase my marks"
-        data-tip="Erase my marks"
-        disabled={play.evening.notebook == Notebook()}
-        on.click={
-          if await dialog.confirm(
-            "Erase all your pencil marks?",
-            accept: "Erase",
-            is_destructive: true,
-          ) {
-            play.erase_marks()
-          }
-        }
-      >
-        <Icon name={icons.eraser}/>
-      </button>
+      if play.is_over {
+        <span class="hearts">"The truth at last"</span>
+      } else {
+        <span class="hearts">
+          "{play.sheet.couples().size} of {play.party.couple_count} couples marked"
+        </span>
+        <Eraser/>
+      }
     </header>
     <Grid/>
-    <ButlerBell/>
+    if not play.is_over { <ButlerBell/> }
   </section>
+}
+
+view Eraser() {
+  fn erase() {
+    if await dialog.confirm("Erase all your pencil marks?", accept: "Erase", is_destructive: true) {
+      play.erase_marks()
+    }
+  }
+
+  <button
+    class="ghost icon small"
+    aria-label="Erase my marks"
+    data-tip="Erase my marks"
+    disabled={play.evening.notebook == Notebook()}
+    on.click={await erase()}
+  >
+    <Icon name={icons.eraser}/>
+  </button>
 }
 
 view ButlerBell() {

@@ -1,0 +1,67 @@
+// How the dance went.
+import icons { Icon }
+import ../play
+import ../rules/dance { Roses, grace, parted, unites }
+import ../rules/seating { Seating }
+import ../words { couple_names }
+
+pub view Outcome(line_up: Seating) {
+  live missed = parted(line_up, play.game.secret)
+
+  <section class="outcome" aria-label="Outcome" tabindex="-1" autofocus>
+    <div>
+      <h3>
+        if @missed.is_empty() {
+          "Every couple danced together!"
+        } else {
+          "The aunts are disappointed."
+        }
+      </h3>
+      <p>
+        if @missed.is_empty() {
+          {standing()}
+        } else {
+          "You parted {@missed.map(couple_names).join("; ")}."
+        }
+      </p>
+      <p>{certainty(line_up)}</p>
+    </div>
+    <Bouquet roses={play.evening.roses()}/>
+  </section>
+}
+
+pub view Bouquet(roses: Roses) {
+  <span class="bouquet" role="img" aria-label="{roses} of 3 roses">
+    for rose in 1..=3 {
+      <span class.won={rose <= roses}><Icon name={icons.rose}/></span>
+    }
+  </span>
+}
+
+fn standing() -> Text {
+  dinners = play.evening.served.size
+  over = dinners - play.party.par
+  score = if over == 0 {
+    "level with par"
+  } else if over < 0 {
+    "{-over} under par"
+  } else {
+    "{over} over par"
+  }
+
+  help = if play.evening.butler == :never_called {
+    "without the butler"
+  } else {
+    "with the butler’s help"
+  }
+
+  "It took {dinners.with_noun("dinner", "dinners")}, {score}, {help}."
+}
+
+fn certainty(line_up: Seating) -> Text {
+  total = play.possibilities.size
+  suited = play.possibilities.count(pairing => unites(line_up, pairing))
+  if suited == total { return "You left nothing to chance." }
+  if suited == 0 { return "The reports had already ruled that line-up out." }
+  "It was a gamble: your line-up suited {suited.with_commas()} of the {total.with_commas()} pairings still possible."
+}

@@ -1,0 +1,89 @@
+import test_tabs { BrowserTab, css, role }
+import ../helpers {
+  company_of, dance, draw_heart, figure, mark_vicarage_couples, notebook_row, open_party, serve,
+  serve_two_dinners, swap,
+}
+
+with test_tabs
+
+fn whereabouts(tab: BrowserTab, name: Str) -> Text? {
+  tab.attribute(figure(name), "aria-description")
+}
+
+test "the marked couples are lined up, and win if they're right" {
+  tab = open_party()
+  serve_two_dinners(tab)
+  mark_vicarage_couples(tab)
+  dance(tab)
+  expect tab.is_visible("Every couple danced together!")
+
+  // notebook.tests lists the ten pairings that were left.
+  expect tab.texts(css(".outcome p")) == [
+    "It took 2 dinners, 4 under par, without the butler.",
+    "It was a gamble: your line-up suited 1 of the 10 pairings still possible.",
+  ]
+  expect tab.is_visible(role(:img, "3 of 3 roses")) and tab.count(css(".outcome .won")) == 3
+  expect tab.texts(css(".guest.waltzing")) == ["Ada", "Clara", "Edith", "Greta", "Hugo", "Leela"]
+  expect tab.count(css(".spotlight text", text: "Just friends")) == 3
+}
+
+test "a wrong line-up shows who was parted, and can't be mended afterward" {
+  tab = open_party()
+  serve_two_dinners(tab)
+  mark_vicarage_couples(tab)
+  tab.click("To the dance")
+  swap(tab, "Greta", "Clara")
+  tab.click("Strike up the band")
+  swap(tab, "Greta", "Clara")
+  tab.reload()
+  expect tab.texts(css(".outcome p")) == [
+    "You parted Ada and Greta; Clara and Hugo.",
+    "The reports had already ruled that line-up out.",
+  ]
+  expect tab.is_visible(role(:img, "0 of 3 roses")) and tab.count(css(".longing")) == 2
+  expect tab.count(css(".spotlight text", text: "Wrong partner")) == 2
+  expect tab.texts(css(".guest.waltzing")) == ["Edith", "Leela"]
+  expect notebook_row(tab, 0) == "XXXXXXHXXXXX"
+}
+
+test "a third dinner settles it, and the butler lines the couples up" {
+  tab = open_party()
+  serve_two_dinners(tab)
+  swap(tab, "Clara", "Basil")
+  swap(tab, "Hugo", "Dev")
+  serve(tab)
+  expect tab.is_visible("Only one pairing fits the reports now. Find it, and go to the dance.")
+  tab.click("To the dance")
+  tab.click("Ring for the butler")
+  tab.click("That will be all")
+  tab.click("Strike up the band")
+  expect tab.texts(css(".outcome p"))
+    == ["It took 3 dinners, 3 under par, with the butler’s help.", "You left nothing to chance."]
+}
+
+test "the floor gives nothing away before the music, and the player can go back to dinner" {
+  tab = open_party()
+  expect tab.is_disabled("To the dance")
+  serve(tab)
+  tab.click("To the dance")
+  swap(tab, "Basil", "Greta")
+  expect whereabouts(tab, "Ada") == "Dancing with Greta"
+  expect tab.count(css(".waltzing, .spotlight.lit, .spotlight text, .longing")) == 0
+  tab.click("Back to dinner")
+  expect company_of(tab, "Maud") == "ABCD"
+}
+
+test "a heart that's drawn on the dance floor brings its couple together" {
+  tab = open_party()
+  serve(tab)
+  tab.click("To the dance")
+  draw_heart(tab, "Ada and Kit")
+  expect whereabouts(tab, "Kit") == "Dancing with Ada"
+}
+
+test "a double click on the way to the dance doesn't start it" {
+  tab = open_party()
+  serve(tab)
+  tab.double_click("To the dance")
+  expect tab.is_visible("Strike up the band")
+}
