@@ -6,6 +6,7 @@ import ./views/diary { Diary }
 import ./views/heading { Heading }
 import ./views/notebook { NotebookPanel }
 import ./views/outcome { Outcome }
+import ./views/review { Review }
 import ./views/room { Room }
 
 view Page() {
@@ -18,7 +19,9 @@ view Page() {
         if play.stage is :danced(line_up) { <Outcome line_up={line_up}/> } else { <Controls/> }
       </div>
       <div class="aside"><NotebookPanel/></div>
-      <div class="record"><Diary/></div>
+      <div class="record">
+        if play.is_over { <Review/> } else { <Diary/> }
+      </div>
     </main>
     <dialog.ConfirmDialog/>
     <tooltips.Tooltips/>

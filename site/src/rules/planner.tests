@@ -42,3 +42,37 @@ test "every party can be solved within its par" (party: Party) {
 
   expect left == [game.secret]
 }
+
+// Every way to divide the guests among three tables of four, ignoring which table is which.
+fn every_division() -> List<Seating> {
+  var seatings = List<Seating>()
+  fours = List
+    .filled_by(1 << guest_count, bits => pairing.guests.filter(guest => (bits >> guest) & 1 == 1))
+    .filter(company => company.size == 4)
+  for first in fours.filter(company => company.has(0)) {
+    others = pairing.guests.filter(guest => not first.has(guest))
+    for second in fours.filter(
+      company => company.has(others[0]) and company.all(guest => others.has(guest))
+    ) {
+      var seating = Seating.in_order()
+      for chair, guest in first + second { seating.swap(guest, seating.guest_in(chair)) }
+
+      seatings.push(seating)
+    }
+  }
+
+  seatings
+}
+
+test "late in a party, the planner finds as even a seating as trying them all does" {
+  set_time_limit(120s)
+  seatings = every_division()
+  expect seatings.size == 5775
+  for seed in 0..4 {
+    var rng = random.new(seed)
+    game = Game.replay(:harvest, seed, List.filled_by(3, _ => Seating.shuffled(edit rng)))
+    left = game.possibilities()
+    best = seatings.map(seating => Split.of(left, game.tables, seating).crowding()).min()
+    expect Split.of(left, game.tables, propose(left, game.tables)).crowding() == best
+  }
+}

@@ -13,7 +13,7 @@
 .guest:focus-visible .rim { stroke: #8fd3ff; stroke-width: 6; }
 .guest[aria-pressed="true"] .body { scale: 1.16; filter: drop-shadow(0 0 9px #ffd76a); }
 .guest[aria-pressed="true"] :is(.rim, .place-card) { fill: #ffd76a; }
-.guest[aria-disabled="true"] { cursor: default; }
+.guest[aria-disabled="true"] { opacity: 1; cursor: default; }
 
 .waltzing { --blush: 0.85; }
 .waltzing .body { transform-origin: 0 90px; animation: waltz 1.8s ease-in-out infinite; }

@@ -1,0 +1,60 @@
+import test_tabs { BrowserTab, css, wait }
+import ../helpers { dance, open_party, serve, serve_two_dinners, swap }
+
+with test_tabs
+
+fn finish(tab: BrowserTab) {
+  dance(tab)
+  wait(1s)
+}
+
+// Ten pairings are left after the second dinner. Two ways to pair Ada, Clara, Greta and Hugo go
+// with five for the third couple (notebook.tests).
+test "a dinner is scored by its piles" {
+  set_time_limit(120s)
+  tab = open_party()
+  serve_two_dinners(tab)
+
+  // This only asks about Dev and Leela, and about Basil with Edith, so the piles are 6, 2 and 2.
+  swap(tab, "Dev", "Felix")
+  swap(tab, "Leela", "Iris")
+  serve(tab)
+  finish(tab)
+  expect tab.texts(css(".narrowing"))
+    == ["13,860 → 5,472 possible", "5,472 → 10 possible", "10 → 6 possible"]
+  third = ".assessment:nth-child(3)"
+  expect tab.texts(css("{third} > .piles span")) == ["6", "2", "2"]
+  expect tab.texts(css("{third} .heard")) == ["6"]
+  expect tab.texts(css("{third} .luck"))
+    == ["3 piles, which would leave 4.4 on average. The red one is what the aunts did say."]
+
+  // The suggestion asks the same, and also halves each pile by asking about Ada and Greta.
+  tab.click(css("{third} summary"))
+  expect tab.texts(css("{third} details .piles span")) == ["3", "3", "1", "1", "1", "1"]
+  expect tab.texts(css("{third} .suggestion > div")) == [
+    "Maud Ada Greta Jasper Kit",
+    "Prudence Basil Edith Hugo Iris",
+    "Winifred Clara Dev Felix Leela",
+  ]
+
+  // Those are as good as 100/22 equal piles, and the player's as 100/44, and 1.27 is 35% of 3.55.
+  expect tab.texts(css("{third} .score")) == ["35"]
+}
+
+test "the first dinner gets full marks, and one that could teach nothing gets none" {
+  set_time_limit(120s)
+  tab = open_party()
+  serve_two_dinners(tab)
+
+  // The third dinner leaves one pairing, so the fourth is wasted.
+  swap(tab, "Clara", "Basil")
+  swap(tab, "Hugo", "Dev")
+  serve(tab)
+  swap(tab, "Ada", "Kit")
+  serve(tab)
+  finish(tab)
+  scores = tab.texts(css(".score"))
+  expect scores[0] == "100" and scores[3] == "0"
+  expect tab.texts(css(".grade"))[3] == "It was already settled"
+  expect tab.count(css(".assessment:is(:first-child, :last-child) details")) == 0
+}
