@@ -1,16 +1,5 @@
 .page { max-width: 80rem; margin-inline: auto; padding: 0 clamp(0.5rem, 2vw, 1.5rem) 3rem; outline: none; }
 
-.masthead {
-  display: flex;
-  align-items: center;
-  gap: 0.25rem;
-  margin-bottom: 0.75rem;
-  padding-block: 0.5rem;
-  border-bottom: 3px double var(--rule);
-}
-
-h1 { margin: 0 auto 0 0; color: var(--rose); font-size: clamp(1.15rem, 4.5vw, 1.5rem); font-style: italic; letter-spacing: 0; }
-
 main { display: grid; grid-template-columns: minmax(0, 1fr); gap: 1rem 1.5rem; }
 .aside { width: 100%; max-width: 30rem; margin-inline: auto; }
 .floor { display: grid; gap: 0.6rem; }

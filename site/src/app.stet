@@ -4,6 +4,7 @@ import ./play
 import ./views/controls { Controls }
 import ./views/diary { Diary }
 import ./views/heading { Heading }
+import ./views/masthead { Masthead }
 import ./views/notebook { NotebookPanel }
 import ./views/outcome { Outcome }
 import ./views/review { Review }
@@ -11,7 +12,7 @@ import ./views/room { Room }
 
 view Page() {
   <div class="page" on.keydown.escape={play.put_down()}>
-    <header class="masthead"><h1>"The Aunts Count Blushes"</h1></header>
+    <Masthead/>
     <main>
       <Heading/>
       <div class="floor">

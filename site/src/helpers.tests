@@ -5,11 +5,12 @@ import ./cast { name_of }
 import ./rules/evening { Evening }
 import ./rules/pairing { guests }
 import ./rules/party { Party }
+import ./rules/season { Season }
 
 // At the vicarage, seed 1 hides Ada with Greta, Clara with Hugo, and Edith with Leela.
 pub fn open_party(party: Party = :vicarage, seed: Int = 1) -> BrowserTab {
   tab = open_tab("/")
-  tab.store(:local, "season", json.encode(Evening(party, seed)))
+  tab.store(:local, "season", json.encode(Season(Evening(party, seed))))
   tab.reload()
   tab
 }

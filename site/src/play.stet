@@ -1,20 +1,25 @@
 // The page's state. The views read it, and change it only through the functions here.
 import storage
+import widgets/dialog
 import ./rules/evening { Evening, Seed, seed_count }
 import ./rules/facts { Fact, deduced_fact, plain_fact, tally }
 import ./rules/game { Game }
 import ./rules/notebook { Notebook }
 import ./rules/pairing { Couple, Guest, guests }
+import ./rules/party { Party }
+import ./rules/season { Season }
 import ./rules/sheet { Sheet }
 
 var first_seed = new_seed()
 
-live saved = storage.slot("season", Evening(:vicarage, @first_seed))
+live saved =
+  storage.slot("season", Season(Evening(:vicarage, @first_seed)), on.outside_change: put_down())
 
 // The guest who has been picked, and is waiting for someone to change places with.
 pub var picked: Guest? = none
 
-pub live evening = @saved.value
+pub live season = @saved.value
+pub live evening = @season.current
 pub live party = @evening.party
 pub live tables = @party.tables()
 pub live stage = @evening.stage
@@ -49,9 +54,13 @@ fn known_fact(one: Guest, other: Guest) -> Fact {
 
 fn new_seed() -> Seed { Random.below(seed_count) }
 
-fn change(make_change: pure fn(edit Evening)) {
+fn change_season(make_change: pure fn(edit Season)) {
   @picked = none
-  @saved.change(evening => make_change(edit evening))
+  @saved.change(season => make_change(edit season))
+}
+
+fn change(make_change: pure fn(edit Evening)) {
+  change_season(season => make_change(edit season.current))
 }
 
 pub fn pick(guest: Guest) {
@@ -92,4 +101,27 @@ pub fn line_up() {
 
 pub fn return_to_dinner() { change(evening => evening.return_to_dinner()) }
 
-pub fn dance() { change(evening => evening.dance()) }
+pub fn dance() { change_season(season => season.dance()) }
+
+pub fn visit(destination: Party) {
+  luck = new_seed()
+  change_season(season => season.visit(destination, luck))
+}
+
+pub fn start_over() {
+  here = @party
+  if await may_abandon(here) {
+    luck = new_seed()
+    change_season(season => season.start_over(here, luck))
+  }
+}
+
+fn may_abandon(place: Party) -> Bool {
+  if @season.evening_at(place)?.is_under_way() != true { return true }
+  await dialog.confirm(
+    "Start {place.title} over?",
+    detail: "The couples will be different, and your dinners and marks there will be lost.",
+    accept: "Start over",
+    is_destructive: true,
+  )
+}

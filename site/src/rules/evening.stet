@@ -99,3 +99,6 @@ pub fn Evening.is_won(self) -> Bool {
 }
 
 pub fn Evening.roses(self) -> Roses { roses_for(@is_won(), @served.size, @party.par) }
+
+// Whether starting over would throw away any of the player's work.
+pub fn Evening.is_under_way(self) -> Bool { not @served.is_empty() and not @is_over() }

@@ -13,6 +13,8 @@
 .outcome > div:first-child { flex: 1 1 16rem; }
 h3 { margin: 0; color: var(--rose); font-size: 1.35rem; }
 p { margin: 0; }
+.onward { display: grid; justify-items: center; gap: 0.4rem; margin-inline: auto; }
+.row { --gap: 0.4rem; }
 
 .bouquet { display: inline-flex; color: var(--heavy-rule); }
 .outcome .bouquet { font-size: 1.5rem; }

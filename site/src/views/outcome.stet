@@ -26,7 +26,18 @@ pub view Outcome(line_up: Seating) {
       </p>
       <p>{certainty(line_up)}</p>
     </div>
-    <Bouquet roses={play.evening.roses()}/>
+    <div class="onward">
+      <Bouquet roses={play.evening.roses()}/>
+      <div class="row">
+        next = if @missed.is_empty() { play.party.next() } else { none }
+        <button class.primary={next is none} on.click={await play.start_over()}>
+          "Play again"
+        </button>
+        if next is some(party) {
+          <button class="primary" on.click={play.visit(party)}>"Next party"</button>
+        }
+      </div>
+    </div>
   </section>
 }
 

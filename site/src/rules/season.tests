@@ -1,0 +1,37 @@
+import ./game { Game }
+
+fn win(edit season: Season, dinner_count: Int, rings_for_butler: Bool) {
+  season.start_over(:harvest, 5)
+  for dinner in 0..dinner_count {
+    season.current.shuffle(dinner)
+    season.current.serve()
+  }
+
+  if rings_for_butler { season.current.toggle_butler() }
+  season.current.line_up(Game(:harvest, 5).secret.couples)
+  season.dance()
+}
+
+test "a party's records are its fewest dinners, with help and without" {
+  var season = Season(Evening(:vicarage, 1))
+  win(edit season, 9, false)
+  win(edit season, 7, true)
+  win(edit season, 10, false)
+  season.dance()
+  expect season.wins.size == 3
+  expect season.fewest_dinners(:harvest) == 7
+    and season.fewest_dinners(:harvest, must_be_unaided: true) == 9
+  expect season.best_roses(:harvest) == 2 and season.best_roses(:vicarage) == 0
+}
+
+test "each party keeps the evening that was last begun there" (steps: List<(Party, Seed, Bool)>) {
+  var season = Season(Evening(:vicarage, 1)), seeds = Map<Party, Seed>()
+  seeds[:vicarage] = 1
+  for (party, seed, starts_over) in steps {
+    if starts_over { season.start_over(party, seed) } else { season.visit(party, seed) }
+    if starts_over or not seeds.has(party) { seeds[party] = seed }
+    expect season.current.party == party
+  }
+
+  for party in Party.all { expect season.evening_at(party)?.seed == seeds.get(party) }
+}

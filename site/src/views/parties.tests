@@ -1,0 +1,80 @@
+import test_tabs { BrowserTab, css, open_tab }
+import ../helpers {
+  company_of, dance, figure, mark_vicarage_couples, notebook_row, open_party, serve,
+  serve_two_dinners, swap,
+}
+
+with test_tabs
+
+fn go_to(tab: BrowserTab, title: Str) {
+  tab.click("Parties")
+  tab.click(css(".party", showing: title))
+}
+
+test "a party that's left half played is found as it was" {
+  tab = open_party()
+  serve(tab)
+  tab.click("Ada and Kit")
+  tab.click(figure("Ada"))
+  go_to(tab, "Regatta Week")
+  expect tab.texts(css(".heading dd")) == ["0", "7", "51,975"]
+  expect tab.count(css(".aunt")) == 4 and company_of(tab, "Tabitha") == "JKL"
+  expect tab.count(css(".guest[aria-pressed=true]")) == 0
+  go_to(tab, "Supper at the Vicarage")
+  expect tab.texts(css(".heading dd")) == ["1", "6", "5,472"]
+  expect notebook_row(tab, 0) == ".XXX......x."
+}
+
+test "a win is recorded, and leads to the next party" {
+  tab = open_party()
+  serve_two_dinners(tab)
+  mark_vicarage_couples(tab)
+  dance(tab)
+  tab.click("Next party")
+  expect tab.texts(css("h2")) == ["The Harvest Home Party 2 of 6"]
+  serve(tab)
+  tab.click("Parties")
+  expect tab.texts(css(".progress"))[..3]
+    == ["Par 6 · Best 2 · Unaided 2", "Par 6 · Under way", "Par 7"]
+  expect tab.count(css(".party .won")) == 3
+}
+
+test "a loss isn't recorded, and the party can be played again" {
+  tab = open_party()
+  serve(tab)
+  dance(tab)
+  expect not tab.is_visible("Next party")
+  tab.click("Play again")
+  expect tab.texts(css(".heading dd")) == ["0", "6", "13,860"]
+  tab.click("Parties")
+  expect tab.texts(css(".progress"))[0] == "Par 6"
+}
+
+test "starting over asks first, once a dinner has been served" {
+  tab = open_party()
+  serve(tab)
+  tab.click("Start over")
+  tab.click("Cancel")
+  expect tab.count(css(".diary li")) == 1
+  tab.click("Start over")
+  tab.click(css("dialog button", text: "Start over"))
+  expect tab.count(css(".diary li")) == 0
+}
+
+test "two tabs play one game between them" {
+  first = open_party()
+  second = open_tab("/")
+  second.click(figure("Dev"))
+  swap(first, "Ada", "Kit")
+  serve(first)
+  swap(second, "Basil", "Greta")
+  serve(second)
+  expect company_of(first, "Maud") == "CDGK" and first.count(css(".diary li")) == 2
+}
+
+test "a damaged save gives way to a new season" {
+  tab = open_party(:harvest)
+  tab.store(:local, "season", (tab.stored(:local, "season") else "").replace("[0,1,", "[1,1,"))
+  tab.reload()
+  expect tab.texts(css("h2")) == ["Supper at the Vicarage Party 1 of 6"]
+}
