@@ -8,6 +8,8 @@ pub data Point { x: F64, y: F64 }
 
 pub fn Point.plus(self, other: Point) -> Point { Point { x: @x + other.x, y: @y + other.y } }
 
+fn Point.distance_to(self, other: Point) -> F64 { (@x - other.x).hypot(@y - other.y) }
+
 // The room is a grid of equal bays, with one table in each.
 pub data Plan { bay_count: Int, columns: Int, bay_height: F64 }
 
@@ -62,4 +64,12 @@ pub fn dance_plan(is_narrow: Bool) -> Plan {
 
 pub fn Plan.place_on_floor(self, place: Chair) -> Spot {
   Spot { at: @bay(place / 2).plus(Point { x: if place % 2 == 0 { -42.0 } else { 42.0 }, y: 0.0 }) }
+}
+
+const reach = 60.0
+
+// The index of the spot that something dropped here would land on, if any is near.
+pub fn spot_under(spots: [Spot], point: Point) -> Size? {
+  nearest = try spots.min_by(spot => spot.at.distance_to(point))
+  if nearest.at.distance_to(point) <= reach { spots.find(nearest) } else { none }
 }

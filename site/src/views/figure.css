@@ -11,9 +11,12 @@
 }
 
 .guest:focus-visible .rim { stroke: #8fd3ff; stroke-width: 6; }
-.guest[aria-pressed="true"] .body { scale: 1.16; filter: drop-shadow(0 0 9px #ffd76a); }
-.guest[aria-pressed="true"] :is(.rim, .place-card) { fill: #ffd76a; }
+.guest:is([aria-pressed="true"], .target) .body { scale: 1.16; filter: drop-shadow(0 0 9px #ffd76a); }
+.guest:is([aria-pressed="true"], .target) :is(.rim, .place-card) { fill: #ffd76a; }
 .guest[aria-disabled="true"] { opacity: 1; cursor: default; }
+
+.guest.lifted { opacity: 0.4; }
+.ghost-figure { pointer-events: none; filter: drop-shadow(0 6px 6px #0008); }
 
 .waltzing { --blush: 0.85; }
 .waltzing .body { transform-origin: 0 90px; animation: waltz 1.8s ease-in-out infinite; }

@@ -1,13 +1,13 @@
 // A guest in the room, who can be picked to change places with another.
 import ../cast { look_of, name_of }
-import ../floor_plan { Spot }
+import ../floor_plan { Point, Spot }
 import ../play
 import ../rules/dance { partner_of }
 import ../rules/pairing { Guest }
 import ../rules/party { table_index }
 import ./portrait { Portrait }
 
-pub view Figure(guest: Guest, spot: Spot) {
+pub view Figure(guest: Guest, spot: Spot, ...g) {
   <g
     class="guest"
     class.waltzing={is_with_sweetheart(guest)}
@@ -21,6 +21,7 @@ pub view Figure(guest: Guest, spot: Spot) {
     on.click={play.pick(guest)}
     on.keydown.enter={play.pick(guest)}
     on.keydown.space.prevent={play.pick(guest)}
+    ...
   >
     <g class="body">
       <circle class="rim" r="37"/>
@@ -30,6 +31,14 @@ pub view Figure(guest: Guest, spot: Spot) {
         <text y="48">{name_of(guest)}</text>
       </g>
     </g>
+  </g>
+}
+
+// The copy of a guest that follows the pointer during a drag.
+pub view Ghost(guest: Guest, at: Point) {
+  <g class="ghost-figure" transform="translate({at.x} {at.y}) scale(1.1)" aria-hidden="true">
+    <circle class="rim" r="34"/>
+    <Portrait look={look_of(guest)}/>
   </g>
 }
 

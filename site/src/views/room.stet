@@ -1,10 +1,12 @@
 // The picture of the room, in which the guests are moved about.
-import ../floor_plan { dance_plan, dining_plan }
+import page
+import extra/sortable/dragging
+import ../floor_plan { Point, dance_plan, dining_plan, spot_under }
 import ../play
-import ../rules/pairing { guests }
+import ../rules/pairing { Guest, guests }
 import ./dance_floor { DanceFloor }
 import ./dining_table { DiningTable }
-import ./figure { Figure }
+import ./figure { Figure, Ghost }
 
 const narrow_screen = "(max-width: 40rem)"
 
@@ -29,18 +31,62 @@ live spots = match play.stage {
 }
 
 pub view Room() {
+  // The guest who is being dragged, and where to.
+  var carried: (Guest, Point)? = none
+
+  live target = if @carried is some((_, point)) { spot_under(@spots, point) } else { none }
+  live drag = dragging.drag<Guest>(
+    on.lift: carry(value),
+    on.follow: follow(),
+    on.drop: drop(),
+    on.cancel: @carried = none,
+  )
+
+  fn carry(guest: Guest) {
+    box = page.rect("#room") else return
+    scale = @plan.width() / box.width
+    @carried =
+      (guest, Point { x: (@drag.pointer.x - box.x) * scale, y: (@drag.pointer.y - box.y) * scale })
+    play.put_down()
+  }
+
+  fn follow() {
+    if @carried is some((guest, _)) { carry(guest) }
+  }
+
+  fn give_up() {
+    @drag.stop()
+    @carried = none
+  }
+
+  fn drop() {
+    if @carried is some((guest, _)) and @target is some(other) { play.swap(guest, other) }
+    @carried = none
+  }
+
   <div class="room" class.ballroom={play.stage != :dining}>
     <svg
       id="room"
       viewBox="0 0 {@plan.width()} {@plan.height()}"
       role="group"
+      on.keydown.escape={give_up()}
+      on.touchmove={if @drag.is_lifted { event.prevent_default() }}
       aria-label="The room"
     >
       match play.stage {
         :dining => <DiningTables/>
         :lining_up(line_up) | :danced(line_up) => <DanceFloor plan={@plan} line_up={line_up}/>
       }
-      for guest in guests { <Figure guest={guest} spot={@spots[guest]}/> }
+      for guest in guests {
+        <Figure
+          guest={guest}
+          spot={@spots[guest]}
+          class.lifted={@carried?.0 == guest}
+          class.target={@target == guest}
+          on.pointerdown={if not play.is_over { @drag.begin(guest, event.handle) }}
+        />
+      }
+      if @carried is some((guest, point)) { <Ghost guest={guest} at={point}/> }
     </svg>
   </div>
 }

@@ -1,4 +1,4 @@
-import test_tabs { css, open_tab }
+import test_tabs { css, open_blank_tab, open_tab, wait }
 import ../helpers { company_of, figure, swap }
 
 with test_tabs
@@ -37,4 +37,39 @@ test "a shuffle moves the guests, and forgets who was picked" {
   tab.click("Shuffle")
   expect company_of(tab, "Maud") != "ABCD" and company_of(tab, "Maud").size == 4
   expect tab.count(css(".guest[aria-pressed=true]")) == 0
+}
+
+test "a guest who is dragged onto another changes places with them" {
+  tab = open_tab("/")
+  tab.click(figure("Dev"))
+  tab.drag(figure("Ada"), figure("Kit"))
+  expect company_of(tab, "Maud") == "BCDK"
+  expect tab.count(css(".ghost-figure, .guest[aria-pressed=true]")) == 0
+}
+
+test "a drag that ends on nobody, or is given up, moves nobody" {
+  tab = open_tab("/")
+  tab.drag(figure("Ada"), css("h1"))
+  tab.hover(figure("Ada"))
+  tab.pointer_down()
+  tab.point_at(figure("Kit"), 30.0, 30.0)
+  expect tab.texts(css(".guest.target")) == ["Kit"] and tab.count(css(".ghost-figure")) == 1
+  tab.press("escape")
+  tab.pointer_up()
+  expect company_of(tab, "Maud") == "ABCD"
+  expect tab.count(css(".ghost-figure, .guest[aria-pressed=true]")) == 0
+}
+
+test "on a phone, guests are swapped by tapping, or dragged after a rest" {
+  tab = open_blank_tab()
+  tab.add_touch_screen()
+  tab.resize(390, 800)
+  tab.visit("/")
+  tab.tap(figure("Ada"))
+  tab.tap(figure("Edith"))
+  tab.finger_down(figure("Basil"), 20.0, 20.0)
+  wait(1s)
+  tab.finger_move(figure("Kit"), 20.0, 20.0)
+  tab.finger_up()
+  expect company_of(tab, "Maud") == "CDEK"
 }
