@@ -1,5 +1,7 @@
 import widgets/dialog
+import widgets/toasts
 import widgets/tooltips
+import ./invitation
 import ./play
 import ./views/controls { Controls }
 import ./views/diary { Diary }
@@ -9,6 +11,8 @@ import ./views/notebook { NotebookPanel }
 import ./views/outcome { Outcome }
 import ./views/review { Review }
 import ./views/room { Room }
+
+task open_invitation { await invitation.accept_from_address() }
 
 view Page() {
   <div class="page" on.keydown.escape={play.put_down()}>
@@ -25,6 +29,7 @@ view Page() {
       </div>
     </main>
     <dialog.ConfirmDialog/>
+    <toasts.ToastList/>
     <tooltips.Tooltips/>
   </div>
 }

@@ -1,18 +1,12 @@
 // Steps and questions that the page tests share.
-import json
 import test_tabs { BrowserTab, css, open_tab }
 import ./cast { name_of }
-import ./rules/evening { Evening }
 import ./rules/pairing { guests }
 import ./rules/party { Party }
-import ./rules/season { Season }
 
 // At the vicarage, seed 1 hides Ada with Greta, Clara with Hugo, and Edith with Leela.
 pub fn open_party(party: Party = :vicarage, seed: Int = 1) -> BrowserTab {
-  tab = open_tab("/")
-  tab.store(:local, "season", json.encode(Season(Evening(party, seed))))
-  tab.reload()
-  tab
+  open_tab("/?party={party.name}&invitation={seed}")
 }
 
 pub fn serve(tab: BrowserTab) { tab.click(css("button", showing: "Serve dinner")) }

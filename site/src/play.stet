@@ -110,18 +110,26 @@ pub fn visit(destination: Party) {
 
 pub fn start_over() {
   here = @party
-  if await may_abandon(here) {
+  if await may_abandon(here, "Start this party over?", "Start over") {
     luck = new_seed()
     change_season(season => season.start_over(here, luck))
   }
 }
 
-fn may_abandon(place: Party) -> Bool {
+pub fn accept_invitation(place: Party, invitation: Seed) {
+  if @season.evening_at(place)?.seed == invitation {
+    visit(place)
+  } else if await may_abandon(place, "Accept the invitation to {place.title}?", "Accept") {
+    change_season(season => season.start_over(place, invitation))
+  }
+}
+
+fn may_abandon(place: Party, question: Str, answer: Str) -> Bool {
   if @season.evening_at(place)?.is_under_way() != true { return true }
   await dialog.confirm(
-    "Start {place.title} over?",
+    question,
     detail: "The couples will be different, and your dinners and marks there will be lost.",
-    accept: "Start over",
+    accept: answer,
     is_destructive: true,
   )
 }

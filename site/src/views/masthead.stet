@@ -1,5 +1,6 @@
 // The page's title, and the buttons that aren't about the dinner in hand.
 import icons { Icon }
+import ../invitation
 import ../play
 import ./parties { PartiesDialog }
 
@@ -12,6 +13,7 @@ pub view Masthead() {
     <Tool label="Start over" on.click={await play.start_over()}>
       <Icon name={icons.rotate_ccw}/>
     </Tool>
+    <Tool label="Share" on.click={await invitation.copy_link()}><Icon name={icons.mail}/></Tool>
   </header>
   if @is_choosing { <PartiesDialog on.close={@is_choosing = false}/> }
 }

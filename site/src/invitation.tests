@@ -1,0 +1,37 @@
+import test_tabs { css, open_tab }
+import ./helpers { open_party, serve }
+
+with test_tabs
+
+test "a copied link gives a friend the same couples" {
+  tab = open_tab("/")
+  serve(tab)
+  tab.click("Share")
+  link = tab.copied() else panic("nothing was copied")
+  friend = open_tab("/?{link.cut('?').1 else ""}", browser: "friend")
+  serve(friend)
+  expect friend.stored(:local, "season") == tab.stored(:local, "season")
+  expect friend.address() == "/"
+}
+
+test "an invitation asks before it replaces a game, and resumes one that it began" {
+  tab = open_party()
+  serve(tab)
+  tab.visit("/?party=vicarage&invitation=1")
+  expect tab.count(css("dialog")) == 0 and tab.count(css(".diary li")) == 1
+  tab.visit("/?party=vicarage&invitation=2")
+  tab.click("Cancel")
+  expect tab.count(css(".diary li")) == 1
+  tab.visit("/?party=vicarage&invitation=2")
+  tab.click("Accept")
+  expect tab.count(css(".diary li")) == 0
+}
+
+test "a broken invitation is explained, and changes nothing" {
+  tab = open_party(:harvest)
+  for query in ["party=wake&invitation=1", "party=hunt&invitation=-1", "invitation=x"] {
+    tab.visit("/?{query}")
+    expect tab.is_visible("That invitation is smudged. Ask your friend for the link again.")
+    expect tab.texts(css("h2")) == ["The Harvest Home Party 2 of 6"]
+  }
+}
