@@ -57,3 +57,14 @@ test "Odile gives no number, in the room or in the diary" {
   expect tab.texts(css(".bubble .report")) == ["1 couple", "Even", "1 couple"]
   expect tab.texts(css(".coy .said")) == ["Even", "Odd"]
 }
+
+test "the steps show until the first dinner, and can be looked up afterward" {
+  tab = open_party()
+  expect tab.is_visible("Hear the aunts")
+  serve(tab)
+  expect not tab.is_visible("Hear the aunts")
+  tab.click("How to play")
+  expect tab.is_visible("Hear the aunts")
+  tab.press("escape")
+  expect not tab.is_visible("Hear the aunts")
+}

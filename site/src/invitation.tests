@@ -18,13 +18,13 @@ test "an invitation asks before it replaces a game, and resumes one that it bega
   tab = open_party()
   serve(tab)
   tab.visit("/?party=vicarage&invitation=1")
-  expect tab.count(css("dialog")) == 0 and tab.count(css(".diary li")) == 1
+  expect tab.count(css("dialog")) == 0 and tab.count(css(".diary .ordinal")) == 1
   tab.visit("/?party=vicarage&invitation=2")
   tab.click("Cancel")
-  expect tab.count(css(".diary li")) == 1
+  expect tab.count(css(".diary .ordinal")) == 1
   tab.visit("/?party=vicarage&invitation=2")
   tab.click("Accept")
-  expect tab.count(css(".diary li")) == 0
+  expect tab.count(css(".diary .ordinal")) == 0
 }
 
 test "a broken invitation is explained, and changes nothing" {

@@ -1,4 +1,3 @@
-.diary > p { margin: 0; }
 ol { display: grid; gap: 0.4rem; margin: 0; padding: 0; list-style: none; }
 li { display: grid; grid-template-columns: 1.5rem 1fr; align-items: center; }
 .ordinal { color: var(--gold); font-size: 1.2rem; }

@@ -6,16 +6,12 @@ import ../rules/dinner { Dinner, Report }
 import ../rules/pairing { Guest }
 import ../rules/party { Aunt }
 import ../words { report_label }
+import ./help { Steps }
 import ./portrait { Cameo }
 
 pub view Diary() {
   <section class="diary" aria-label="Diary">
-    <h3>"Diary"</h3>
-    if play.game.dinners.is_empty() {
-      <p class="muted">
-        "Each dinner will be written down here, with who sat where and what the aunts said."
-      </p>
-    }
+    if play.game.dinners.is_empty() { <Steps/> } else { <h3>"Diary"</h3> }
     <ol aria-live="polite">
       for at, dinner in reverse play.game.dinners key at {
         <li><b class="ordinal">"{at + 1}"</b><DinnerTables dinner={dinner}/></li>

@@ -2,10 +2,12 @@
 import icons { Icon }
 import ../invitation
 import ../play
+import ./help { HelpDialog }
 import ./parties { PartiesDialog }
 
 pub view Masthead() {
   var is_choosing = false
+  var is_reading_help = false
 
   <header class="masthead">
     <h1>"The Aunts Count Blushes"</h1>
@@ -14,7 +16,11 @@ pub view Masthead() {
       <Icon name={icons.rotate_ccw}/>
     </Tool>
     <Tool label="Share" on.click={await invitation.copy_link()}><Icon name={icons.mail}/></Tool>
+    <Tool label="How to play" on.click={@is_reading_help = true}>
+      <Icon name={icons.circle_question_mark}/>
+    </Tool>
   </header>
+  if @is_reading_help { <HelpDialog on.close={@is_reading_help = false}/> }
   if @is_choosing { <PartiesDialog on.close={@is_choosing = false}/> }
 }
 

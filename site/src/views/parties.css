@@ -1,6 +1,3 @@
-.parties { width: 56rem; max-width: calc(100vw - 1.5rem); background: var(--paper); }
-header { display: flex; align-items: center; justify-content: space-between; margin-bottom: 0.75rem; }
-h2 { margin: 0; font-size: 1.5rem; }
 ol { display: grid; grid-template-columns: repeat(auto-fill, minmax(14rem, 1fr)); gap: 0.75rem; margin: 0; padding: 0; list-style: none; }
 li { display: grid; margin: 0; }
 

@@ -1,21 +1,14 @@
 // The season's parties, to choose among.
-import icons { Icon }
-import widgets/dialog
 import ../cast { look_of_aunt }
 import ../play
 import ../rules/party { Party }
 import ../words { introduction }
+import ./modal { Modal }
 import ./outcome { Bouquet }
 import ./portrait { Cameo }
 
 pub view PartiesDialog(on.close) {
-  <dialog.Dialog class="parties" aria-label="The season" on.close={on.close()}>
-    <header>
-      <h2>"The season"</h2>
-      <button class="ghost icon" aria-label="Close" on.click={on.close()}>
-        <Icon name={icons.x}/>
-      </button>
-    </header>
+  <Modal title="The season" on.close={on.close()}>
     <ol>
       for party in Party.all {
         <li>
@@ -29,7 +22,7 @@ pub view PartiesDialog(on.close) {
         </li>
       }
     </ol>
-  </dialog.Dialog>
+  </Modal>
 }
 
 view Card(party: Party, ...button) {

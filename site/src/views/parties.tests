@@ -55,10 +55,10 @@ test "starting over asks first, once a dinner has been served" {
   serve(tab)
   tab.click("Start over")
   tab.click("Cancel")
-  expect tab.count(css(".diary li")) == 1
+  expect tab.count(css(".diary .ordinal")) == 1
   tab.click("Start over")
   tab.click(css("dialog button", text: "Start over"))
-  expect tab.count(css(".diary li")) == 0
+  expect tab.count(css(".diary .ordinal")) == 0
 }
 
 test "two tabs play one game between them" {
@@ -69,7 +69,7 @@ test "two tabs play one game between them" {
   serve(first)
   swap(second, "Basil", "Greta")
   serve(second)
-  expect company_of(first, "Maud") == "CDGK" and first.count(css(".diary li")) == 2
+  expect company_of(first, "Maud") == "CDGK" and first.count(css(".diary .ordinal")) == 2
 }
 
 test "a damaged save gives way to a new season" {

@@ -52,7 +52,7 @@ view Assessment(number: Int, dinner: Dinner, verdict: Verdict) {
     </header>
     <DinnerTables dinner={dinner}/>
     if before > 1 {
-      <Piles split={verdict.split} heard={dinner.reports}/>
+      <Piles split={verdict.split} heard={copy dinner.reports}/>
       <p class="luck">"{forecast(verdict.split)} The red one is what the aunts did say."</p>
     }
     if verdict.can_be_bettered() {

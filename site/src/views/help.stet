@@ -1,0 +1,50 @@
+// How to play, in brief and in full.
+import ../rules/dance { grace }
+import ./modal { Modal }
+
+pub view Steps() {
+  <ol class="steps">
+    <li>
+      <b>"Seat the guests"</b>
+      "Pick two to swap them, or drag one onto another. Anyone may be in love with anyone."
+    </li>
+    <li>
+      <b>"Hear the aunts"</b>
+      "After dinner, each says how many couples sat at her table. She never says who."
+    </li>
+    <li>
+      <b>"Call the dance"</b>
+      "Put every couple side by side. There’s one dance, and the fewer dinners before it, the better."
+    </li>
+  </ol>
+}
+
+pub view HelpDialog(on.close) {
+  <Modal title="How to play" on.close={on.close()}>
+    <Steps/>
+    <dl class="details">
+      <dt>"The couples"</dt>
+      <dd>
+        "Nobody has more than one sweetheart, love is always returned, and hearts don’t change during a party. A couple is only counted if both are at the same table. Which chairs they’re in doesn’t matter."
+      </dd>
+      <dt>"Aunt Odile"</dt>
+      <dd>
+        "She comes to the last three parties, and only says whether her number was odd. “Even” may mean two couples, or none."
+      </dd>
+      <dt>"The notebook"</dt>
+      <dd>
+        "Press a square once for a cross, and again for a heart. The diagonal is for guests with no sweetheart. A table with no couples is crossed out for you, and the diary warns you of a report that your marks contradict."
+      </dd>
+      <dt>"The threads"</dt>
+      <dd>"A thread across a table joins two guests whom your notebook hasn’t crossed out."</dd>
+      <dt>"The dance"</dt>
+      <dd>
+        "The unattached can dance with one another in any way. Finish within par for three roses, or within {grace} more dinners for two. The butler costs no roses, but there’s a separate record for managing without him."
+      </dd>
+      <dt>"A good dinner"</dt>
+      <dd>
+        "The best seating is one where you can’t guess what the aunts will say. The review scores each dinner on that, and not on its luck."
+      </dd>
+    </dl>
+  </Modal>
+}

@@ -1,0 +1,15 @@
+// A dialog with a title and a button that closes it.
+import icons { Icon }
+import widgets/dialog
+
+pub view Modal(title: Literal, children: view(), on.close) {
+  <dialog.Dialog class="modal" aria-label={title} on.close={on.close()}>
+    <header>
+      <h2>{title}</h2>
+      <button class="ghost icon" aria-label="Close" on.click={on.close()}>
+        <Icon name={icons.x}/>
+      </button>
+    </header>
+    children()
+  </dialog.Dialog>
+}
