@@ -2,7 +2,7 @@
 import ./cast { name_of }
 import ./rules/dinner { Report }
 import ./rules/pairing { Couple }
-import ./rules/party { Party }
+import ./rules/party { Aunt, Party }
 
 pub table report_label(report: Report) -> Text {
   :exactly(0)       => "No couples"
@@ -11,12 +11,21 @@ pub table report_label(report: Report) -> Text {
   :even             => "Even"
 }
 
-pub table remark(report: Report) -> Str {
-  :exactly(0) => "Not one blush."
-  :exactly(1) => "I shan’t say who."
-  :exactly(_) => "Perfectly scarlet!"
-  :odd        => "That’s all, darling."
-  :even       => "Zero is even, dear."
+// A remark is only decoration, and never hints at more than the report says.
+pub table remark(aunt: Aunt, report: Report) -> Str {
+  _         | :odd        => "That’s all, darling."
+  _         | :even       => "Which may be none."
+  :maud     | :exactly(0) => "Not one blush."
+  :maud     | :exactly(1) => "I shan’t say who."
+  :maud     | _           => "Perfectly scarlet!"
+  :prudence | :exactly(0) => "Quite proper."
+  :prudence | :exactly(1) => "Over the soup, too."
+  :prudence | _           => "My smelling salts!"
+  :winifred | :exactly(0) => "Oh, what a pity."
+  :winifred | :exactly(1) => "Bless their hearts."
+  :winifred | _           => "I must buy a hat!"
+  _         | :exactly(0) => "Cold as the fish."
+  _         | _           => "I miss nothing."
 }
 
 pub table introduction(party: Party) -> Str {

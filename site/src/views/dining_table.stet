@@ -54,7 +54,7 @@ view Chaperone(aunt: Aunt, report: Report?) {
     <g transform="scale(1.12)"><Portrait look={look_of_aunt(aunt)}/></g>
     <text class="name" x="54" y="-26">"Aunt {aunt.label}"</text>
     if report is some(said) {
-      <Bubble report={said}/>
+      <Bubble aunt={aunt} report={said}/>
     } else {
       <text class="habit" x="54" y="0">
         if aunt.is_coy { "says odd or even" } else { "counts the couples" }
@@ -63,10 +63,10 @@ view Chaperone(aunt: Aunt, report: Report?) {
   </g>
 }
 
-view Bubble(report: Report) {
+view Bubble(aunt: Aunt, report: Report) {
   <g class="bubble" class.blushing={not report.allows(0)}>
     <path d="M62-17h162a10 10 0 0 1 10 10v39a10 10 0 0 1-10 10H62a10 10 0 0 1-10-10V16L38 9 52 2V-7a10 10 0 0 1 10-10z"/>
     <text class="report" x="143" y="10">{report_label(report)}</text>
-    <text class="remark" x="143" y="32">{remark(report)}</text>
+    <text class="remark" x="143" y="32">{remark(aunt, report)}</text>
   </g>
 }
