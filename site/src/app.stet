@@ -23,10 +23,10 @@ view Page() {
         <Room/>
         if play.stage is :danced(line_up) { <Outcome line_up={line_up}/> } else { <Controls/> }
       </div>
-      <div class="aside"><NotebookPanel/></div>
       <div class="record">
         if play.is_over { <Review/> } else { <Diary/> }
       </div>
+      <div class="aside"><NotebookPanel/></div>
     </main>
     <dialog.ConfirmDialog/>
     <toasts.ToastList/>

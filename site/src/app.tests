@@ -1,5 +1,6 @@
-import test_tabs { css }
-import ./helpers { open_party, serve, serve_two_dinners, swap }
+import test_tabs { css, wait }
+import ./helpers { dance, open_party, serve, serve_two_dinners, swap }
+import ./rules/party { Party }
 
 with test_tabs
 
@@ -40,7 +41,7 @@ test "a report only stays over a table while its guests are the same" {
 test "the same dinner can't be served twice, even with the chairs changed round" {
   tab = open_party()
   tab.double_click("Serve dinner 1")
-  expect tab.count(css(".diary li")) == 1
+  expect tab.count(css(".diary .ordinal")) == 1
   swap(tab, "Ada", "Basil")
   expect tab.is_disabled("Serve dinner 2")
   swap(tab, "Ada", "Edith")
@@ -67,4 +68,16 @@ test "the steps show until the first dinner, and can be looked up afterward" {
   expect tab.is_visible("Hear the aunts")
   tab.press("escape")
   expect not tab.is_visible("Hear the aunts")
+}
+
+test "every party fits a small phone, at dinner and in the review" {
+  set_time_limit(120s)
+  party = each(Party.all)
+  tab = open_party(party)
+  tab.resize(340, 700)
+  serve(tab)
+  expect not tab.overflows_horizontally(css("html"))
+  dance(tab)
+  wait(1s)
+  expect tab.count(css(".score")) == 1 and not tab.overflows_horizontally(css("html"))
 }

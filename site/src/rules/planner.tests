@@ -32,8 +32,9 @@ fn with_places_traded(original: Pairing, pair: pairing.Couple) -> Pairing {
   Pairing.of(couples.sorted_by(couple => couple.first)) else panic("a trade repeats nobody")
 }
 
-test "every party can be solved within its par" (party: Party) {
+test "every party can be solved within its par" {
   set_time_limit(120s)
+  party = each(Party.all)
   var game = Game(party, 1), left = game.possibilities()
   while left.size > 1 and game.dinners.size < party.par {
     game.serve(propose(left, game.tables))

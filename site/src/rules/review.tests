@@ -1,7 +1,8 @@
 import random
 import ./party { Party }
 
-test "every first seating splits the pairings alike" (party: Party) {
+test "every first seating splits the pairings alike" {
+  party = each(Party.all)
   var rng = random.new(1)
   pairings = all_pairings(2)
   expect Split.of(pairings, party.tables(), Seating.shuffled(edit rng)).piles

@@ -4,7 +4,7 @@ import ../cast { name_of }
 import ../play
 
 pub view Controls() {
-  <div class="controls">
+  <div class="controls" tabindex="-1">
     <p class="prompt" role="status">{prompt()}</p>
     <div class="row">
       if play.stage == :dining { <DinnerButtons/> } else { <DanceButtons/> }

@@ -38,3 +38,17 @@ li { display: grid; grid-template-columns: 1.5rem 1fr; align-items: center; }
 .agreement :global(svg) { display: inline; width: 1em; height: 1em; vertical-align: -0.15em; stroke-width: 3; }
 .entry[data-agreement="contradicted"] { border-color: var(--gold); background: light-dark(#ffeab0, #463612); }
 .entry[data-agreement="contradicted"] .agreement { color: var(--foreground); }
+
+/* A phone keeps each dinner to one row, with initials in place of names. */
+@media (max-width: 40rem) {
+  li { grid-template-columns: 1.1rem minmax(0, 1fr); }
+  .ordinal { font-size: 1rem; }
+  .tables { flex-wrap: nowrap; gap: 0.2rem; }
+  .entry { min-width: 0; padding-inline: 0.1rem; }
+  .entry p { font-size: 0.75rem; }
+  .teller { display: none; }
+  .diner { flex: 1 1 0; min-width: 0; }
+  .diner :global(.cameo) { width: min(1.75rem, 92%); height: auto; }
+  .name { font-size: 0; }
+  .name::first-letter { font-size: 0.8rem; }
+}

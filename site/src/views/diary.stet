@@ -43,7 +43,7 @@ view Entry(aunt: Aunt, company: List<Guest>, report: Report) {
     style.flex-grow={company.size}
   >
     <p>
-      <span class="muted">"{aunt.label}: "</span>
+      <span class="muted teller">"{aunt.label}: "</span>
       <b class="said">{report_label(report)}</b> match @agreement {
         :explained => <span
           class="agreement"
@@ -79,7 +79,7 @@ pub view Company(company: List<Guest>) {
         )}
       >
         <Cameo look={look_of(guest)}/>
-        {name_of(guest)}
+        <span class="name">{name_of(guest)}</span>
       </span>
     }
   </div>

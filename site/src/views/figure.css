@@ -25,3 +25,7 @@
   25% { rotate: 7deg; }
   75% { rotate: -7deg; }
 }
+
+@media (max-width: 40rem) {
+  .guest text { font-size: 21px; }
+}

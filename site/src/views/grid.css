@@ -12,13 +12,14 @@
 .squares tbody td:nth-child(4n + 1) { border-right-color: var(--heavy-rule); }
 .squares tbody tr:nth-child(4n) td { border-bottom-color: var(--heavy-rule); }
 
+.squares td:has(.diagonal) { --tint: #3fae82; background: color-mix(in srgb, var(--leaf) 14%, transparent); }
+
 .square { display: block; width: 100%; min-height: 0; padding: 0; border-radius: 0; cursor: pointer; touch-action: manipulation; }
-.square[data-mark="blank"] { background-color: color-mix(in srgb, #f0567f var(--likelihood), transparent); }
+.square[data-mark="blank"] { background-color: color-mix(in srgb, var(--tint, #f0567f) var(--likelihood), transparent); }
 .square text { fill: var(--foreground); font-size: 13px; text-anchor: middle; }
 .square[aria-disabled="true"] { opacity: 1; cursor: default; }
 .square:hover, .square:focus-visible { outline: 2px solid var(--gold); outline-offset: -2px; }
 .square svg { display: block; width: 100%; height: auto; }
-.square.diagonal { background-image: linear-gradient(45deg, transparent 48%, var(--heavy-rule) 0 52%, transparent 0); }
 
 .cross, .ring { fill: none; stroke: var(--pencil); stroke-width: 2.2; stroke-linecap: round; }
 .heart { fill: color-mix(in srgb, var(--rose) 35%, transparent); stroke: var(--rose); stroke-width: 1.6; }

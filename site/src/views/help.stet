@@ -33,7 +33,7 @@ pub view HelpDialog(on.close) {
       </dd>
       <dt>"The notebook"</dt>
       <dd>
-        "Press a square once for a cross, and again for a heart. The diagonal is for guests with no sweetheart. A table with no couples is crossed out for you, and the diary warns you of a report that your marks contradict."
+        "Press a square once for a cross, and again for a heart. The green diagonal is for guests with no sweetheart. A table with no couples is crossed out for you, and the diary warns you of a report that your marks contradict."
       </dd>
       <dt>"The threads"</dt>
       <dd>"A thread across a table joins two guests whom your notebook hasn’t crossed out."</dd>

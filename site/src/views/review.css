@@ -39,3 +39,11 @@ details .piles { margin-block: 0.4rem; }
 
 .suggestion { display: flex; flex-wrap: wrap; gap: 0.4rem; margin-top: 0.4rem; font-size: 0.85rem; text-align: center; }
 .suggestion > div { flex: 1; padding: 0.25rem 0.4rem; border: 1px dashed var(--heavy-rule); border-radius: 0.5rem; }
+
+@media (max-width: 40rem) {
+  header { display: grid; grid-template-columns: auto 1fr auto; }
+  .grade { grid-area: 2 / 1 / 3 / 3; margin: 0; }
+  .score { grid-area: 1 / 3 / 3; }
+  .suggestion { flex-wrap: nowrap; gap: 0.2rem; }
+  .suggestion > div { min-width: 0; padding-inline: 0.1rem; }
+}

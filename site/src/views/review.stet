@@ -81,7 +81,7 @@ view Piles(split: Split, heard: List<Report>?) {
         style.flex-grow={size}
         data-tip="{reports.map(report_label).join(" · ")}: {size.with_noun("pairing", "pairings")}"
       >
-        if size * 14 >= split.total() { {size.with_commas()} }
+        if size * 10 >= split.total() { {size.with_commas()} }
       </span>
     }
   </div>
@@ -90,7 +90,9 @@ view Piles(split: Split, heard: List<Report>?) {
 view Suggestion(seating: Seating) {
   <div class="suggestion">
     for at, table in play.tables key at {
-      <div><span>{table.aunt.label}</span><Company company={seating.guests_in(table.circle)}/></div>
+      <div style.flex-grow={table.circle.size}>
+        <span>{table.aunt.label}</span><Company company={seating.guests_in(table.circle)}/>
+      </div>
     }
   </div>
 }
