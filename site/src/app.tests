@@ -81,3 +81,12 @@ test "every party fits a small phone, at dinner and in the review" {
   wait(1s)
   expect tab.count(css(".score")) == 1 and not tab.overflows_horizontally(css("html"))
 }
+
+test "the page survives a visitor who presses things at random" {
+  set_time_limit(120s)
+  tab = open_party(:harvest)
+  serve(tab)
+  if each(false, true) { tab.click("To the dance") }
+  tab.run_random_steps(60)
+  expect tab.count(css(".guest")) == 12
+}

@@ -7,6 +7,8 @@ pub fn are_partners(line_up: Seating, pair: Couple) -> Bool {
 }
 
 pub fn partner_of(line_up: Seating, guest: Guest) -> Guest {
+  claim result != guest and are_partners(line_up, Couple.of(guest, result))
+
   place = line_up.chairs[guest]
   line_up.guest_in(if place % 2 == 0 { place + 1 } else { place - 1 })
 }

@@ -30,6 +30,8 @@ pub fn have_dined_coldly(game: Game, pair: Couple) -> Bool {
 }
 
 pub fn plain_fact(game: Game, one: Guest, other: Guest) -> Fact {
+  claim if one != other { result.is_true_of(game.secret, one, other) }
+
   is_ruled_out = if one == other {
     game.party.couple_count == max_couples
   } else {

@@ -11,6 +11,7 @@ pub type Game {
   pub readonly secret: Pairing,
   pub readonly dinners: List<Dinner>,
 }
+  claim @tables == @party.tables()
   claim @secret.couples.size == @party.couple_count
   // The aunts are never wrong.
   claim every dinner in @dinners { dinner.is_true_of(@tables, @secret) }

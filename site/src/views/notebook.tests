@@ -55,6 +55,18 @@ test "threads on the tables join the guests who might be couples" {
   expect tab.count(css(".thread")) == 6
   draw_heart(tab, "Ada and Greta")
   expect tab.count(css(".thread")) == 4 and tab.count(css(".thread.tied")) == 1
+
+  // The thread runs from Ada's plate, which is the first at her table, to Dev's old one.
+  for (end, plate) in [("1", 1), ("2", 4)] {
+    for axis in ["x", "y"] {
+      drawn = tab.attribute(css(".thread.tied line"), "{axis}{end}")
+      expect drawn is not none
+      expect drawn == tab.attribute(
+        css(".cloth ~ .thread.tied ~ circle:nth-last-child({5 - plate})"),
+        "c{axis}",
+      )
+    }
+  }
 }
 
 test "the arrow keys move among the squares, and stop at the edge" {

@@ -73,3 +73,16 @@ test "on a phone, guests are swapped by tapping, or dragged after a rest" {
   tab.finger_up()
   expect company_of(tab, "Maud") == "CDEK"
 }
+
+test "a guest is drawn at the table that they've been moved to" {
+  tab = open_tab("/")
+  swap(tab, "Ada", "Hugo")
+  swap(tab, "Ada", "Kit")
+
+  // After a reload nobody is still on the way.
+  tab.reload()
+  room = tab.bounding_box(css("#room"))
+  for (name, third) in [("Hugo", 0.0), ("Kit", 1.0), ("Ada", 2.0)] {
+    expect ((tab.bounding_box(figure(name)).x - room.x) / room.width * 3.0).floor() == third
+  }
+}
