@@ -7,7 +7,8 @@
   --font-sans: var(--font-heading);
   --font-size: 17px;
   --paper: light-dark(#f7efe0, #1d1719);
-  --secondary: light-dark(#f1e5ce, #403436);
+  --secondary: light-dark(#eee1c8, #403436);
+  --input: light-dark(#7d7060, #9a8d88);
   --sheet: light-dark(#fffbf2, #292123);
   --rule: light-dark(#dfd0b4, #4a3d3d);
   --heavy-rule: light-dark(#b9a37a, #7d6a64);

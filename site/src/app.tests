@@ -1,5 +1,5 @@
 import test_tabs { css, wait }
-import ./helpers { dance, open_party, serve, serve_two_dinners, swap }
+import ./helpers { dance, figure, open_party, serve, serve_two_dinners, swap }
 import ./rules/party { Party }
 
 with test_tabs
@@ -89,4 +89,12 @@ test "the page survives a visitor who presses things at random" {
   if each(false, true) { tab.click("To the dance") }
   tab.run_random_steps(60)
   expect tab.count(css(".guest")) == 12
+}
+
+test "a guest who is picked is lit up in the diary and the notebook" {
+  tab = open_party()
+  serve_two_dinners(tab)
+  tab.click(figure("Kit"))
+  expect tab.texts(css(".diner.picked")) == ["Kit", "Kit"]
+  expect tab.texts(css("tr.picked th")) == ["Kit"]
 }

@@ -66,6 +66,14 @@ pub fn deduced_fact(count: Int, total: Int) -> Fact {
   if count == 0 { :ruled_out } else if count == total { :certain } else { :open }
 }
 
+// The odds of something that's still open. They're never rounded to 0 or to 100, which would look
+// settled.
+pub fn open_percent(count: Int, total: Int) -> Int {
+  ((100 * count + total / 2) / total).clamp(1, 99)
+}
+
+expect [1, 44, 45, 999].map(count => open_percent(count, 1000)) == [1, 4, 5, 99]
+
 pub proof fn the_butler_is_never_wrong(game: Game, one: Guest, other: Guest) {
   spec possibilities = game.possibilities()
   claim deduced_fact(tally(possibilities, one)[other], possibilities.size)

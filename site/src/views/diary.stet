@@ -44,40 +44,27 @@ view Entry(aunt: Aunt, company: List<Guest>, report: Report) {
   >
     <p>
       <span class="muted teller">"{aunt.label}: "</span>
-      <b class="said">{report_label(report)}</b> match @agreement {
-        :explained => <span
-          class="agreement"
-          role="img"
-          aria-label="Your hearts explain this"
-          data-tip="Your hearts explain this"
-        >
-          <Icon name={icons.check}/>
-        </span>
-        :contradicted => <span
-          class="agreement"
-          role="img"
-          aria-label="Your marks contradict this"
-          data-tip="Your marks contradict this"
-        >
-          <Icon name={icons.triangle_alert}/>
-        </span>
-        :undecided => {}
+      <b class="said">{report_label(report)}</b>
+      if @agreement == :explained {
+        <Sign label="Your hearts explain this"><Icon name={icons.check}/></Sign>
+      }
+      if @agreement == :contradicted {
+        <Sign label="Your marks contradict this"><Icon name={icons.triangle_alert}/></Sign>
       }
     </p>
     <Company company={company}/>
   </div>
 }
 
+view Sign(label: Literal, children: view()) {
+  <span class="agreement" role="img" aria-label={label} data-tip={label}>children()</span>
+}
+
 pub view Company(company: List<Guest>) {
   <div class="company">
     for guest in company {
-      <span
-        class="diner"
-        class.picked={play.picked == guest}
-        class.loved={company.any(
-          other => other != guest and play.sheet.mark(guest, other).is_heart
-        )}
-      >
+      is_loved = company.any(other => other != guest and play.sheet.mark(guest, other).is_heart)
+      <span class="diner" class.picked={play.picked == guest} class.loved={is_loved}>
         <Cameo look={look_of(guest)}/>
         <span class="name">{name_of(guest)}</span>
       </span>

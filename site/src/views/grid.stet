@@ -1,6 +1,7 @@
 // The notebook's grid, with a square for each two guests. The arrow keys move among the squares.
 import ../cast { look_of, name_of }
 import ../play
+import ../rules/facts { open_percent }
 import ../rules/pairing { Guest, guests }
 import ../rules/sheet { Mark }
 import ./portrait { Cameo }
@@ -103,12 +104,8 @@ fn question(row: Guest, column: Guest) -> Text {
   if row == column { "{name_of(row)} unattached" } else { "{name_of(row)} and {name_of(column)}" }
 }
 
-// The butler's odds for a square that's still open. They're never rounded to 0 or to 100, which
-// would look settled.
 fn percent_likely(row: Guest, column: Guest) -> Int? {
-  count = (try play.tallies)[row][column]
-  total = play.possibilities.size
-  ((100 * count + total / 2) / total).clamp(1, 99)
+  open_percent((try play.tallies)[row][column], play.possibilities.size)
 }
 
 fn answer(row: Guest, column: Guest) -> Text {

@@ -44,6 +44,9 @@ test "a wrong line-up shows who was parted, and can't be mended afterward" {
   expect tab.count(css(".spotlight text", text: "Wrong partner")) == 2
   expect tab.texts(css(".guest.waltzing")) == ["Edith", "Leela"]
   expect notebook_row(tab, 0) == "XXXXXXHXXXXX"
+
+  // Ada dances first in the first pool of light, and Greta first in the second.
+  expect tab.count(css(`.longing[d^="M108 105Q"][d$=" 408 105"]`)) == 1
 }
 
 test "a third dinner settles it, and the butler lines the couples up" {
@@ -86,4 +89,19 @@ test "a double click on the way to the dance doesn't start it" {
   serve(tab)
   tab.double_click("To the dance")
   expect tab.is_visible("Strike up the band")
+}
+
+test "a host who goes over par gets fewer roses" {
+  set_time_limit(120s)
+  tab = open_party()
+  serve_two_dinners(tab)
+  for _ in 0..5 {
+    tab.click("Shuffle")
+    serve(tab)
+  }
+
+  mark_vicarage_couples(tab)
+  dance(tab)
+  expect tab.texts(css(".outcome p"))[0] == "It took 7 dinners, 1 over par, without the butler."
+  expect tab.count(css(".outcome .won")) == 2
 }

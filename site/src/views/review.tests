@@ -25,6 +25,8 @@ test "a dinner is scored by its piles" {
   third = ".assessment:nth-child(3)"
   expect tab.texts(css("{third} > .piles span")) == ["6", "2", "2"]
   expect tab.texts(css("{third} .heard")) == ["6"]
+  bar = tab.bounding_box(css("{third} > .piles"))
+  expect (tab.bounding_box(css("{third} .heard")).width / bar.width).to_fixed(1) == "0.6"
   expect tab.texts(css("{third} .luck"))
     == ["3 piles, which would leave 4.4 on average. The red one is what the aunts did say."]
 
