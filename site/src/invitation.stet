@@ -7,6 +7,7 @@ import ./rules/evening { Seed }
 import ./rules/party { Party }
 
 pub fn copy_link() {
+  play.save()
   link = "{window.origin}/?party={play.party.name}&invitation={play.evening.seed}"
   if await Clipboard.write(link) {
     toasts.show("Link copied. Whoever opens it gets the same secret couples.", kind: :success)

@@ -35,3 +35,12 @@ test "a broken invitation is explained, and changes nothing" {
     expect tab.texts(css("h2")) == ["The Harvest Home Party 2 of 6"]
   }
 }
+
+test "a party that's shared before anything is played is still the same after a reload" {
+  tab = open_tab("/")
+  tab.click("Share")
+  link = tab.copied()
+  tab.reload()
+  tab.click("Share")
+  expect link is not none and tab.copied() == link
+}

@@ -63,6 +63,9 @@ fn change(make_change: pure fn(edit Evening)) {
   change_season(season => make_change(edit season.current))
 }
 
+// A first visit's party isn't saved until something happens, so a reload would draw new couples.
+pub fn save() { @saved.set(@season) }
+
 pub fn pick(guest: Guest) {
   if @is_over { return }
   if @picked is some(other) { swap(other, guest) } else { @picked = guest }
