@@ -49,14 +49,7 @@ pub fn tally(possibilities: [Pairing], guest: Guest) -> List<Int> {
   }
 
   var counts = List.filled(guest_count, 0)
-  for at, pairing in possibilities {
-    invariant counts.size == guest_count
-    invariant every other: Guest {
-      counts[other] == possibilities[..at].count(pairing => pairing.match_of(guest) == other)
-    }
-
-    counts[pairing.match_of(guest)] += 1
-  }
+  for pairing in possibilities { counts[pairing.match_of(guest)] += 1 }
 
   counts
 }

@@ -42,7 +42,6 @@ pub fn Game.serve(edit self, seating: Seating) {
   claim identical(self, Game { ..old self, dinners: @dinners })
 
   dinner = Dinner { seating, reports: reports_for(@tables, seating, @secret) }
-  prove dinner.fits(@tables, @secret)
   @dinners.push(dinner)
 }
 

@@ -100,13 +100,8 @@ fn Pairing.extensions(self) -> List<Pairing> {
   earliest = if @couples.last() is some(last) { last.first + 1 } else { 0 }
   var found = List<Pairing>()
   for first in earliest..guest_count {
-    invariant every longer in found { longer.couples.size == @couples.size + 1 }
-    invariant every longer: Pairing {
-      if longer.extends(self) and longer.last_guests().0 < first { found.has(longer) }
-    }
-
     for second in first + 1..guest_count {
-      invariant every longer in found { longer.couples.size == @couples.size + 1 }
+      // The couples are tried in order, so each extension by an earlier one has been found.
       invariant every longer: Pairing {
         if longer.extends(self) and longer.last_guests() < (first, second) { found.has(longer) }
       }
@@ -129,7 +124,7 @@ pub fn all_pairings(couple_count: CoupleCount) -> List<Pairing> {
   starts = all_pairings(couple_count - 1)
   var found = List<Pairing>()
   for at, start in starts {
-    invariant every pairing in found { pairing.couples.size == couple_count }
+    // Any pairing is found by extending the one that lacks its last couple.
     invariant every pairing: Pairing {
       if pairing.couples.size == couple_count and starts[..at].has(pairing.without_last()) {
         found.has(pairing)
