@@ -7,8 +7,6 @@
   --font-sans: var(--font-heading);
   --font-size: 17px;
   --paper: light-dark(#f7efe0, #1d1719);
-  --secondary: light-dark(#eee1c8, #403436);
-  --input: light-dark(#7d7060, #9a8d88);
   --sheet: light-dark(#fffbf2, #292123);
   --rule: light-dark(#dfd0b4, #4a3d3d);
   --heavy-rule: light-dark(#b9a37a, #7d6a64);
@@ -20,6 +18,12 @@
 
 html, body { background: var(--paper); }
 body { font-variant-numeric: lining-nums; }
+
+/* The look's ordinary buttons are gray, which is cold on this paper. */
+button:not(.primary, .danger, .ghost, .plain) {
+  background: light-dark(#eadcc0, #403436);
+  &:hover:enabled { background: light-dark(#e0cea9, #504143); }
+}
 
 h3 { margin-bottom: 0.35rem; font-size: 1.15rem; letter-spacing: 0; }
 
