@@ -1,4 +1,5 @@
 .heading { display: flex; flex-wrap: wrap; align-items: end; justify-content: space-between; gap: 0.5rem 2rem; }
+.heading > div { flex: 1 1 20rem; }
 h2 { margin: 0; font-size: 1.6rem; letter-spacing: 0; }
 h2 small { margin-left: 0.4rem; color: var(--gold); font-size: 0.85rem; font-weight: 400; white-space: nowrap; }
 p { margin: 0; color: var(--muted-foreground); }
