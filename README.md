@@ -5,7 +5,7 @@ A logic puzzle for the browser. Twelve guests include several secret couples. Yo
 - **Seat the guests** by picking two, or by dragging one onto another, and serve dinner.
 - **Work it out** from the diary, with crosses and hearts in the notebook. If you'd rather just choose the seatings, ring for the butler, who inks in what's certain and gives the odds for the rest.
 - **Call the dance.** You win if every couple dances together. The unattached may dance with one another in any way.
-- **Read the review,** which scores each dinner, and shows a more even seating if it found one.
+- **Read the review,** which scores each dinner, and shows a more even seating if there was one.
 
 Games and records are kept in the browser. Share copies a link that gives a friend the same couples.
 
@@ -17,9 +17,9 @@ It's written in Stet, whose pages are experimental, and it has been tried only i
     stet release        # writes site/dist, to be served at the top of a site
 
 ## How a dinner is scored
-A seating sorts the pairings that were still possible into piles, one for each set of reports that the aunts might give. That split is as good as `total² / Σ pile²` equal piles. The score is the number of those beyond the first, as a percentage of the same for the most even seating that the review found. So it doesn't depend on what the aunts then said, and a dinner that could teach nothing gets 0.
+A seating sorts the pairings that were still possible into piles, one for each set of reports that the aunts might give. That split is as good as `total² / Σ pile²` equal piles. The score is the number of those beyond the first, as a percentage of the same for the most even seating of all. So it doesn't depend on what the aunts then said, and a dinner that could teach nothing gets 0.
 
-The review searches by swapping guests, and doesn't try every seating. A score of 100 means that it found nothing better.
+The review tries every way to divide the guests among the tables, apart from mirror images of ones that it has tried. So a score of 100 means that no seating was more even.
 
 ## The rules that it keeps
 These are proved, in site/src/rules:
@@ -35,7 +35,7 @@ The claims about reports share two small definitions with the code: which chairs
 
 These are only tested:
 - The six parties' tables, their par, who wins the dance, the roses and the records.
-- The search for a better seating. It's compared with trying all 5,775 seatings, in four positions from one party.
+- That the search finds the most even seating. It's compared with a plain trial of every seating late in each of the six parties, and its shortcut for guests who have always sat together is compared with going without.
 - The diary's warnings about pencil marks. They look at one table at a time, so marks can be wrong without a warning.
 - All that the page draws and does, including dragging, the keyboard, saving, two tabs, links and fitting a phone.
 

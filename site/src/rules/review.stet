@@ -2,11 +2,11 @@
 import ./game { Game }
 import ./pairing { Pairing, all_pairings }
 import ./party { Table }
-import ./planner { propose }
+import ./planner { most_even_seating }
 import ./seating { Seating }
 import ./split { Split, evenness }
 
-// `best_seating` is the most even that the review knows of, which may be the player's own.
+// `best_seating` is the most even that there was, which may be the player's own.
 pub type Verdict {
   pub readonly split: Split,
   pub readonly best_seating: Seating,
@@ -38,7 +38,12 @@ pub fn review(game: Game) -> List<Verdict> {
   var possible = all_pairings(game.party.couple_count), verdicts = List<Verdict>()
   for at, dinner in game.dinners {
     // Before the first dinner nothing tells the guests apart, so every seating is as good.
-    rival = if at == 0 { none } else { some(propose(possible, game.tables)) }
+    rival = if at == 0 {
+      none
+    } else {
+      some(most_even_seating(possible, game.tables, after: game.dinners[..at]))
+    }
+
     verdicts.push(judge(possible, game.tables, dinner.seating, rival))
     possible.retain(pairing => dinner.fits(game.tables, pairing))
   }

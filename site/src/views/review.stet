@@ -23,7 +23,7 @@ pub view Review() {
     <h3>"Review"</h3>
     <p class="muted">
       "A dinner sorts the possible pairings into piles, one for each thing that the aunts might say. "
-      "The more even the piles, the less is left to luck. The most even seating that the review could find scores 100."
+      "The more even the piles, the less is left to luck. The most even seating of all scores 100."
     </p>
     if @verdicts is some(verdicts) {
       <ol>

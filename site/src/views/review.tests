@@ -30,13 +30,13 @@ test "a dinner is scored by its piles" {
   expect tab.texts(css("{third} .luck"))
     == ["3 piles, which would leave 4.4 on average. The red one is what the aunts did say."]
 
-  // The suggestion asks the same, and also halves each pile by asking about Ada and Greta.
+  // The suggestion asks the same, and also halves each pile by asking about Clara and Greta.
   tab.click(css("{third} summary"))
   expect tab.texts(css("{third} details .piles span")) == ["3", "3", "1", "1", "1", "1"]
   expect tab.texts(css("{third} .suggestion > div")) == [
-    "Maud Ada Greta Jasper Kit",
-    "Prudence Basil Edith Hugo Iris",
-    "Winifred Clara Dev Felix Leela",
+    "Maud Ada Basil Edith Felix",
+    "Prudence Clara Greta Iris Jasper",
+    "Winifred Dev Hugo Kit Leela",
   ]
 
   // Those are as good as 100/22 equal piles, and the player's as 100/44, and 1.27 is 35% of 3.55.
