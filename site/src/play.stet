@@ -4,7 +4,6 @@ import widgets/dialog
 import ./rules/evening { Evening, Seed, seed_count }
 import ./rules/facts { Fact, deduced_fact, plain_fact, tally }
 import ./rules/game { Game }
-import ./rules/notebook { Notebook }
 import ./rules/pairing { Couple, Guest, guests }
 import ./rules/party { Party }
 import ./rules/season { Season }
@@ -84,13 +83,13 @@ pub fn serve() { change(evening => evening.serve()) }
 
 pub fn cycle_mark(one: Guest, other: Guest) {
   if not @sheet.mark(one, other).can_change { return }
-  change(evening => evening.notebook.cycle(one, other))
+  change(evening => evening.cycle_mark(one, other))
   if @stage is :lining_up(_) and one != other and @sheet.mark(one, other).is_heart {
     change(evening => evening.line_up([Couple.of(one, other)]))
   }
 }
 
-pub fn erase_marks() { change(evening => evening.notebook = Notebook()) }
+pub fn erase_marks() { change(evening => evening.erase_marks()) }
 
 pub fn toggle_butler() {
   change(evening => evening.toggle_butler())

@@ -2,7 +2,7 @@
 import json { Json }
 import random
 import ./dance { Roses, bring_together, roses_for, unites }
-import ./game { Game }
+import ./game { Game, secret_of }
 import ./notebook { Notebook }
 import ./pairing { Couple, Guest }
 import ./party { Party }
@@ -24,10 +24,24 @@ pub type Evening {
   // The seating that's being planned for the next dinner.
   pub readonly seating: Seating,
   pub readonly served: List<Seating> = [],
-  pub notebook: Notebook = Notebook(),
+  pub readonly notebook: Notebook = Notebook(),
   pub readonly butler: Butler = :never_called,
   pub readonly stage: Stage = :dining,
 }
+  // No move changes the secret couples, or takes back or alters a dinner.
+  claim every method {
+    @party == old @party and @seed == old @seed and (old @served).is_prefix_of(@served)
+  }
+  // There's one dance, and nothing changes after it.
+  claim every method {
+    if old @is_over() { identical(self, old self) }
+  }
+  // The butler's help isn't forgotten.
+  claim every method {
+    if @butler == :never_called { old @butler == :never_called }
+  }
+  // Nothing but serving counts as a dinner.
+  claim every method except [serve] { @served == old @served }
 
 pub Evening is Json
 
@@ -38,8 +52,6 @@ pub fn Evening.new(party: Party, seed: Seed) -> Evening {
 pub fn Evening.is_over(self) -> Bool { @stage is :danced(_) }
 
 pub fn Evening.swap(edit self, one: Guest, other: Guest) {
-  claim if old @is_over() { identical(self, old self) }
-
   match edit @stage {
     :dining => @seating.swap(one, other)
     :lining_up(line_up) => line_up.swap(one, other)
@@ -48,6 +60,7 @@ pub fn Evening.swap(edit self, one: Guest, other: Guest) {
 }
 
 pub fn Evening.shuffle(edit self, seed: Seed) {
+  if @is_over() { return }
   var rng = random.new(seed)
   @seating = Seating.shuffled(edit rng)
 }
@@ -62,20 +75,30 @@ pub fn Evening.would_repeat(self) -> Bool {
 
 // A dinner is never repeated, so a second press of the button can't cost the player one.
 pub fn Evening.serve(edit self) {
-  claim if old @is_over() { identical(self, old self) }
+  claim identical(self, Evening { ..old self, served: @served })
+  claim @served
+    == old @served + if old (@stage == :dining and not @would_repeat()) { [@seating] } else { [] }
 
   if @stage == :dining and not @would_repeat() { @served.push(@seating) }
 }
 
+pub fn Evening.cycle_mark(edit self, one: Guest, other: Guest) {
+  if not @is_over() { @notebook.cycle(one, other) }
+}
+
+pub fn Evening.erase_marks(edit self) {
+  if not @is_over() { @notebook = Notebook() }
+}
+
 pub fn Evening.toggle_butler(edit self) {
+  claim old @is_over() or (@butler == :present) != (old @butler == :present)
+
   if @is_over() { return }
   @butler = if @butler == :present { :dismissed } else { :present }
 }
 
 // Takes the guests to the dance floor, with the couples that the player believes in side by side.
 pub fn Evening.line_up(edit self, couples: [Couple]) {
-  claim if old @is_over() { identical(self, old self) }
-
   if @stage == :dining { @stage = :lining_up(@seating) }
   if edit @stage is :lining_up(line_up) {
     for couple in couples { bring_together(edit line_up, couple) }
@@ -83,19 +106,15 @@ pub fn Evening.line_up(edit self, couples: [Couple]) {
 }
 
 pub fn Evening.return_to_dinner(edit self) {
-  claim if old @is_over() { identical(self, old self) }
-
   if @stage is :lining_up(_) { @stage = :dining }
 }
 
 pub fn Evening.dance(edit self) {
-  claim if old @is_over() { identical(self, old self) }
-
   if @stage is :lining_up(line_up) { @stage = :danced(line_up) }
 }
 
 pub fn Evening.is_won(self) -> Bool {
-  @stage is :danced(line_up) and unites(line_up, Game(@party, @seed).secret)
+  @stage is :danced(line_up) and unites(line_up, secret_of(@party, @seed))
 }
 
 pub fn Evening.roses(self) -> Roses { roses_for(@is_won(), @served.size, @party.par) }

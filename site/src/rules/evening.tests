@@ -27,3 +27,15 @@ test "going back to dinner finds the seating as it was left" {
   evening.return_to_dinner()
   expect evening == Evening(:vicarage, 1)
 }
+
+// Another tab may still have its buttons for a moment after this one has danced.
+test "no move changes an evening that's over" {
+  var evening = lined_up([(0, 6)])
+  evening.cycle_mark(0, 6)
+  evening.dance()
+  danced = copy evening
+  evening.shuffle(5)
+  evening.cycle_mark(1, 2)
+  evening.erase_marks()
+  expect evening == danced
+}

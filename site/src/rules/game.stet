@@ -17,23 +17,36 @@ pub type Game {
   claim every dinner in @dinners { dinner.is_true_of(@tables, @secret) }
 
 // The same party and seed always hide the same couples.
-pub fn Game.new(party: Party, seed: Int) -> Game {
+pub fn secret_of(party: Party, seed: Int) -> Pairing {
+  claim result.couples.size == party.couple_count
+
   var rng = random.stream(seed, Int(party))
-  Game {
-    party,
-    tables: party.tables(),
-    secret: Pairing.draw(party.couple_count, edit rng),
-    dinners: [],
-  }
+  Pairing.draw(party.couple_count, edit rng)
+}
+
+pub fn Game.new(party: Party, seed: Int) -> Game {
+  Game { party, tables: party.tables(), secret: secret_of(party, seed), dinners: [] }
 }
 
 pub fn Game.replay(party: Party, seed: Int, served: [Seating]) -> Game {
   claim result.party == party and result.dinners.map(dinner => dinner.seating) == served
+  claim result.secret == secret_of(party, seed)
+  claim every dinner in result.dinners {
+    dinner.reports == reports_for(result.tables, dinner.seating, result.secret)
+  }
 
   var game = Game(party, seed)
   for seating in served { game.serve(seating) }
 
   game
+}
+
+// Every report is worked out afresh after each move, and comes out as it did before.
+pub proof fn earlier_reports_stand(party: Party, seed: Int, served: [Seating], longer: [Seating]) {
+  require served.is_prefix_of(longer)
+  claim if Game.replay(party, seed, served) returns before {
+    if Game.replay(party, seed, longer) returns after { before.dinners.is_prefix_of(after.dinners) }
+  }
 }
 
 pub fn Game.serve(edit self, seating: Seating) {
