@@ -22,8 +22,20 @@ pub fn report_of(aunt: Aunt, couples: Size) -> Report {
   if couples % 2 == 1 { :odd } else { :even }
 }
 
+// The report is true of the couples among the guests at this table, and it gives their number
+// unless the aunt is coy.
+pub spec fn Report.is_true_at(self, table: Table, seating: Seating, pairing: Pairing) -> Bool {
+  company = seating.guests_in(table.circle)
+  couples =
+    pairing.couples.count(couple => company.has(couple.first) and company.has(couple.second))
+  @allows(couples) and (self is :exactly(_)) == not table.aunt.is_coy
+}
+
 // What each table's aunt would report if `pairing` were the truth.
 pub fn reports_for(tables: [Table], seating: Seating, pairing: Pairing) -> List<Report> {
+  claim result.size == tables.size
+  claim every at, table in tables { result[at].is_true_at(table, seating, pairing) }
+
   tables.map(table => {
     report_of(
       table.aunt,
@@ -40,13 +52,7 @@ pub fn Dinner.fits(self, tables: [Table], pairing: Pairing) -> Bool {
   @reports == reports_for(tables, @seating, pairing)
 }
 
-// Each aunt's report is true of the couples among the guests at her table, and it gives their
-// number unless she's coy.
 pub spec fn Dinner.is_true_of(self, tables: [Table], pairing: Pairing) -> Bool {
-  @reports.size == tables.size and every at, table in tables {
-    company = @seating.guests_in(table.circle)
-    couples =
-      pairing.couples.count(couple => company.has(couple.first) and company.has(couple.second))
-    @reports[at].allows(couples) and (@reports[at] is :exactly(_)) == not table.aunt.is_coy
-  }
+  @reports.size == tables.size
+    and every at, table in tables { @reports[at].is_true_at(table, @seating, pairing) }
 }

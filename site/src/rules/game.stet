@@ -60,6 +60,14 @@ pub fn Game.serve(edit self, seating: Seating) {
 
 // What a table's aunt has said about just the guests whom `seating` puts with her, if anything.
 pub fn Game.recall(self, table_index: Size, seating: Seating) -> Report? {
+  claim if result is some(report) { report.is_true_at(@tables[table_index], seating, @secret) }
+
+  // She only speaks of a company that she has seen, so no report comes without a dinner.
+  claim (result is not none) == any dinner in @dinners {
+    dinner.seating.guests_in(@tables[table_index].circle)
+      == seating.guests_in(@tables[table_index].circle)
+  }
+
   circle = @tables[table_index].circle
   company = seating.guests_in(circle)
   dinner = try @dinners.first_where(dinner => dinner.seating.guests_in(circle) == company)

@@ -12,3 +12,17 @@ test "an invitation always hides the same couples, so that saved games and links
   expect Game(:vicarage, 1).secret.couples.map(couple => (couple.first, couple.second))
     == [(0, 6), (2, 7), (4, 11)]
 }
+
+test "an aunt recalls her own report of the same guests, in whatever chairs" {
+  // Ada loves Greta, so Maud has a couple once Greta takes Basil's place.
+  var first = Seating.in_order(), second = Seating.in_order()
+  second.swap(1, 6)
+  game = Game.replay(:vicarage, 1, [first, second])
+  second.swap(0, 2)
+  expect game.recall(0, second) == :exactly(1) and game.recall(0, first) == :exactly(0)
+
+  // These four have dined together, but it wasn't Winifred who saw them.
+  for chair in 0..4 { first.swap(chair, chair + 8) }
+
+  expect game.recall(2, first) is none
+}
