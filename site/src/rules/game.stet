@@ -1,7 +1,7 @@
 // One party's secret, and what its dinners have given away.
 import random
 import ./dinner { Dinner, Report, reports_for }
-import ./pairing { Pairing, all_pairings }
+import ./pairing { Pairing, all_pairings, has_no_repeats }
 import ./party { Party, Table }
 import ./seating { Seating }
 
@@ -77,6 +77,7 @@ pub fn Game.recall(self, table_index: Size, seating: Seating) -> Report? {
 // The pairings that nothing the aunts have said rules out.
 pub fn Game.possibilities(self) -> List<Pairing> {
   claim result.has(@secret)
+  claim has_no_repeats(result)
   claim every pairing: Pairing {
     result.has(pairing)
       == (pairing.couples.size == @party.couple_count

@@ -77,6 +77,12 @@ fn can_follow(couples: [Couple], next: Couple) -> Bool {
   couples.all(earlier => earlier.can_precede(next))
 }
 
+pub spec fn has_no_repeats(pairings: [Pairing]) -> Bool {
+  every later in 0..pairings.size {
+    every earlier in 0..later { pairings[earlier] != pairings[later] }
+  }
+}
+
 spec fn Pairing.without_last(self) -> Pairing {
   Pairing { couples: @couples[..max(0, @couples.size - 1)] }
 }
@@ -97,14 +103,27 @@ fn Pairing.extensions(self) -> List<Pairing> {
     if longer.extends(self) { result.has(longer) }
   }
 
+  claim every longer in result { longer.extends(self) }
+  claim has_no_repeats(result)
+
   earliest = if @couples.last() is some(last) { last.first + 1 } else { 0 }
   var found = List<Pairing>()
   for first in earliest..guest_count {
+    invariant every longer in found { longer.extends(self) and longer.last_guests().0 < first }
+    invariant has_no_repeats(found)
+
     for second in first + 1..guest_count {
       // The couples are tried in order, so each extension by an earlier one has been found.
       invariant every longer: Pairing {
         if longer.extends(self) and longer.last_guests() < (first, second) { found.has(longer) }
       }
+
+      // And none by a later one has, so this one is new.
+      invariant every longer in found {
+        longer.extends(self) and longer.last_guests() < (first, second)
+      }
+
+      invariant has_no_repeats(found)
 
       next = Couple { first, second }
       if can_follow(@couples, next) { found.push(Pairing { couples: @couples + [next] }) }
@@ -120,6 +139,8 @@ pub fn all_pairings(couple_count: CoupleCount) -> List<Pairing> {
     if pairing.couples.size == couple_count { result.has(pairing) }
   }
 
+  claim has_no_repeats(result)
+
   if couple_count == 0 { return [Pairing { couples: [] }] }
   starts = all_pairings(couple_count - 1)
   var found = List<Pairing>()
@@ -130,6 +151,10 @@ pub fn all_pairings(couple_count: CoupleCount) -> List<Pairing> {
         found.has(pairing)
       }
     }
+
+    // No two starts have an extension in common.
+    invariant every pairing in found { starts[..at].has(pairing.without_last()) }
+    invariant has_no_repeats(found)
 
     found.append(start.extensions())
   }
