@@ -23,3 +23,32 @@ test "each dinner is judged against the pairings that were possible before it" {
     expect verdict.best_split == Split.of(before, game.tables, verdict.best_seating)
   }
 }
+
+test "a dinner's score doesn't depend on what the aunts then said" {
+  // Both of these seeds give a first dinner with no couples.
+  var second = Seating.in_order()
+  second.swap(1, 6)
+  second.swap(3, 7)
+  (one, other) = (
+    Game.replay(:vicarage, 1, [Seating.in_order(), second]),
+    Game.replay(:vicarage, 2, [Seating.in_order(), second]),
+  )
+  expect one.dinners[0] == other.dinners[0] and one.dinners[1] != other.dinners[1]
+  expect review(one) == review(other)
+}
+
+test "each dinner is measured against the most even seating" (party: Party, seed: u16) {
+  set_time_limit(120s)
+  var rng = random.new(seed)
+  seatings = List.filled_by(3, _ => Seating.shuffled(edit rng))
+  game = Game.replay(party, seed, seatings)
+  for at, verdict in review(game) {
+    before = Game.replay(party, seed, seatings[..at]).possibilities()
+    best = Split.of(
+      before,
+      game.tables,
+      most_even_seating(before, game.tables, after: game.dinners[..at]),
+    )
+    expect verdict.best_split.crowding() == best.crowding()
+  }
+}

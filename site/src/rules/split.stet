@@ -7,13 +7,17 @@ import ./seating { Seating }
 // The pairings, sorted into a pile for each set of reports that the aunts could give. After the
 // dinner, just one pile is left.
 pub type Split { pub readonly piles: Map<List<Report>, Int> }
+  claim every _, size in @piles { size > 0 }
+
+// Each pile has just the pairings that would give its reports, and they add up to all of them.
+pub spec fn Split.sorts(self, pairings: [Pairing], tables: [Table], seating: Seating) -> Bool {
+  @piles.values().sum() == pairings.size and every reports: List<Report> {
+    @pile(reports) == pairings.count(pairing => reports_for(tables, seating, pairing) == reports)
+  }
+}
 
 pub fn Split.of(pairings: [Pairing], tables: [Table], seating: Seating) -> Split {
-  claim result.total() == pairings.size
-  claim every reports: List<Report> {
-    result.pile(reports)
-      == pairings.count(pairing => reports_for(tables, seating, pairing) == reports)
-  }
+  claim result.sorts(pairings, tables, seating)
 
   var piles = Map<List<Report>, Int>()
   for at, pairing in pairings {
