@@ -26,6 +26,9 @@ pub fn parted(line_up: Seating, pairing: Pairing) -> List<Couple> {
 // any way.
 pub fn unites(line_up: Seating, pairing: Pairing) -> Bool {
   claim result == parted(line_up, pairing).is_empty()
+  claim result == every guest: Guest {
+    line_up.chairs[pairing.match_of(guest)] / 2 == line_up.chairs[guest] / 2
+  }
 
   pairing.couples.all(couple => are_partners(line_up, couple))
 }
@@ -49,6 +52,10 @@ pub type Roses = Int where 0 <= it <= 3
 pub const grace = 2
 
 pub fn roses_for(is_won: Bool, dinner_count: Int, par: Int) -> Roses {
+  claim (result > 0) == is_won
+  claim (result >= 2) == (is_won and dinner_count <= par + 2)
+  claim (result == 3) == (is_won and dinner_count <= par)
+
   if not is_won {
     0
   } else if dinner_count <= par {

@@ -1,10 +1,10 @@
 // What the player has done at one party. This is what's saved, and the rest is worked out from it.
 import json { Json }
 import random
-import ./dance { Roses, bring_together, roses_for, unites }
+import ./dance { Roses, are_partners, bring_together, roses_for, unites }
 import ./game { Game, secret_of }
 import ./notebook { Notebook }
-import ./pairing { Couple, Guest }
+import ./pairing { Couple, Guest, Pairing }
 import ./party { Party }
 import ./seating { Seating }
 
@@ -40,6 +40,8 @@ pub type Evening {
   claim every method {
     if @butler == :never_called { old @butler == :never_called }
   }
+  // Nothing but the dance ends an evening.
+  claim every method except [dance] { @is_over() == old @is_over() }
   // Nothing but serving counts as a dinner.
   claim every method except [serve] { @served == old @served }
 
@@ -99,9 +101,29 @@ pub fn Evening.toggle_butler(edit self) {
 
 // Takes the guests to the dance floor, with the couples that the player believes in side by side.
 pub fn Evening.line_up(edit self, couples: [Couple]) {
+  claim old @is_over() or @stage is :lining_up(_)
+  claim if are_separate(couples) and @stage is :lining_up(line_up) {
+    every couple in couples { are_partners(line_up, couple) }
+  }
+
   if @stage == :dining { @stage = :lining_up(@seating) }
   if edit @stage is :lining_up(line_up) {
-    for couple in couples { bring_together(edit line_up, couple) }
+    for at, couple in couples {
+      invariant if are_separate(couples) {
+        every done in couples[..at] { are_partners(line_up, done) }
+      }
+
+      bring_together(edit line_up, couple)
+    }
+  }
+}
+
+spec fn are_separate(couples: [Couple]) -> Bool {
+  every later in 0..couples.size {
+    every earlier in 0..later {
+      not couples[earlier].has(couples[later].first)
+        and not couples[earlier].has(couples[later].second)
+    }
   }
 }
 
@@ -110,11 +132,30 @@ pub fn Evening.return_to_dinner(edit self) {
 }
 
 pub fn Evening.dance(edit self) {
+  claim identical(self, Evening { ..old self, stage: @stage })
+  claim @stage == if old @stage is :lining_up(line_up) { :danced(line_up) } else { old @stage }
+
   if @stage is :lining_up(line_up) { @stage = :danced(line_up) }
 }
 
 pub fn Evening.is_won(self) -> Bool {
+  claim result
+    == (@stage is :danced(line_up)
+      and every couple in secret_of(@party, @seed).couples { are_partners(line_up, couple) })
+
   @stage is :danced(line_up) and unites(line_up, secret_of(@party, @seed))
+}
+
+// The dance is judged by the same couples that the aunts reported on, so a host who lines up the
+// last pairing that's possible can't lose.
+pub fn a_certain_host_wins(take evening: Evening) -> Bool {
+  claim result
+
+  possibilities = Game.replay(evening.party, evening.seed, evening.served).possibilities()
+  if evening.is_over() or possibilities.size != 1 { return true }
+  evening.line_up(possibilities[0].couples)
+  evening.dance()
+  evening.is_won()
 }
 
 pub fn Evening.roses(self) -> Roses { roses_for(@is_won(), @served.size, @party.par) }

@@ -6,7 +6,13 @@ import ./party { Party }
 
 pub data Win { party: Party, dinner_count: Size, is_unaided: Bool }
 
+spec fn Win.counts_for(self, party: Party, must_be_unaided: Bool) -> Bool {
+  @party == party and if must_be_unaided { @is_unaided }
+}
+
 pub type Season { pub current: Evening, set_aside: List<Evening> = [], wins: List<Win> = [] }
+  // Only a dance changes the records.
+  claim every method except [dance] { @wins == old @wins }
 
 pub Season is Json
 
@@ -22,19 +28,42 @@ pub fn Season.evening_at(self, party: Party) -> Evening? {
 
 // Goes back to the party's evening, or begins one from `seed` if there's none.
 pub fn Season.visit(edit self, party: Party, seed: Seed) {
+  claim identical(@current, old @evening_at(party) else Evening(party, seed))
+  claim every other: Party {
+    other == party or identical(@evening_at(other), old @evening_at(other))
+  }
+
   @switch_to(@evening_at(party) else Evening(party, seed))
 }
 
-pub fn Season.start_over(edit self, party: Party, seed: Seed) { @switch_to(Evening(party, seed)) }
+pub fn Season.start_over(edit self, party: Party, seed: Seed) {
+  claim identical(@current, Evening(party, seed))
+  claim every other: Party {
+    other == party or identical(@evening_at(other), old @evening_at(other))
+  }
+
+  @switch_to(Evening(party, seed))
+}
 
 fn Season.switch_to(edit self, take next: Evening) {
   left = replace(edit @current, next)
-  @set_aside.push(left)
   party = @current.party
-  @set_aside.retain(evening => evening.party != party)
+  @set_aside.retain(evening => evening.party != party and evening.party != left.party)
+  if left.party != party { @set_aside.push(left) }
 }
 
 pub fn Season.dance(edit self) {
+  // A dance that's won is recorded once, and no other is.
+  spec win = Win {
+    party: old @current.party,
+    dinner_count: old @current.served.size,
+    is_unaided: old @current.butler == :never_called,
+  }
+
+  claim @wins
+    == old @wins + if @current.is_won() and not old @current.is_over() { [win] } else { [] }
+  claim if old @current.stage is :lining_up(line_up) { identical(@current.stage, :danced(line_up)) }
+
   if @current.is_over() { return }
   @current.dance()
   if @current.is_won() {
@@ -47,6 +76,18 @@ pub fn Season.dance(edit self) {
 }
 
 pub fn Season.fewest_dinners(self, party: Party, must_be_unaided: Bool = false) -> Size? {
+  claim every win in @wins {
+    if win.counts_for(party, must_be_unaided) {
+      result is some(fewest) and fewest <= win.dinner_count
+    }
+  }
+
+  claim if result is some(fewest) {
+    any win in @wins {
+      win.counts_for(party, must_be_unaided) and win.dinner_count == fewest
+    }
+  }
+
   @wins
     .filter(win => win.party == party and (win.is_unaided or not must_be_unaided))
     .map(win => win.dinner_count)
@@ -54,5 +95,13 @@ pub fn Season.fewest_dinners(self, party: Party, must_be_unaided: Bool = false) 
 }
 
 pub fn Season.best_roses(self, party: Party) -> Roses {
+  claim every win in @wins {
+    if win.party == party { roses_for(true, win.dinner_count, party.par) <= result }
+  }
+
+  claim result == 0 or any win in @wins {
+    win.party == party and roses_for(true, win.dinner_count, party.par) == result
+  }
+
   roses_for(true, @fewest_dinners(party) else return 0, party.par)
 }

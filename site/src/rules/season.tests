@@ -35,3 +35,10 @@ test "each party keeps the evening that was last begun there" (steps: List<(Part
 
   for party in Party.all { expect season.evening_at(party)?.seed == seeds.get(party) }
 }
+
+// Only a save that was edited by hand has two evenings for one party.
+test "the evening that's left is the one that's found again, even if an older one was set aside" {
+  var season = Season { current: Evening(:vicarage, 1), set_aside: [Evening(:vicarage, 2)] }
+  season.visit(:harvest, 3)
+  expect season.evening_at(:vicarage)?.seed == 1
+}

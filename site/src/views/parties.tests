@@ -39,6 +39,31 @@ test "a win is recorded, and leads to the next party" {
   expect tab.count(css(".party .won")) == 3
 }
 
+test "a win is no unaided record if the butler was called, even for a moment" {
+  tab = open_party()
+  tab.click("Ring for the butler")
+  tab.click("That will be all")
+  serve_two_dinners(tab)
+  mark_vicarage_couples(tab)
+  dance(tab)
+  tab.click("Parties")
+  expect tab.texts(css(".progress"))[0] == "Par 6 · Best 2"
+}
+
+test "a tab that hasn't heard of a lost dance can't dance again and win" {
+  stale = open_party()
+  other = open_tab("/?party=vicarage&invitation=1", browser: "other")
+  for tab in [stale, other] { serve(tab) }
+
+  mark_vicarage_couples(stale)
+  stale.click("To the dance")
+  dance(other)
+  stale.store(:local, "season", other.stored(:local, "season"), is_heard: false)
+  stale.click("Strike up the band")
+  expect stale.is_visible("The aunts are disappointed.")
+  expect stale.stored(:local, "season") == other.stored(:local, "season")
+}
+
 test "a loss isn't recorded, and the party can be played again" {
   tab = open_party()
   serve(tab)
