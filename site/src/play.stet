@@ -2,9 +2,9 @@
 import storage
 import widgets/dialog
 import ./rules/evening { Evening, Seed, seed_count }
-import ./rules/facts { Fact, deduced_fact, plain_fact, tally }
+import ./rules/facts { Odds }
 import ./rules/game { Game }
-import ./rules/pairing { Couple, Guest, guests }
+import ./rules/pairing { Couple, Guest }
 import ./rules/party { Party }
 import ./rules/season { Season }
 import ./rules/sheet { Sheet }
@@ -32,24 +32,11 @@ pub live possibilities = @game.possibilities()
 
 pub live has_butler = @evening.butler == :present
 
-// How many of the possibilities match each two guests. Only the butler may tell.
-pub live tallies: List<List<Int>>? = if @has_butler {
-  guests.map(guest => tally(@possibilities, guest))
-} else {
-  none
-}
+// Only the butler may tell the odds.
+pub live odds: Odds? = if @has_butler { Odds.of(@possibilities) } else { none }
 
 live notebook = @evening.notebook
-pub live sheet = Sheet.of(@notebook, (one, other) => known_fact(one, other))
-
-fn known_fact(one: Guest, other: Guest) -> Fact {
-  if @is_over {
-    return if @game.secret.match_of(one) == other { :certain } else { :ruled_out }
-  }
-
-  counts = @tallies else return plain_fact(@game, one, other)
-  deduced_fact(counts[one][other], @possibilities.size)
-}
+pub live sheet = Sheet.during(@game, @notebook, @odds, @is_over)
 
 fn new_seed() -> Seed { Random.below(seed_count) }
 

@@ -17,6 +17,11 @@ pub spec fn Fact.is_true_of(self, pairing: Pairing, one: Guest, other: Guest) ->
 // cross them out, so the notebook does it for the player.
 pub fn have_dined_coldly(game: Game, pair: Couple) -> Bool {
   claim if result { not game.secret.couples.has(pair) }
+  claim result == any dinner in game.dinners {
+    any at, table in game.tables {
+      dinner.reports[at] == :exactly(0) and dinner.seating.has_both_in(table.circle, pair)
+    }
+  }
 
   for dinner in game.dinners {
     for at, table in game.tables {
@@ -30,8 +35,9 @@ pub fn have_dined_coldly(game: Game, pair: Couple) -> Bool {
 }
 
 pub fn plain_fact(game: Game, one: Guest, other: Guest) -> Fact {
-  claim if one != other { result.is_true_of(game.secret, one, other) }
+  claim result.is_true_of(game.secret, one, other)
 
+  proof pairing.six_couples_leave_nobody_out(game.secret, one)
   is_ruled_out = if one == other {
     game.party.couple_count == max_couples
   } else {
@@ -54,6 +60,26 @@ pub fn tally(possibilities: [Pairing], guest: Guest) -> List<Int> {
   counts
 }
 
+// The butler's count of the possibilities that match each two guests, and of them all.
+pub type Odds { pub readonly tallies: List<List<Int>>, pub readonly total: Int }
+
+pub fn Odds.of(possibilities: [Pairing]) -> Odds {
+  claim result.counts(possibilities)
+
+  Odds {
+    tallies: List.filled_by(guest_count, guest => tally(possibilities, guest)),
+    total: possibilities.size,
+  }
+}
+
+pub spec fn Odds.counts(self, possibilities: [Pairing]) -> Bool {
+  @total == possibilities.size and @tallies.size == guest_count and every one: Guest {
+    @tallies[one].size == guest_count and every other: Guest {
+      @tallies[one][other] == possibilities.count(pairing => pairing.match_of(one) == other)
+    }
+  }
+}
+
 // What the butler makes of two guests, who are matched in `count` of the `total` possibilities.
 pub fn deduced_fact(count: Int, total: Int) -> Fact {
   if count == 0 { :ruled_out } else if count == total { :certain } else { :open }
@@ -62,6 +88,8 @@ pub fn deduced_fact(count: Int, total: Int) -> Fact {
 // The odds of something that's still open. They're never rounded to 0 or to 100, which would look
 // settled.
 pub fn open_percent(count: Int, total: Int) -> Int {
+  claim 1 <= result <= 99
+
   ((100 * count + total / 2) / total).clamp(1, 99)
 }
 
@@ -71,4 +99,25 @@ pub proof fn the_butler_is_never_wrong(game: Game, one: Guest, other: Guest) {
   spec possibilities = game.possibilities()
   claim deduced_fact(tally(possibilities, one)[other], possibilities.size)
     .is_true_of(game.secret, one, other)
+}
+
+// What goes into the notebook in ink. There are `odds` while the butler is present.
+pub fn known_fact(game: Game, odds: Odds?, is_over: Bool, one: Guest, other: Guest) -> Fact {
+  if is_over {
+    return if game.secret.match_of(one) == other { :certain } else { :ruled_out }
+  }
+
+  counted = odds else return plain_fact(game, one, other)
+  deduced_fact(counted.tallies[one][other], counted.total)
+}
+
+// The butler inks in all that the possibilities agree on, and nothing else.
+pub proof fn the_butler_misses_nothing(game: Game, odds: Odds, one: Guest, other: Guest) {
+  spec possibilities = game.possibilities()
+
+  require odds.counts(possibilities)
+
+  spec fact = known_fact(game, odds, false, one, other)
+  claim (fact == :certain) == every pairing in possibilities { pairing.match_of(one) == other }
+  claim (fact == :ruled_out) == every pairing in possibilities { pairing.match_of(one) != other }
 }

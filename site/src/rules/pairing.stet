@@ -40,6 +40,16 @@ pub proof fn has_one_sweetheart_at_most(pairing: Pairing, guest: Guest) {
   }
 }
 
+pub proof fn six_couples_leave_nobody_out(pairing: Pairing, guest: Guest) {
+  claim if pairing.couples.size == max_couples { pairing.couples.any(couple => couple.has(guest)) }
+
+  // Their twelve members are all different, and there are only twelve guests.
+  spec members =
+    pairing.couples.map(couple => couple.first) + pairing.couples.map(couple => couple.second)
+  prove members.all_distinct(member => member)
+  pigeonhole_in_range(members, member => member, 0, guest_count)
+}
+
 // Returns none if the couples are out of order, or if two of them share a guest.
 pub fn Pairing.of(couples: [Couple]) -> Pairing? {
   claim if result is some(pairing) { pairing.couples == couples }

@@ -1,8 +1,9 @@
 // The notebook as it reads: the facts in ink, with the player's pencil marks in the gaps.
 import ./dinner { Report }
-import ./facts { Fact }
+import ./facts { Fact, Odds, known_fact }
+import ./game { Game }
 import ./notebook { Notebook }
-import ./pairing { Guest, all_couples, guests }
+import ./pairing { Guest, all_couples, guest_count, guests }
 
 // `spoken_for` is what a pencilled heart leaves in the rest of its guests' rows.
 pub table Mark | is_heart: Bool | is_cross: Bool | can_change: Bool {
@@ -14,9 +15,22 @@ pub table Mark | is_heart: Bool | is_cross: Bool | can_change: Bool {
   ink_heart    | true           | false          | false
 }
 
+spec fn Mark.ink(self) -> Fact {
+  match self {
+    :ink_heart => :certain
+    :ink_cross => :ruled_out
+    else => :open
+  }
+}
+
 pub type Sheet { marks: List<List<Mark>> }
 
 pub fn Sheet.of(notebook: Notebook, fact: fn(Guest, Guest) -> Fact) -> Sheet {
+  claim result.marks.size == guest_count and every row in result.marks { row.size == guest_count }
+  claim every one: Guest {
+    every other: Guest { result.marks[one][other].ink() == fact(one, other) }
+  }
+
   // A heart that the facts have since ruled out doesn't count.
   hearts = guests.map(guest => {
     if notebook.hearts[guest] is some(other) and fact(guest, other) != :ruled_out {
@@ -37,6 +51,25 @@ pub fn Sheet.of(notebook: Notebook, fact: fn(Guest, Guest) -> Fact) -> Sheet {
       }
     })),
   }
+}
+
+// The sheet that the page shows. Whatever is pencilled on it, its ink is never wrong.
+pub fn Sheet.during(game: Game, notebook: Notebook, odds: Odds?, is_over: Bool) -> Sheet {
+  claim if odds is none or (odds is some(counted) and counted.counts(game.possibilities())) {
+    every one: Guest {
+      every other: Guest {
+        result.marks[one][other].ink().is_true_of(game.secret, one, other)
+      }
+    }
+  }
+
+  claim every one: Guest {
+    every other: Guest {
+      result.marks[one][other].ink() == known_fact(game, odds, is_over, one, other)
+    }
+  }
+
+  Sheet.of(notebook, (one, other) => known_fact(game, odds, is_over, one, other))
 }
 
 pub fn Sheet.mark(self, one: Guest, other: Guest) -> Mark { @marks[one][other] }

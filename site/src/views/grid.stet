@@ -105,13 +105,14 @@ fn question(row: Guest, column: Guest) -> Text {
 }
 
 fn percent_likely(row: Guest, column: Guest) -> Int? {
-  open_percent((try play.tallies)[row][column], play.possibilities.size)
+  odds = try play.odds
+  open_percent(odds.tallies[row][column], odds.total)
 }
 
 fn answer(row: Guest, column: Guest) -> Text {
   mark = play.sheet.mark(row, column)
-  if mark == :blank and play.tallies is some(tallies) {
-    return "in {tallies[row][column].with_commas()} of {play.possibilities.size.with_commas()} pairings"
+  if mark == :blank and play.odds is some(odds) {
+    return "in {odds.tallies[row][column].with_commas()} of {odds.total.with_commas()} pairings"
   }
 
   meaning(mark)
