@@ -21,10 +21,14 @@ view Page() {
       <Heading/>
       <div class="floor">
         <Room/>
-        if play.stage is :danced(line_up) { <Outcome line_up={line_up}/> } else { <Controls/> }
+        if play.stage is :danced(line_up) and play.revealed is some(game) {
+          <Outcome line_up={line_up} secret={game.secret}/>
+        } else {
+          <Controls/>
+        }
       </div>
       <div class="record">
-        if play.is_over { <Review/> } else { <Diary/> }
+        if play.revealed is some(game) { <Review game={game}/> } else { <Diary/> }
       </div>
       <div class="aside"><NotebookPanel/></div>
     </main>

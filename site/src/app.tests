@@ -1,6 +1,10 @@
-import test_tabs { css, wait }
-import ./helpers { dance, figure, open_party, serve, serve_two_dinners, swap }
+import test_tabs { BrowserTab, css, open_tab, wait }
+import ./cast { name_of }
+import ./helpers { dance, draw_heart, figure, open_party, serve, serve_two_dinners, swap }
+import ./rules/game { secret_of }
+import ./rules/pairing { guests }
 import ./rules/party { Party }
+import ./words { couple_names }
 
 with test_tabs
 
@@ -97,4 +101,67 @@ test "a guest who is picked is lit up in the diary and the notebook" {
   tab.click(figure("Kit"))
   expect tab.texts(css(".diner.picked")) == ["Kit", "Kit"]
   expect tab.texts(css("tr.picked th")) == ["Kit"]
+}
+
+// The page's words, and whatever it shows about guests without words. Each question takes a few
+// milliseconds, so only one guest's row of the notebook has all its attributes read.
+fn all_that_shows(tab: BrowserTab, row: Int) -> List<Text> {
+  var seen: List<Text> = [tab.screen(), "{tab.count(css("main *"))} elements"]
+  for kind in [
+    ".lit", ".revealed", ".longing", ".tied", ".loved", ".blushing", ".primary", ".heart", ".cross",
+  ] {
+    seen.push("{tab.count(css(kind))} of {kind}")
+  }
+
+  seen.append(tab.texts(css(".entry[data-agreement=undecided]")))
+  for guest in guests {
+    for target in [figure(name_of(guest)), css("#square-{row}-{guest}")] {
+      for name in ["class", "style", "aria-description"] {
+        seen.push(tab.attribute(target, name) else "")
+      }
+    }
+  }
+
+  seen
+}
+
+test "until the dance, the page is the same for two secrets that give the same reports" {
+  set_time_limit(120s)
+
+  // Each of these seeds shares no couple with seed 1, and gives its reports at both dinners.
+  (party, twin_seed) = each((Party.regatta, 16), (Party.riviera, 1337), (Party.hunt, 92))
+  has_butler = each(false, true)
+  couple = secret_of(party, 1).couples[0]
+  expect not secret_of(party, twin_seed).couples.has(couple)
+
+  tab = open_tab("/?party={party.name}&invitation=1")
+  twin = open_tab("/?party={party.name}&invitation={twin_seed}", browser: "twin")
+  if has_butler {
+    in_both(tab, twin, couple.first, it => it.click("Ring for the butler"))
+  }
+
+  in_both(tab, twin, couple.first, serve)
+  in_both(tab, twin, couple.first, it => {
+    swap(it, "Basil", "Greta")
+    swap(it, "Dev", "Hugo")
+    swap(it, "Felix", "Leela")
+  })
+
+  in_both(tab, twin, couple.first, serve)
+
+  // This guess is right in one tab and wrong in the other.
+  in_both(tab, twin, couple.first, it => draw_heart(it, couple_names(couple)))
+  in_both(tab, twin, couple.first, it => it.click("To the dance"))
+  expect tab.attribute(figure(name_of(couple.first)), "aria-description")
+    == "Dancing with {name_of(couple.second)}"
+
+  for it in [tab, twin] { it.click("Strike up the band") }
+
+  expect all_that_shows(tab, couple.first) != all_that_shows(twin, couple.first)
+}
+
+fn in_both(tab: BrowserTab, twin: BrowserTab, row: Int, step: fn(BrowserTab)) {
+  step(tab)
+  step(twin)
+  expect all_that_shows(tab, row) == all_that_shows(twin, row)
 }

@@ -1,6 +1,7 @@
 // The page's state. The views read it, and change it only through the functions here.
 import storage
 import widgets/dialog
+import ./rules/dinner { Report }
 import ./rules/evening { Evening, Seed, seed_count }
 import ./rules/facts { Odds }
 import ./rules/game { Game }
@@ -27,8 +28,14 @@ pub live is_over = @evening.is_over()
 // Finding the possibilities is slow, so the game follows only the parts of the evening it needs.
 live seed = @evening.seed
 live served = @evening.served
-pub live game = Game.replay(@party, @seed, @served)
+live game = Game.replay(@party, @seed, @served)
+pub live dinners = @game.dinners
 pub live possibilities = @game.possibilities()
+
+// The game holds the secret, so the views only get it once the dance is over.
+pub live revealed: Game? = if @is_over { @game } else { none }
+
+pub fn recall(table_index: Size) -> Report? { @game.recall(table_index, @evening.seating) }
 
 pub live has_butler = @evening.butler == :present
 

@@ -56,3 +56,8 @@ pub spec fn Dinner.is_true_of(self, tables: [Table], pairing: Pairing) -> Bool {
   @reports.size == tables.size
     and every at, table in tables { @reports[at].is_true_at(table, @seating, pairing) }
 }
+
+// Those of the pairings that these dinners' reports leave possible.
+pub spec fn left_by(dinners: [Dinner], tables: [Table], pairings: [Pairing]) -> [Pairing] {
+  pairings.filter(pairing => every dinner in dinners { dinner.is_true_of(tables, pairing) })
+}

@@ -2,6 +2,7 @@
 // that guest is unattached.
 import ./game { Game }
 import ./pairing { Couple, Guest, Pairing, guest_count, guests, max_couples }
+import ./seating { Seating }
 
 pub type Fact = open | ruled_out | certain
 
@@ -62,6 +63,7 @@ pub fn tally(possibilities: [Pairing], guest: Guest) -> List<Int> {
 
 // The butler's count of the possibilities that match each two guests, and of them all.
 pub type Odds { pub readonly tallies: List<List<Int>>, pub readonly total: Int }
+  claim @tallies.size == guest_count and every row in @tallies { row.size == guest_count }
 
 pub fn Odds.of(possibilities: [Pairing]) -> Odds {
   claim result.counts(possibilities)
@@ -73,8 +75,8 @@ pub fn Odds.of(possibilities: [Pairing]) -> Odds {
 }
 
 pub spec fn Odds.counts(self, possibilities: [Pairing]) -> Bool {
-  @total == possibilities.size and @tallies.size == guest_count and every one: Guest {
-    @tallies[one].size == guest_count and every other: Guest {
+  @total == possibilities.size and every one: Guest {
+    every other: Guest {
       @tallies[one][other] == possibilities.count(pairing => pairing.match_of(one) == other)
     }
   }
@@ -120,4 +122,22 @@ pub proof fn the_butler_misses_nothing(game: Game, odds: Odds, one: Guest, other
   spec fact = known_fact(game, odds, false, one, other)
   claim (fact == :certain) == every pairing in possibilities { pairing.match_of(one) == other }
   claim (fact == :ruled_out) == every pairing in possibilities { pairing.match_of(one) != other }
+}
+
+// The aunts name nobody. Until the dance, all that the page works out from a game is the same for
+// any two secrets that give the same reports, with the butler or without him.
+pub proof fn the_reports_are_all_that_shows(
+  game: Game,
+  twin: Game,
+  one: Guest,
+  other: Guest,
+  odds: Odds?,
+  table_index: Size,
+  seating: Seating,
+) {
+  require game.party == twin.party and game.dinners == twin.dinners
+  require table_index < game.tables.size
+  claim game.possibilities() == twin.possibilities()
+  claim game.recall(table_index, seating) == twin.recall(table_index, seating)
+  claim known_fact(game, odds, false, one, other) == known_fact(twin, odds, false, one, other)
 }

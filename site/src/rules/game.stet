@@ -1,6 +1,6 @@
 // One party's secret, and what its dinners have given away.
 import random
-import ./dinner { Dinner, Report, reports_for }
+import ./dinner { Dinner, Report, left_by, reports_for }
 import ./pairing { Pairing, all_pairings, has_no_repeats }
 import ./party { Party, Table }
 import ./seating { Seating }
@@ -78,6 +78,9 @@ pub fn Game.recall(self, table_index: Size, seating: Seating) -> Report? {
 pub fn Game.possibilities(self) -> List<Pairing> {
   claim result.has(@secret)
   claim has_no_repeats(result)
+
+  // Their order gives nothing away either.
+  claim result == left_by(@dinners, @tables, all_pairings(@party.couple_count))
   claim every pairing: Pairing {
     result.has(pairing)
       == (pairing.couples.size == @party.couple_count

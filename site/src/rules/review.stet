@@ -1,5 +1,5 @@
 // Judges each dinner by what was known before it, and not by how lucky it turned out.
-import ./dinner { Dinner }
+import ./dinner { Dinner, left_by }
 import ./game { Game }
 import ./pairing { Pairing, all_pairings }
 import ./party { Table }
@@ -51,11 +51,6 @@ fn judge(pairings: [Pairing], tables: [Table], earlier: [Dinner], seating: Seati
   }
 
   Verdict { split, best_seating: seating, best_split: split }
-}
-
-// Those of the pairings that these dinners' reports leave possible.
-spec fn left_by(dinners: [Dinner], tables: [Table], pairings: [Pairing]) -> [Pairing] {
-  pairings.filter(pairing => every dinner in dinners { dinner.is_true_of(tables, pairing) })
 }
 
 proof fn dinners_narrow_in_turn(dinners: [Dinner], at: Int, tables: [Table], pairings: [Pairing]) {

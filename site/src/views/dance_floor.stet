@@ -2,7 +2,7 @@
 import ../floor_plan { Plan }
 import ../play
 import ../rules/dance { dancers_at, parted }
-import ../rules/pairing { Couple, max_couples }
+import ../rules/pairing { Couple, Pairing, max_couples }
 import ../rules/seating { Seating }
 import ./symbols
 
@@ -12,8 +12,8 @@ pub view DanceFloor(plan: Plan, line_up: Seating) {
       <Spotlight dancers={dancers_at(line_up, spot)}/>
     </g>
   }
-  if play.is_over {
-    for couple in parted(line_up, play.game.secret) key couple.first {
+  if play.revealed is some(game) {
+    for couple in parted(line_up, game.secret) key couple.first {
       from = plan.place_on_floor(line_up.chairs[couple.first]).at
       to = plan.place_on_floor(line_up.chairs[couple.second]).at
       <path
@@ -33,12 +33,11 @@ view Spotlight(dancers: Couple) {
     if @has_heart {
       <g transform="translate(0 -58) scale(1.5)"><path class="heart" d={symbols.heart}/></g>
     }
-    if play.is_over { <text y="78">{gossip(dancers)}</text> }
+    if play.revealed is some(game) { <text y="78">{gossip(dancers, game.secret)}</text> }
   </g>
 }
 
-fn gossip(dancers: Couple) -> Str {
-  secret = play.game.secret
+fn gossip(dancers: Couple, secret: Pairing) -> Str {
   if secret.couples.has(dancers) { return "Sweethearts" }
   is_pining = [dancers.first, dancers.second].any(guest => secret.match_of(guest) != guest)
   if is_pining { "Wrong partner" } else { "Just friends" }

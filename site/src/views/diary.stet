@@ -11,9 +11,9 @@ import ./portrait { Cameo }
 
 pub view Diary() {
   <section class="diary" aria-label="Diary">
-    if play.game.dinners.is_empty() { <Steps/> } else { <h3>"Diary"</h3> }
+    if play.dinners.is_empty() { <Steps/> } else { <h3>"Diary"</h3> }
     <ol aria-live="polite">
-      for at, dinner in reverse play.game.dinners key at {
+      for at, dinner in reverse play.dinners key at {
         <li><b class="ordinal">"{at + 1}"</b><DinnerTables dinner={dinner}/></li>
       }
     </ol>
@@ -22,7 +22,7 @@ pub view Diary() {
 
 pub view DinnerTables(dinner: Dinner) {
   <div class="tables">
-    for at, table in play.game.tables key at {
+    for at, table in play.tables key at {
       <Entry
         aunt={table.aunt}
         company={dinner.seating.guests_in(table.circle)}

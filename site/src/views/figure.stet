@@ -43,7 +43,8 @@ pub view Ghost(guest: Guest, at: Point) {
 }
 
 fn is_with_sweetheart(guest: Guest) -> Bool {
-  play.stage is :danced(line_up) and partner_of(line_up, guest) == play.game.secret.match_of(guest)
+  game = play.revealed else return false
+  play.stage is :danced(line_up) and partner_of(line_up, guest) == game.secret.match_of(guest)
 }
 
 fn whereabouts(guest: Guest) -> Text {

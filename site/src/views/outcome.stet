@@ -2,11 +2,12 @@
 import icons { Icon }
 import ../play
 import ../rules/dance { Roses, grace, parted, unites }
+import ../rules/pairing { Pairing }
 import ../rules/seating { Seating }
 import ../words { couple_names }
 
-pub view Outcome(line_up: Seating) {
-  live missed = parted(line_up, play.game.secret)
+pub view Outcome(line_up: Seating, secret: Pairing) {
+  live missed = parted(line_up, secret)
 
   <section class="outcome" aria-label="Outcome" tabindex="-1" autofocus>
     <div>

@@ -1,22 +1,23 @@
 // The review after the dance, which scores each dinner.
 import ../play
 import ../rules/dinner { Dinner, Report }
+import ../rules/game { Game }
 import ../rules/review { Verdict, review }
 import ../rules/seating { Seating }
 import ../rules/split { Split }
 import ../words { report_label }
 import ./diary { Company, DinnerTables }
 
-pub view Review() {
+pub view Review(game: Game) {
   var verdicts: List<Verdict>? = none
 
   // The search for better seatings takes a moment, so the dancers are shown first.
   task judge_dinners {
-    restart on play.game
+    restart on game
 
     @verdicts = none
     await sleep(700ms)
-    @verdicts = review(play.game)
+    @verdicts = review(game)
   }
 
   <section class="review" aria-label="Review">
@@ -28,7 +29,7 @@ pub view Review() {
     if @verdicts is some(verdicts) {
       <ol>
         for at, verdict in verdicts key at {
-          dinner = play.game.dinners.get(at) else continue
+          dinner = game.dinners.get(at) else continue
           <Assessment number={at + 1} dinner={dinner} verdict={verdict}/>
         }
       </ol>

@@ -94,7 +94,7 @@ pub view Room() {
 view DiningTables() {
   for at, table in play.tables key at {
     <g transform="translate({@plan.bay(at).x} {@plan.bay(at).y})" style.--turn={at}>
-      <DiningTable table={table} report={play.game.recall(at, play.evening.seating)}/>
+      <DiningTable table={table} report={play.recall(at)}/>
     </g>
   }
 }
