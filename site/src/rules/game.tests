@@ -11,6 +11,16 @@ test "a dinner at which nobody blushes leaves the pairings that part every coupl
 test "an invitation always hides the same couples, so that saved games and links keep their meaning" {
   expect Game(:vicarage, 1).secret.couples.map(couple => (couple.first, couple.second))
     == [(0, 6), (2, 7), (4, 11)]
+  expect [Party.harvest, :regatta, :riviera, :hunt, :masquerade].map(
+    party => secret_of(party, 1).couples.map(couple => "{couple.first}+{couple.second}").join(" ")
+  )
+    == [
+      "0+10 1+2 3+8 4+5 6+11 7+9",
+      "0+3 1+11 2+10 6+9",
+      "0+1 2+4 3+11 5+6 7+8 9+10",
+      "1+8 2+7 3+10 6+11",
+      "0+2 1+10 4+7 5+8 6+9",
+    ]
 }
 
 test "an aunt recalls her own report of the same guests, in whatever chairs" {

@@ -61,3 +61,19 @@ test "the later parties have one coy aunt, at a table where two couples could hi
   expect coy_tables.map(tables => tables.size) == [0, 0, 0, 1, 1, 1]
   expect coy_tables.all(tables => tables.all(table => table.circle.size >= 4))
 }
+
+test "each party keeps its tables, since a saved game's reports are worked out from them" {
+  expect Party.all.map(
+    party => party.tables()
+      .map(table => "{table.aunt.label} {table.circle.first_chair}+{table.circle.size}")
+      .join(", ")
+  )
+    == [
+      "Maud 0+4, Prudence 4+4, Winifred 8+4",
+      "Maud 0+4, Prudence 4+4, Winifred 8+4",
+      "Maud 0+3, Prudence 3+3, Winifred 6+3, Tabitha 9+3",
+      "Maud 0+4, Odile 4+4, Winifred 8+4",
+      "Prudence 0+4, Odile 4+5, Tabitha 9+3",
+      "Maud 0+3, Odile 3+6, Prudence 9+3",
+    ]
+}

@@ -1,3 +1,7 @@
+import random
+import ./party { Party }
+import ./seating { Seating }
+
 fn pencilled(clicks: [(Guest, Guest)]) -> Notebook {
   var notebook = Notebook()
   for (one, other) in clicks { notebook.cycle(one, other) }
@@ -38,4 +42,25 @@ test "crosses contradict a report when they leave too few couples" {
   expect agreement_after(crosses, :exactly(2)) == :contradicted
   expect agreement_after(crosses, :exactly(1)) == :undecided
   expect agreement_after([(0, 1), (0, 1), (2, 3)], :even) == :contradicted
+}
+
+test "the diary never warns a host whose marks are all right" (party: Party, seed: u16) {
+  var rng = random.new(seed), notebook = Notebook()
+  game = Game.replay(party, seed, List.filled_by(3, _ => Seating.shuffled(edit rng)))
+  thoroughness = rng.float()
+  for one in guests {
+    for other in one..guest_count {
+      if not rng.chance(thoroughness) { continue }
+      notebook.cycle(one, other)
+      if game.secret.match_of(one) == other { notebook.cycle(one, other) }
+    }
+  }
+
+  sheet = Sheet.during(game, notebook, none, false)
+  for dinner in game.dinners {
+    for at, table in game.tables {
+      expect sheet.agreement(dinner.seating.guests_in(table.circle), dinner.reports[at])
+        != :contradicted
+    }
+  }
 }

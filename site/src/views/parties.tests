@@ -1,4 +1,4 @@
-import test_tabs { BrowserTab, css, open_tab }
+import test_tabs { BrowserTab, css, open_blank_tab, open_tab }
 import ../helpers {
   company_of, dance, figure, mark_vicarage_couples, notebook_row, open_party, serve,
   serve_two_dinners, swap,
@@ -102,4 +102,22 @@ test "a damaged save gives way to a new season" {
   tab.store(:local, "season", (tab.stored(:local, "season") else "").replace("[0,1,", "[1,1,"))
   tab.reload()
   expect tab.texts(css("h2")) == ["Supper at the Vicarage Party 1 of 6"]
+}
+
+// The first version of the page wrote this. Only seeds and seatings are saved, so a change to the
+// rules could alter the reports of a game that's under way.
+const first_save: Str = embed "first_save.json"
+
+test "a season that the first version saved has the same reports and records" {
+  tab = open_blank_tab()
+  tab.store(:local, "season", first_save)
+  tab.visit("/")
+  expect tab.texts(css(".heading dd")) == ["1", "6", "216"]
+  expect tab.texts(css(".diary .said")) == ["1 couple", "2 couples", "1 couple"]
+  expect tab.is_visible("Strike up the band") and notebook_row(tab, 0) == "X.........x."
+  go_to(tab, "Supper at the Vicarage")
+  expect tab.texts(css(".outcome p"))[0]
+    == "It took 2 dinners, 4 under par, with the butler’s help."
+  tab.click("Parties")
+  expect tab.texts(css(".progress"))[..2] == ["Par 6 · Best 2", "Par 6 · Under way"]
 }
