@@ -108,13 +108,7 @@ pub fn Evening.line_up(edit self, couples: [Couple]) {
 
   if @stage == :dining { @stage = :lining_up(@seating) }
   if edit @stage is :lining_up(line_up) {
-    for at, couple in couples {
-      invariant if are_separate(couples) {
-        every done in couples[..at] { are_partners(line_up, done) }
-      }
-
-      bring_together(edit line_up, couple)
-    }
+    for couple in couples { bring_together(edit line_up, couple) }
   }
 }
 

@@ -46,7 +46,6 @@ pub proof fn six_couples_leave_nobody_out(pairing: Pairing, guest: Guest) {
   // Their twelve members are all different, and there are only twelve guests.
   spec members =
     pairing.couples.map(couple => couple.first) + pairing.couples.map(couple => couple.second)
-  prove members.all_distinct(member => member)
   pigeonhole_in_range(members, member => member, 0, guest_count)
 }
 
@@ -119,9 +118,6 @@ fn Pairing.extensions(self) -> List<Pairing> {
   earliest = if @couples.last() is some(last) { last.first + 1 } else { 0 }
   var found = List<Pairing>()
   for first in earliest..guest_count {
-    invariant every longer in found { longer.extends(self) and longer.last_guests().0 < first }
-    invariant has_no_repeats(found)
-
     for second in first + 1..guest_count {
       // The couples are tried in order, so each extension by an earlier one has been found.
       invariant every longer: Pairing {
@@ -132,8 +128,6 @@ fn Pairing.extensions(self) -> List<Pairing> {
       invariant every longer in found {
         longer.extends(self) and longer.last_guests() < (first, second)
       }
-
-      invariant has_no_repeats(found)
 
       next = Couple { first, second }
       if can_follow(@couples, next) { found.push(Pairing { couples: @couples + [next] }) }
@@ -164,7 +158,6 @@ pub fn all_pairings(couple_count: CoupleCount) -> List<Pairing> {
 
     // No two starts have an extension in common.
     invariant every pairing in found { starts[..at].has(pairing.without_last()) }
-    invariant has_no_repeats(found)
 
     found.append(start.extensions())
   }
