@@ -22,21 +22,28 @@ A seating sorts the pairings that were still possible into piles, one for each s
 The review tries every way to divide the guests among the tables, apart from mirror images of ones that it has tried. So a score of 100 means that no seating was more even.
 
 ## The rules that it keeps
-These are proved, in site/src/rules:
+These are proved, in site/src/rules, of every call that returns:
 - **Nobody has two sweethearts,** in the secret or in any pairing that's considered. That the shuffle which draws the secret gives such a pairing is checked on every call.
-- **Every report is true** of the couples among the guests at that table, and gives their exact number unless the aunt is coy. Serving a dinner changes neither the secret nor an earlier report.
-- **The remaining possibilities include the truth.** They are just the pairings, with the party's number of couples, that fit every report. That none is listed twice is only tested.
-- **What the butler finds certain or impossible is so,** and a pair that's crossed out for sharing a table with no couples isn't a couple. Putting those facts in the notebook is only tested.
-- **A pile's size is the number of pairings that would give its reports,** and the piles add up to all that were sorted. That the review sorts those which were possible before the dinner is only tested.
-- **A score is from 0 to 100,** is 0 for a single pile, and is never lower for a more even split of the same pairings against the same best. The formula itself is only tested.
+- **Every report is true** of the couples among the guests at that table, and gives their exact number unless the aunt is coy. So is the one in an aunt's bubble, of the guests who are now with her, and she has one just when she has seen that company at a dinner.
+- **No move changes the secret or an earlier report.** That covers every method of an `Evening`, and the replay that rebuilds the game from it. Only serving adds a dinner, which has the seating as planned, and nothing changes after the dance. Telling whether a dinner would repeat an earlier one, and so be refused, is only tested.
+- **The remaining possibilities include the truth.** They are just the pairings, with the party's number of couples, that fit every report, and none is listed twice.
+- **The notebook's ink is never wrong,** with the butler or without him, whatever is pencilled in. He inks in all that the possibilities agree on, and his odds are exact counts of them. Rounding those to a percentage is only tested.
+- **The aunts name nobody.** Until the dance, two secrets that give the same reports give the same possibilities, bubbles and ink, with the butler or without him. That the page shows nothing else of the secret is only tested.
+- **The dance is won just when every secret couple dances together,** and those are the couples that the aunts reported on. So a host who lines up the last possible pairing wins. A win within par gets three roses, one within two more dinners gets two, any other gets one, and a loss gets none.
+- **A win is recorded once, and nothing else is.** It has the number of dinners served, and is unaided only if the butler was never called. A party's record is the fewest dinners among its wins. Visiting a party or starting it over changes no record, and no other party's evening.
+- **Each dinner is scored on the pairings that were possible before it,** and so is the seating that it's compared with. The score owes nothing to the secret, or to what the aunts said at that dinner or later. A pile's size is the number of those pairings that would give its reports, and the piles add up to them all.
+- **A score follows the formula above,** rounded down. It's from 0 to 100, is 0 for a single pile, is never 100 if the review shows a better seating, and is never lower for a more even split of the same pairings against the same best. That no seating is more even than the review's best is only tested.
 - **No two guests share a chair,** and a swap moves only its two guests.
 
-The claims about reports share two small definitions with the code: which chairs a table has, and what a report's words allow. Those are checked by examples.
+The claims share a few small definitions with the code, which are checked by examples: which chairs a table has, what a report's words allow, which places on the floor are partners, and the sum of the piles' squares. What `stet prove` lists as assumed is that some functions which the claims call do return.
+
+The proofs stop at the edge of rules/. That each button makes the right move, and that play.stet hands each rule the right values, is only tested. A saved game is checked as it's loaded, for a shared chair or a heart that's on only one guest.
 
 These are only tested:
-- The six parties' tables, their par, who wins the dance, the roses and the records.
-- That the search finds the most even seating. It's compared with a plain trial of every seating late in each of the six parties, and its shortcut for guests who have always sat together is compared with going without.
-- The diary's warnings about pencil marks. They look at one table at a time, so marks can be wrong without a warning.
+- The six parties' tables and par, that the secret is drawn fairly, and that the first version's saves and links keep their meaning.
+- That the search finds the most even seating. It's compared with a plain trial of every seating late in each of the six parties, and its shortcut for guests who have always sat together is compared with going without. The first dinner isn't searched, since all first seatings are alike.
+- That the page gives nothing away. play.stet keeps the secret from the views until the dance, and a test plays two secrets with the same reports side by side, at three parties, with the butler and without him. It compares all the text, but only some of the attributes.
+- Pencil marks, and the diary's warnings about them. Marks that are right get no warning. But it looks at one table at a time, so marks can be wrong without one.
 - All that the page draws and does, including dragging, the keyboard, saving, two tabs, links and fitting a phone.
 
 The secret comes from a seed that's in the saved game and in the link, so someone who wants to cheat can.
