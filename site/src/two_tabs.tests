@@ -1,0 +1,50 @@
+import test_tabs { BrowserTab, css, open_tab }
+import ./helpers { notebook_row, open_party, serve, serve_two_dinners, swap }
+
+with test_tabs
+
+// Saves what `steps` do in another tab, as if this one were frozen and missed it. Returns the save.
+fn behind_the_back_of(tab: BrowserTab, steps: fn(BrowserTab)) -> Text? {
+  other = open_tab("/", browser: "other")
+  other.store(:local, "season", tab.stored(:local, "season"))
+  steps(other)
+  saved = other.stored(:local, "season")
+  tab.store(:local, "season", saved, is_heard: false)
+  saved
+}
+
+test "the eraser spares a party that another tab went to while it was asking" {
+  tab = open_party(:regatta)
+  tab.click("Ada and Kit")
+  tab.visit("/?party=vicarage&invitation=1")
+  tab.click("Ada and Dev")
+  tab.click("Erase my marks")
+  other = open_party(:regatta)
+  tab.click("Erase")
+  expect notebook_row(other, 0) == "..........x."
+}
+
+test "a tab that's behind doesn't serve dinner at a party that it isn't showing" {
+  tab = open_party()
+  saved = behind_the_back_of(tab, other => other.visit("/?party=hunt&invitation=1"))
+  serve(tab)
+  expect tab.stored(:local, "season") == saved
+  expect tab.texts(css("h2")) == ["The Hunt Ball Party 5 of 6"]
+}
+
+test "a tab that's behind doesn't dance with a line-up that it isn't showing" {
+  tab = open_party()
+  serve(tab)
+  tab.click("To the dance")
+  saved = behind_the_back_of(tab, other => swap(other, "Ada", "Kit"))
+  tab.click("Strike up the band")
+  expect tab.stored(:local, "season") == saved
+}
+
+test "a tab that's behind doesn't start over on dinners that it hasn't heard of" {
+  tab = open_party()
+  saved = behind_the_back_of(tab, serve_two_dinners)
+  tab.click("Start over")
+  expect tab.stored(:local, "season") == saved
+  expect tab.texts(css(".heading dd")) == ["2", "6", "10"]
+}
