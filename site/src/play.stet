@@ -47,13 +47,14 @@ pub live sheet = Sheet.during(@game, @notebook, @odds, @is_over)
 
 fn new_seed() -> Seed { Random.below(seed_count) }
 
-fn change_season(make_change: pure fn(edit Season)) {
+fn change_season(make_change: pure fn(edit Season) -> Bool) -> ignorable Bool {
   @picked = none
   @saved.change(season => make_change(edit season))
 }
 
-fn change(make_change: pure fn(edit Evening)) {
-  change_season(season => make_change(edit season.current))
+fn change(make_move: pure fn(edit Evening)) -> ignorable Bool {
+  seen = copy @evening
+  change_season(season => season.play(seen, make_move))
 }
 
 // A first visit's party isn't saved until something happens, so a reload would draw new couples.
@@ -83,7 +84,12 @@ pub fn cycle_mark(one: Guest, other: Guest) {
   }
 }
 
-pub fn erase_marks() { change(evening => evening.erase_marks()) }
+pub fn erase_marks() {
+  seen = copy @evening
+  if await dialog.confirm("Erase all your pencil marks?", accept: "Erase", is_destructive: true) {
+    change_season(season => season.play(seen, evening => evening.erase_marks()))
+  }
+}
 
 pub fn toggle_butler() {
   change(evening => evening.toggle_butler())
@@ -97,31 +103,37 @@ pub fn line_up() {
 
 pub fn return_to_dinner() { change(evening => evening.return_to_dinner()) }
 
-pub fn dance() { change_season(season => season.dance()) }
+pub fn dance() {
+  seen = copy @evening
+  change_season(season => season.dance(seen))
+}
 
 pub fn visit(destination: Party) {
   luck = new_seed()
-  change_season(season => season.visit(destination, luck))
+  @picked = none
+  @saved.change(season => season.visit(destination, luck))
 }
 
 pub fn start_over() {
-  here = @party
-  if await may_abandon(here, "Start this party over?", "Start over") {
-    luck = new_seed()
-    change_season(season => season.start_over(here, luck))
-  }
+  await replace_evening(@party, new_seed(), "Start this party over?", "Start over")
 }
 
 pub fn accept_invitation(place: Party, invitation: Seed) {
   if @season.evening_at(place)?.seed == invitation {
     visit(place)
-  } else if await may_abandon(place, "Accept the invitation to {place.title}?", "Accept") {
-    change_season(season => season.start_over(place, invitation))
+  } else {
+    await replace_evening(place, invitation, "Accept the invitation to {place.title}?", "Accept")
   }
 }
 
-fn may_abandon(place: Party, question: Str, answer: Str) -> Bool {
-  if @season.evening_at(place)?.is_under_way() != true { return true }
+fn replace_evening(place: Party, luck: Seed, question: Str, answer: Str) {
+  seen = copy @season.evening_at(place)
+  if seen?.is_under_way() != true or await may_abandon(question, answer) {
+    change_season(season => season.start_over(place, luck, seen))
+  }
+}
+
+fn may_abandon(question: Str, answer: Str) -> Bool {
   await dialog.confirm(
     question,
     detail: "The couples will be different, and your dinners and marks there will be lost.",

@@ -10,7 +10,14 @@ spec fn Win.counts_for(self, party: Party, must_be_unaided: Bool) -> Bool {
   @party == party and if must_be_unaided { @is_unaided }
 }
 
-pub type Season { pub current: Evening, set_aside: List<Evening> = [], wins: List<Win> = [] }
+// Every tab shares the season, so an evening may have changed since the player saw it. Each method
+// that changes or replaces one is given the evening that was `seen`. If it finds another, it does
+// nothing and returns false.
+pub type Season {
+  pub readonly current: Evening,
+  set_aside: List<Evening> = [],
+  wins: List<Win> = [],
+}
   // Only a dance changes the records.
   claim every method except [dance] { @wins == old @wins }
 
@@ -36,13 +43,23 @@ pub fn Season.visit(edit self, party: Party, seed: Seed) {
   @switch_to(@evening_at(party) else Evening(party, seed))
 }
 
-pub fn Season.start_over(edit self, party: Party, seed: Seed) {
-  claim identical(@current, Evening(party, seed))
+pub fn Season.play(edit self, seen: Evening, make_move: pure fn(edit Evening)) -> Bool {
+  claim result == (old @current == seen)
+  claim result or identical(self, old self)
+
+  make_move(edit @current)
+  true
+}
+
+pub fn Season.start_over(edit self, party: Party, seed: Seed, seen: Evening?) -> Bool {
+  claim result == (old @evening_at(party) == seen)
+  claim if result { identical(@current, Evening(party, seed)) } else { identical(self, old self) }
   claim every other: Party {
     other == party or identical(@evening_at(other), old @evening_at(other))
   }
 
   @switch_to(Evening(party, seed))
+  true
 }
 
 fn Season.switch_to(edit self, take next: Evening) {
@@ -52,7 +69,10 @@ fn Season.switch_to(edit self, take next: Evening) {
   if left.party != party { @set_aside.push(left) }
 }
 
-pub fn Season.dance(edit self) {
+pub fn Season.dance(edit self, seen: Evening) -> Bool {
+  claim result == (old @current == seen)
+  claim result or identical(self, old self)
+
   // A dance that's won is recorded once, and no other is.
   spec win = Win {
     party: old @current.party,
@@ -62,9 +82,11 @@ pub fn Season.dance(edit self) {
 
   claim @wins
     == old @wins + if @current.is_won() and not old @current.is_over() { [win] } else { [] }
-  claim if old @current.stage is :lining_up(line_up) { identical(@current.stage, :danced(line_up)) }
+  claim if result and old @current.stage is :lining_up(line_up) {
+    identical(@current.stage, :danced(line_up))
+  }
 
-  if @current.is_over() { return }
+  if @current.is_over() { return true }
   @current.dance()
   if @current.is_won() {
     @wins.push(Win {
@@ -73,6 +95,8 @@ pub fn Season.dance(edit self) {
       is_unaided: @current.butler == :never_called,
     })
   }
+
+  true
 }
 
 pub fn Season.fewest_dinners(self, party: Party, must_be_unaided: Bool = false) -> Size? {

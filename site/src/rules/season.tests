@@ -1,7 +1,7 @@
 import ./game { Game }
 
 fn win(edit season: Season, dinner_count: Int, rings_for_butler: Bool) {
-  season.start_over(:harvest, 5)
+  expect season.start_over(:harvest, 5, copy season.evening_at(:harvest))
   for dinner in 0..dinner_count {
     season.current.shuffle(dinner)
     season.current.serve()
@@ -9,7 +9,7 @@ fn win(edit season: Season, dinner_count: Int, rings_for_butler: Bool) {
 
   if rings_for_butler { season.current.toggle_butler() }
   season.current.line_up(Game(:harvest, 5).secret.couples)
-  season.dance()
+  expect season.dance(copy season.current)
 }
 
 test "a party's records are its fewest dinners, with help and without" {
@@ -17,7 +17,7 @@ test "a party's records are its fewest dinners, with help and without" {
   win(edit season, 9, false)
   win(edit season, 7, true)
   win(edit season, 10, false)
-  season.dance()
+  expect season.dance(copy season.current)
   expect season.wins.size == 3
   expect season.fewest_dinners(:harvest) == 7
     and season.fewest_dinners(:harvest, must_be_unaided: true) == 9
@@ -28,7 +28,12 @@ test "each party keeps the evening that was last begun there" (steps: List<(Part
   var season = Season(Evening(:vicarage, 1)), seeds = Map<Party, Seed>()
   seeds[:vicarage] = 1
   for (party, seed, starts_over) in steps {
-    if starts_over { season.start_over(party, seed) } else { season.visit(party, seed) }
+    if starts_over {
+      expect season.start_over(party, seed, copy season.evening_at(party))
+    } else {
+      season.visit(party, seed)
+    }
+
     if starts_over or not seeds.has(party) { seeds[party] = seed }
     expect season.current.party == party
   }

@@ -1,6 +1,5 @@
 // The notebook, where the player works out who loves whom.
 import icons { Icon }
-import widgets/dialog
 import ../play
 import ../rules/notebook { Notebook }
 import ./grid { Grid }
@@ -24,18 +23,12 @@ pub view NotebookPanel() {
 }
 
 view Eraser() {
-  fn erase() {
-    if await dialog.confirm("Erase all your pencil marks?", accept: "Erase", is_destructive: true) {
-      play.erase_marks()
-    }
-  }
-
   <button
     class="ghost icon small"
     aria-label="Erase my marks"
     data-tip="Erase my marks"
     disabled={play.evening.notebook == Notebook()}
-    on.click={await erase()}
+    on.click={await play.erase_marks()}
   >
     <Icon name={icons.eraser}/>
   </button>
