@@ -1,6 +1,7 @@
 // The page's state. The views read it, and change it only through the functions here.
 import storage
 import widgets/dialog
+import widgets/toasts
 import ./rules/dinner { Report }
 import ./rules/evening { Evening, Seed, seed_count }
 import ./rules/facts { Odds }
@@ -47,9 +48,15 @@ pub live sheet = Sheet.during(@game, @notebook, @odds, @is_over)
 
 fn new_seed() -> Seed { Random.below(seed_count) }
 
+// Returns false if the season refuses the change, because another tab got there first.
 fn change_season(make_change: pure fn(edit Season) -> Bool) -> ignorable Bool {
   @picked = none
-  @saved.change(season => make_change(edit season))
+  is_made = @saved.change(season => make_change(edit season))
+  if not is_made {
+    toasts.show("That wasn’t done, since the game had moved on in another tab.", kind: :warning)
+  }
+
+  is_made
 }
 
 fn change(make_move: pure fn(edit Evening)) -> ignorable Bool {
@@ -78,7 +85,7 @@ pub fn serve() { change(evening => evening.serve()) }
 
 pub fn cycle_mark(one: Guest, other: Guest) {
   if not @sheet.mark(one, other).can_change { return }
-  change(evening => evening.cycle_mark(one, other))
+  if not change(evening => evening.cycle_mark(one, other)) { return }
   if @stage is :lining_up(_) and one != other and @sheet.mark(one, other).is_heart {
     change(evening => evening.line_up([Couple.of(one, other)]))
   }
@@ -92,7 +99,7 @@ pub fn erase_marks() {
 }
 
 pub fn toggle_butler() {
-  change(evening => evening.toggle_butler())
+  if not change(evening => evening.toggle_butler()) { return }
   if @stage is :lining_up(_) and @has_butler { line_up() }
 }
 

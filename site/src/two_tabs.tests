@@ -29,7 +29,12 @@ test "a tab that's behind doesn't serve dinner at a party that it isn't showing"
   saved = behind_the_back_of(tab, other => other.visit("/?party=hunt&invitation=1"))
   serve(tab)
   expect tab.stored(:local, "season") == saved
+  expect tab.is_visible("That wasn’t done, since the game had moved on in another tab.")
+
+  // Now it has caught up.
   expect tab.texts(css("h2")) == ["The Hunt Ball Party 5 of 6"]
+  serve(tab)
+  expect tab.count(css(".diary .ordinal")) == 1
 }
 
 test "a tab that's behind doesn't dance with a line-up that it isn't showing" {
@@ -46,5 +51,12 @@ test "a tab that's behind doesn't start over on dinners that it hasn't heard of"
   saved = behind_the_back_of(tab, serve_two_dinners)
   tab.click("Start over")
   expect tab.stored(:local, "season") == saved
+  expect tab.texts(css(".heading dd")) == ["2", "6", "10"]
+}
+
+test "a tab that can't save isn't taken to be behind" {
+  tab = open_party()
+  tab.set_storage_full(true)
+  serve_two_dinners(tab)
   expect tab.texts(css(".heading dd")) == ["2", "6", "10"]
 }

@@ -47,6 +47,7 @@ pub fn Season.play(edit self, seen: Evening, make_move: pure fn(edit Evening)) -
   claim result == (old @current == seen)
   claim result or identical(self, old self)
 
+  if @current != seen { return false }
   make_move(edit @current)
   true
 }
@@ -58,6 +59,7 @@ pub fn Season.start_over(edit self, party: Party, seed: Seed, seen: Evening?) ->
     other == party or identical(@evening_at(other), old @evening_at(other))
   }
 
+  if @evening_at(party) != seen { return false }
   @switch_to(Evening(party, seed))
   true
 }
@@ -86,6 +88,7 @@ pub fn Season.dance(edit self, seen: Evening) -> Bool {
     identical(@current.stage, :danced(line_up))
   }
 
+  if @current != seen { return false }
   if @current.is_over() { return true }
   @current.dance()
   if @current.is_won() {
