@@ -54,6 +54,13 @@ test "a tab that's behind doesn't start over on dinners that it hasn't heard of"
   expect tab.texts(css(".heading dd")) == ["2", "6", "10"]
 }
 
+test "sharing from a tab that's behind doesn't undo the other tab's dinners" {
+  tab = open_party()
+  saved = behind_the_back_of(tab, serve_two_dinners)
+  tab.click("Share")
+  expect tab.stored(:local, "season") == saved
+}
+
 test "a tab that can't save isn't taken to be behind" {
   tab = open_party()
   tab.set_storage_full(true)
