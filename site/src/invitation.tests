@@ -1,5 +1,5 @@
 import test_tabs { css, open_tab }
-import ./helpers { open_party, serve }
+import ./helpers { dance, open_party, serve }
 
 with test_tabs
 
@@ -25,6 +25,21 @@ test "an invitation asks before it replaces a game, and resumes one that it bega
   tab.visit("/?party=vicarage&invitation=2")
   tab.click("Accept")
   expect tab.count(css(".diary .ordinal")) == 0
+}
+
+test "an invitation asks before it replaces pencil marks, or a finished game and its review" {
+  tab = open_party()
+  if each(false, true) {
+    tab.click("Ada and Kit")
+  } else {
+    serve(tab)
+    dance(tab)
+  }
+
+  saved = tab.stored(:local, "season")
+  tab.visit("/?party=vicarage&invitation=2")
+  tab.click("Cancel")
+  expect tab.stored(:local, "season") == saved
 }
 
 test "a broken invitation is explained, and changes nothing" {

@@ -66,7 +66,9 @@ fn change(make_move: pure fn(edit Evening)) -> ignorable Bool {
 
 // A first visit's party isn't saved until something happens, so a reload would draw new couples.
 // An empty change saves it without writing over anything newer from another tab.
-pub fn save() { @saved.change(_ => {}) }
+pub fn save() {
+  @saved.change(_ => {})
+}
 
 pub fn pick(guest: Guest) {
   if @is_over { return }

@@ -86,6 +86,17 @@ test "starting over asks first, once a dinner has been served" {
   expect tab.count(css(".diary .ordinal")) == 0
 }
 
+test "starting over asks before the first dinner too, if anything would be lost" {
+  tab = open_party()
+  tab.click("Start over")
+  expect tab.count(css("dialog")) == 0
+  if each(false, true) { tab.click("Ada and Kit") } else { swap(tab, "Ada", "Kit") }
+  saved = tab.stored(:local, "season")
+  tab.click("Start over")
+  tab.click("Cancel")
+  expect tab.stored(:local, "season") == saved
+}
+
 test "two tabs play one game between them" {
   first = open_party()
   second = open_tab("/")
