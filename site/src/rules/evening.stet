@@ -155,4 +155,9 @@ pub fn a_certain_host_wins(take evening: Evening) -> Bool {
 pub fn Evening.roses(self) -> Roses { roses_for(@is_won(), @served.size, @party.par) }
 
 // Whether starting over would throw away any of the player's work.
-pub fn Evening.is_under_way(self) -> Bool { not @served.is_empty() and not @is_over() }
+pub fn Evening.is_under_way(self) -> Bool {
+  // Any other evening is finished, or is just as its link would begin it again.
+  claim result != (@stage is :danced(_) or self == Evening(@party, @seed))
+
+  not @served.is_empty() and not @is_over()
+}
