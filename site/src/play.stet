@@ -125,28 +125,30 @@ pub fn visit(destination: Party) {
 }
 
 pub fn start_over() {
-  await replace_evening(@party, new_seed(), "Start this party over?", "Start over")
-}
-
-pub fn accept_invitation(place: Party, invitation: Seed) {
-  if @season.evening_at(place)?.seed == invitation {
-    visit(place)
-  } else {
-    await replace_evening(place, invitation, "Accept the invitation to {place.title}?", "Accept")
+  (here, luck, seen) = (@party, new_seed(), copy @evening)
+  if not seen.is_under_way() or await may_abandon("Start this party over?", "Start over") {
+    change_season(season => season.start_over(here, luck, seen))
   }
 }
 
-fn replace_evening(place: Party, luck: Seed, question: Str, answer: Str) {
+pub fn accept_invitation(place: Party, invitation: Seed) {
   seen = copy @season.evening_at(place)
-  if seen?.is_under_way() != true or await may_abandon(question, answer) {
-    change_season(season => season.start_over(place, luck, seen))
+  if seen?.seed == invitation {
+    visit(place)
+    return
+  }
+
+  // Whoever opens a link hasn't asked to be rid of a finished game, so that gets a question too.
+  has_work = seen is some(earlier) and (earlier.is_under_way() or earlier.is_over())
+  if not has_work or await may_abandon("Accept the invitation to {place.title}?", "Accept") {
+    change_season(season => season.start_over(place, invitation, seen))
   }
 }
 
 fn may_abandon(question: Str, answer: Str) -> Bool {
   await dialog.confirm(
     question,
-    detail: "The couples will be different, and your dinners and marks there will be lost.",
+    detail: "The couples will be different, and your seatings and marks there will be lost.",
     accept: answer,
     is_destructive: true,
   )

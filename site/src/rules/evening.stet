@@ -159,5 +159,5 @@ pub fn Evening.is_under_way(self) -> Bool {
   // Any other evening is finished, or is just as its link would begin it again.
   claim result != (@stage is :danced(_) or self == Evening(@party, @seed))
 
-  not @served.is_empty() and not @is_over()
+  not @is_over() and self != Evening(@party, @seed)
 }
