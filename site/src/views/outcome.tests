@@ -76,6 +76,29 @@ test "the floor gives nothing away before the music, and the player can go back 
   expect company_of(tab, "Maud") == "ABCD"
 }
 
+test "a line-up that's made by hand is still there after another dinner" {
+  tab = open_party()
+  serve(tab)
+  tab.click("To the dance")
+  swap(tab, "Basil", "Greta")
+  tab.click("Back to dinner")
+  swap(tab, "Ada", "Kit")
+  serve(tab)
+  tab.reload()
+  tab.click("To the dance")
+  expect whereabouts(tab, "Ada") == "Dancing with Greta"
+}
+
+test "the butler doesn't go back to a pencilled couple that the host has since parted" {
+  tab = open_party()
+  serve(tab)
+  draw_heart(tab, "Ada and Kit")
+  tab.click("To the dance")
+  swap(tab, "Kit", "Greta")
+  tab.click("Ring for the butler")
+  expect whereabouts(tab, "Ada") == "Dancing with Greta"
+}
+
 test "a heart that's drawn on the dance floor brings its couple together" {
   tab = open_party()
   serve(tab)
