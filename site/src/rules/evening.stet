@@ -44,6 +44,8 @@ pub type Evening {
   claim every method except [dance] { @is_over() == old @is_over() }
   // Nothing but serving counts as a dinner.
   claim every method except [serve] { @served == old @served }
+  // The line-up stays as the host left it.
+  claim every method except [swap, line_up] { @line_up_so_far() == old @line_up_so_far() }
 
 pub Evening is Json
 
@@ -52,6 +54,13 @@ pub fn Evening.new(party: Party, seed: Seed) -> Evening {
 }
 
 pub fn Evening.is_over(self) -> Bool { @stage is :danced(_) }
+
+spec fn Evening.line_up_so_far(self) -> Seating? {
+  match @stage {
+    :dining => none
+    :lining_up(line_up) | :danced(line_up) => line_up
+  }
+}
 
 pub fn Evening.swap(edit self, one: Guest, other: Guest) {
   match edit @stage {
@@ -106,6 +115,15 @@ pub fn Evening.line_up(edit self, couples: [Couple]) {
     every couple in couples { are_partners(line_up, couple) }
   }
 
+  // Other partners stay together, if neither of them is in one of these couples.
+  claim if old @line_up_so_far() is some(before) and @stage is :lining_up(after) {
+    every pair: Couple {
+      if are_partners(before, pair) and couples.all(couple => are_strangers(couple, pair)) {
+        are_partners(after, pair)
+      }
+    }
+  }
+
   if @stage == :dining { @stage = :lining_up(@seating) }
   if edit @stage is :lining_up(line_up) {
     for couple in couples { bring_together(edit line_up, couple) }
@@ -114,11 +132,12 @@ pub fn Evening.line_up(edit self, couples: [Couple]) {
 
 spec fn are_separate(couples: [Couple]) -> Bool {
   every later in 0..couples.size {
-    every earlier in 0..later {
-      not couples[earlier].has(couples[later].first)
-        and not couples[earlier].has(couples[later].second)
-    }
+    every earlier in 0..later { are_strangers(couples[earlier], couples[later]) }
   }
+}
+
+spec fn are_strangers(one: Couple, other: Couple) -> Bool {
+  not one.has(other.first) and not one.has(other.second)
 }
 
 pub fn Evening.return_to_dinner(edit self) {
