@@ -90,7 +90,7 @@ pub fn cycle_mark(one: Guest, other: Guest) {
   if not @sheet.mark(one, other).can_change { return }
   if not change(evening => evening.cycle_mark(one, other)) { return }
   if @stage is :lining_up(_) and one != other and @sheet.mark(one, other).is_heart {
-    change(evening => evening.line_up([Couple.of(one, other)]))
+    bring_to_floor([Couple.of(one, other)])
   }
 }
 
@@ -103,13 +103,12 @@ pub fn erase_marks() {
 
 pub fn toggle_butler() {
   if not change(evening => evening.toggle_butler()) { return }
-  if @stage is :lining_up(_) and @has_butler { line_up() }
+  if @stage is :lining_up(_) and @has_butler { bring_to_floor(@sheet.certain_couples()) }
 }
 
-pub fn line_up() {
-  couples = @sheet.couples()
-  change(evening => evening.line_up(couples))
-}
+pub fn line_up() { bring_to_floor(@sheet.couples()) }
+
+fn bring_to_floor(couples: [Couple]) { change(evening => evening.line_up(couples)) }
 
 pub fn return_to_dinner() { change(evening => evening.return_to_dinner()) }
 
@@ -125,8 +124,8 @@ pub fn visit(destination: Party) {
 }
 
 pub fn start_over() {
-  (here, luck, seen) = (@party, new_seed(), copy @evening)
-  if not seen.is_under_way() or await may_abandon("Start this party over?", "Start over") {
+  (here, luck, seen) = (@party, new_seed(), some(@evening))
+  if not @evening.is_under_way() or await may_abandon("Start this party over?", "Start over") {
     change_season(season => season.start_over(here, luck, seen))
   }
 }

@@ -27,6 +27,8 @@ pub type Evening {
   pub readonly notebook: Notebook = Notebook(),
   pub readonly butler: Butler = :never_called,
   pub readonly stage: Stage = :dining,
+  // The line-up that the host left on going back to dinner.
+  waiting_line_up: Seating? = none,
 }
   // No move changes the secret couples, or takes back or alters a dinner.
   claim every method {
@@ -57,7 +59,7 @@ pub fn Evening.is_over(self) -> Bool { @stage is :danced(_) }
 
 spec fn Evening.line_up_so_far(self) -> Seating? {
   match @stage {
-    :dining => none
+    :dining => @waiting_line_up
     :lining_up(line_up) | :danced(line_up) => line_up
   }
 }
@@ -124,7 +126,7 @@ pub fn Evening.line_up(edit self, couples: [Couple]) {
     }
   }
 
-  if @stage == :dining { @stage = :lining_up(@seating) }
+  if @stage == :dining { @stage = :lining_up(@waiting_line_up.take() else @seating) }
   if edit @stage is :lining_up(line_up) {
     for couple in couples { bring_together(edit line_up, couple) }
   }
@@ -141,7 +143,7 @@ spec fn are_strangers(one: Couple, other: Couple) -> Bool {
 }
 
 pub fn Evening.return_to_dinner(edit self) {
-  if @stage is :lining_up(_) { @stage = :dining }
+  if @stage is :lining_up(line_up) { (@waiting_line_up, @stage) = (line_up, :dining) }
 }
 
 pub fn Evening.dance(edit self) {

@@ -25,7 +25,7 @@ test "going back to dinner finds the seating as it was left" {
   evening.swap(1, 9)
   evening.serve()
   evening.return_to_dinner()
-  expect evening == Evening(:vicarage, 1)
+  expect Evening { ..evening, waiting_line_up: none } == Evening(:vicarage, 1)
 }
 
 // Another tab may still have its buttons for a moment after this one has danced.

@@ -78,6 +78,10 @@ pub fn Sheet.couples(self) -> List<pairing.Couple> {
   all_couples.filter(pair => @mark(pair.first, pair.second).is_heart)
 }
 
+pub fn Sheet.certain_couples(self) -> List<pairing.Couple> {
+  all_couples.filter(pair => @mark(pair.first, pair.second) == :ink_heart)
+}
+
 // How the marks compare with one aunt's report.
 pub type Agreement = undecided | explained | contradicted
 
