@@ -1,4 +1,4 @@
-import test_tabs { BrowserTab, css, wait }
+import test_tabs { BrowserTab, css, role, wait }
 import ../helpers { dance, open_party, serve, serve_two_dinners, swap }
 
 with test_tabs
@@ -59,4 +59,20 @@ test "the first dinner gets full marks, and one that could teach nothing gets no
   expect scores[0] == "100" and scores[3] == "0"
   expect tab.texts(css(".grade"))[3] == "It was already settled"
   expect tab.count(css(".assessment:is(:first-child, :last-child) details")) == 0
+}
+
+test "the keyboard can find out what each pile is, as the pointer can" {
+  set_time_limit(120s)
+  tab = open_party()
+  serve(tab)
+  finish(tab)
+  tab.press_in("Play again", "tab")
+  wait(1s)
+  expect tab.texts(role(:tooltip)) == ["No couples · No couples · No couples: 5,472 pairings"]
+
+  // The fifth pile is too narrow to show its size.
+  for key in ["left", "right", "right", "right", "right", "right", "left"] { tab.press(key) }
+
+  wait(1s)
+  expect tab.has_text(role(:tooltip), ": 720 pairings")
 }
