@@ -103,6 +103,34 @@ test "a guest who is picked is lit up in the diary and the notebook" {
   expect tab.texts(css("tr.picked th")) == ["Kit"]
 }
 
+// A tooltip shows for the keyboard only if its element can take the focus.
+fn expect_no_tip_needs_a_pointer(tab: BrowserTab) {
+  signs = ["Your hearts explain this", "Your marks contradict this"]
+  expect tab.count(css("[data-tip]:not(button, [tabindex])"))
+    == signs.sum(sign => tab.count(css("[data-tip='{sign}']")))
+
+  // The diary's signs would be a long walk for the Tab key, so the help explains them.
+  tab.click("How to play")
+  expect signs.all(sign => tab.has_text(css("dialog"), sign))
+  tab.press("escape")
+}
+
+test "all that a tooltip says can be found out with the keyboard" {
+  set_time_limit(120s)
+  tab = open_party()
+  serve_two_dinners(tab)
+  draw_heart(tab, "Edith and Leela")
+  draw_heart(tab, "Ada and Kit")
+  expect tab.count(css(".agreement")) == 2
+  expect_no_tip_needs_a_pointer(tab)
+  tab.click("To the dance")
+  expect_no_tip_needs_a_pointer(tab)
+  tab.click("Strike up the band")
+  wait(1s)
+  expect tab.count(css(".piles")) == 3
+  expect_no_tip_needs_a_pointer(tab)
+}
+
 // The page's words, and whatever it shows about guests without words. Each question takes a few
 // milliseconds, so only one guest's row of the notebook has all its attributes read.
 fn all_that_shows(tab: BrowserTab, row: Int) -> List<Text> {
