@@ -1,4 +1,5 @@
 // How to play, in brief and in full.
+import icons { Icon }
 import ../rules/dance { grace }
 import ./modal { Modal }
 
@@ -33,7 +34,12 @@ pub view HelpDialog(on.close) {
       </dd>
       <dt>"The notebook"</dt>
       <dd>
-        "Press a square once for a cross, and again for a heart. The green diagonal is for guests with no sweetheart. A table with no couples is crossed out for you, and the diary warns you of a report that your marks contradict."
+        "Press a square once for a cross, and again for a heart. The green diagonal is for guests with no sweetheart. A table with no couples is crossed out for you."
+      </dd>
+      <dt>"The diary"</dt>
+      <dd>
+        "Beside a report, " <Icon name={icons.check}/> " means “Your hearts explain this”, and "
+        <Icon name={icons.triangle_alert}/> " means “Your marks contradict this”."
       </dd>
       <dt>"The threads"</dt>
       <dd>"A thread across a table joins two guests whom your notebook hasn’t crossed out."</dd>

@@ -32,6 +32,7 @@ h4 { margin: 0; font-size: 1.05rem; }
 }
 
 .piles .heard { min-width: 5px; background: #b8264f; color: #fff; }
+.piles span:focus-visible { min-width: 10px; outline: 3px solid var(--foreground); outline-offset: -3px; }
 
 details { margin: 0; padding: 0; border: 0; }
 summary { width: fit-content; padding: 0; color: var(--rose); font-size: 0.9rem; }

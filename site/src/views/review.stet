@@ -53,34 +53,48 @@ view Assessment(number: Int, dinner: Dinner, verdict: Verdict) {
     </header>
     <DinnerTables dinner={dinner}/>
     if before > 1 {
-      <Piles split={verdict.split} heard={copy dinner.reports}/>
+      <Piles name="served-{number}" split={verdict.split} heard={copy dinner.reports}/>
       <p class="luck">"{forecast(verdict.split)} The red one is what the aunts did say."</p>
     }
     if verdict.can_be_bettered() {
       <details>
         <summary>"See a more even seating"</summary>
         <Suggestion seating={verdict.best_seating}/>
-        <Piles split={verdict.best_split} heard={none}/>
+        <Piles name="better-{number}" split={verdict.best_split} heard={none}/>
         <p class="better">{forecast(verdict.best_split)}</p>
       </details>
     }
   </li>
 }
 
-// A bar with a piece for each pile, from the largest down.
-view Piles(split: Split, heard: List<Report>?) {
+// A bar with a piece for each pile, from the largest down. The arrow keys move among the pieces.
+view Piles(name: Str, split: Split, heard: List<Report>?) {
+  var tab_stop = 0
+
   live piles = split.piles.map((reports, size) => (reports, size)).sorted_by(((_, size)) => -size)
+
+  fn step(by: Int) {
+    if 0 <= @tab_stop + by < @piles.size { Window.focus("pile-{name}-{@tab_stop + by}") }
+  }
 
   <div
     class="piles"
-    role="img"
+    role="group"
     aria-label="Piles of {@piles.map(((_, size)) => "{size}").join(", ")}"
+    on.keydown.left.prevent={step(-1)}
+    on.keydown.right.prevent={step(1)}
   >
     for at, (reports, size) in @piles key at {
+      tip = "{reports.map(report_label).join(" · ")}: {size.with_noun("pairing", "pairings")}"
       <span
+        id="pile-{name}-{at}"
         class.heard={heard == reports}
         style.flex-grow={size}
-        data-tip="{reports.map(report_label).join(" · ")}: {size.with_noun("pairing", "pairings")}"
+        role="img"
+        aria-label={tip}
+        data-tip={tip}
+        tabindex={if at == @tab_stop { 0 } else { -1 }}
+        on.focus={@tab_stop = at}
       >
         if size * 10 >= split.total() { {size.with_commas()} }
       </span>

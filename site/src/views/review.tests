@@ -66,7 +66,11 @@ test "the keyboard can find out what each pile is, as the pointer can" {
   tab = open_party()
   serve(tab)
   finish(tab)
+
+  // Tab scrolls to the bar, and a scroll hides any tooltip until the focus comes again.
   tab.press_in("Play again", "tab")
+  for key in ["right", "left"] { tab.press(key) }
+
   wait(1s)
   expect tab.texts(role(:tooltip)) == ["No couples · No couples · No couples: 5,472 pairings"]
 
