@@ -1,5 +1,5 @@
-import test_tabs { css }
-import ../helpers { draw_heart, notebook_row, open_party, serve, serve_two_dinners, swap }
+import test_tabs { css, wait }
+import ../helpers { dance, draw_heart, notebook_row, open_party, serve, serve_two_dinners, swap }
 
 with test_tabs
 
@@ -45,6 +45,21 @@ test "the diary says which reports the marks explain, and which they contradict"
   expect tab.texts(css(".entry[data-agreement=explained] p")) == ["Prudence: 1 couple"]
   expect tab.texts(css(".entry[data-agreement=contradicted] p")) == ["Maud: 2 couples"]
   expect tab.texts(css(".diner.loved")) == ["Edith", "Leela"]
+}
+
+test "a host who has drawn no hearts isn't told that theirs explain a report" {
+  set_time_limit(120s)
+  tab = open_party()
+  serve_two_dinners(tab)
+  swap(tab, "Clara", "Basil")
+  swap(tab, "Hugo", "Dev")
+  serve(tab)
+
+  // These are the two ways that hearts get into the notebook in ink.
+  if each(false, true) { tab.click("Ring for the butler") } else { dance(tab) }
+  wait(1s)
+  expect tab.count(css(".agreement[aria-label^=Your]")) == 0
+  expect tab.count(css(".agreement[aria-label='The notebook’s hearts explain this']")) > 0
 }
 
 test "threads on the tables join the guests who might be couples" {
