@@ -105,7 +105,7 @@ test "a guest who is picked is lit up in the diary and the notebook" {
 
 // A tooltip shows for the keyboard only if its element can take the focus.
 fn expect_no_tip_needs_a_pointer(tab: BrowserTab) {
-  signs = ["Your hearts explain this", "Your marks contradict this"]
+  signs = ["The notebook’s hearts explain this", "Your marks contradict this"]
   expect tab.count(css("[data-tip]:not(button, [tabindex])"))
     == signs.sum(sign => tab.count(css("[data-tip='{sign}']")))
 

@@ -46,7 +46,7 @@ view Entry(aunt: Aunt, company: List<Guest>, report: Report) {
       <span class="muted teller">"{aunt.label}: "</span>
       <b class="said">{report_label(report)}</b>
       if @agreement == :explained {
-        <Sign label="Your hearts explain this"><Icon name={icons.check}/></Sign>
+        <Sign label="The notebook’s hearts explain this"><Icon name={icons.check}/></Sign>
       }
       if @agreement == :contradicted {
         <Sign label="Your marks contradict this"><Icon name={icons.triangle_alert}/></Sign>
