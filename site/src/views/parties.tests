@@ -115,6 +115,19 @@ test "a damaged save gives way to a new season" {
   expect tab.texts(css("h2")) == ["Supper at the Vicarage Party 1 of 6"]
 }
 
+test "a player whose save can't be read is told so, and its text is kept" {
+  tab = open_blank_tab()
+  damaged = each(first_save[..200], first_save.replace("harvest", "wake"))
+  tab.store(:local, "season", damaged)
+  tab.visit(each("/", "/?party=hunt&invitation=1"))
+  notice = "Your saved games couldn’t be read, so this is a new season."
+  expect tab.is_visible(notice)
+  serve(tab)
+  expect tab.stored(:local, "season.unread") == damaged
+  tab.reload()
+  expect not tab.is_visible(notice)
+}
+
 // The first version of the page wrote this. Only seeds and seatings are saved, so a change to the
 // rules could alter the reports of a game that's under way.
 const first_save: Str = embed "first_save.json"
