@@ -12,7 +12,11 @@ import ./views/outcome { Outcome }
 import ./views/review { Review }
 import ./views/room { Room }
 
-task open_invitation { await invitation.accept_from_address() }
+// The warning comes first, since an invitation would write a new save.
+task arrive {
+  play.warn_of_unreadable_save()
+  await invitation.accept_from_address()
+}
 
 view Page() {
   <div class="page" on.keydown.escape={play.put_down()}>

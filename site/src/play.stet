@@ -64,6 +64,13 @@ fn change(make_move: pure fn(edit Evening)) -> ignorable Bool {
   change_season(season => season.play(seen, make_move))
 }
 
+// The slot keeps the text that it couldn't read, under "season.unread".
+pub fn warn_of_unreadable_save() {
+  if @saved.is_unreadable {
+    toasts.show("Your saved games couldn’t be read, so this is a new season.", kind: :warning, duration: 0s)
+  }
+}
+
 // A first visit's party isn't saved until something happens, so a reload would draw new couples.
 // An empty change saves it without writing over anything newer from another tab.
 pub fn save() {

@@ -1,4 +1,5 @@
-import ./game { Game }
+import ./game { Game, secret_of }
+import ./pairing { Guest }
 
 fn win(edit season: Season, dinner_count: Int, rings_for_butler: Bool) {
   expect season.start_over(:harvest, 5, copy season.evening_at(:harvest))
@@ -46,4 +47,37 @@ test "the evening that's left is the one that's found again, even if an older on
   var season = Season { current: Evening(:vicarage, 1), set_aside: [Evening(:vicarage, 2)] }
   season.visit(:harvest, 3)
   expect season.evening_at(:vicarage)?.seed == 1
+}
+
+type Move =
+  | visit(Party, Seed)
+  | shuffle(Seed)
+  | serve
+  | mark(Guest, Guest)
+  | ring
+  | line_up(is_right: Bool)
+  | go_back
+  | dance
+
+fn make(edit season: Season, move: Move) {
+  edit evening = season.current
+  match move {
+    :visit(party, seed) => season.visit(party, seed)
+    :shuffle(seed) => evening.shuffle(seed)
+    :serve => evening.serve()
+    :mark(one, other) => for _ in 0..1 + one % 2 { evening.cycle_mark(one, other) }
+    :ring => evening.toggle_butler()
+    :line_up(is_right) =>
+      evening.line_up(if is_right { secret_of(evening.party, evening.seed).couples } else { [] })
+    :go_back => evening.return_to_dinner()
+    :dance => { expect season.dance(copy season.current) }
+  }
+}
+
+test "whatever is played, the save is read back as it was" (moves: List<Move>) {
+  var season = Season(Evening(:vicarage, 1))
+  for move in moves {
+    make(edit season, move)
+    expect json.try_decode<Season>(json.encode(season)) == season
+  }
 }
