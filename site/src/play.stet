@@ -67,7 +67,11 @@ fn change(make_move: pure fn(edit Evening)) -> ignorable Bool {
 // The slot keeps the text that it couldn't read, under "season.unread".
 pub fn warn_of_unreadable_save() {
   if @saved.is_unreadable {
-    toasts.show("Your saved games couldn’t be read, so this is a new season.", kind: :warning, duration: 0s)
+    toasts.show(
+      "Your saved games couldn’t be read, so this is a new season.",
+      kind: :warning,
+      duration: 0s,
+    )
   }
 }
 

@@ -2,6 +2,7 @@
 import json { Json }
 import random
 import ./dance { Roses, are_partners, bring_together, roses_for, unites }
+import ./dinner { reports_for }
 import ./game { Game, secret_of }
 import ./notebook { Notebook }
 import ./pairing { Couple, Guest, Pairing }
@@ -46,7 +47,9 @@ pub type Evening {
   claim every method except [dance] { @is_over() == old @is_over() }
   // Nothing but serving counts as a dinner.
   claim every method except [serve] { @served == old @served }
-  // The line-up stays as the host left it.
+  // The marks, the planned seating and the line-up stay as the host left them.
+  claim every method except [cycle_mark, erase_marks] { @notebook == old @notebook }
+  claim every method except [swap, shuffle] { @seating == old @seating }
   claim every method except [swap, line_up] { @line_up_so_far() == old @line_up_so_far() }
 
 pub Evening is Json
@@ -65,6 +68,16 @@ spec fn Evening.line_up_so_far(self) -> Seating? {
 }
 
 pub fn Evening.swap(edit self, one: Guest, other: Guest) {
+  claim if old @stage == :dining {
+    @seating.is_swap_of(old @seating, one, other) and @line_up_so_far() == old @line_up_so_far()
+  }
+
+  claim if old @stage is :lining_up(before) {
+    @seating == old @seating
+      and @stage is :lining_up(after)
+      and after.is_swap_of(before, one, other)
+  }
+
   match edit @stage {
     :dining => @seating.swap(one, other)
     :lining_up(line_up) => line_up.swap(one, other)
@@ -80,6 +93,22 @@ pub fn Evening.shuffle(edit self, seed: Seed) {
 
 // Whether every aunt would see just the same guests as at some earlier dinner.
 pub fn Evening.would_repeat(self) -> Bool {
+  spec tables = @party.tables()
+  claim result == any earlier in @served {
+    every table in tables {
+      earlier.guests_in(table.circle) == @seating.guests_in(table.circle)
+    }
+  }
+
+  // A dinner that's refused could have taught nothing, whoever the couples are.
+  claim if result {
+    any earlier in @served {
+      every pairing: Pairing {
+        reports_for(tables, earlier, pairing) == reports_for(tables, @seating, pairing)
+      }
+    }
+  }
+
   @served.any(earlier => {
     @party.tables()
       .all(table => earlier.guests_in(table.circle) == @seating.guests_in(table.circle))
@@ -173,7 +202,13 @@ pub fn a_certain_host_wins(take evening: Evening) -> Bool {
   evening.is_won()
 }
 
-pub fn Evening.roses(self) -> Roses { roses_for(@is_won(), @served.size, @party.par) }
+pub fn Evening.roses(self) -> Roses {
+  claim (result > 0) == @is_won()
+  claim (result >= 2) == (@is_won() and @served.size <= @party.par + 2)
+  claim (result == 3) == (@is_won() and @served.size <= @party.par)
+
+  roses_for(@is_won(), @served.size, @party.par)
+}
 
 // Whether starting over would throw away any of the player's work.
 pub fn Evening.is_under_way(self) -> Bool {

@@ -37,6 +37,7 @@ pub fn have_dined_coldly(game: Game, pair: Couple) -> Bool {
 
 pub fn plain_fact(game: Game, one: Guest, other: Guest) -> Fact {
   claim result.is_true_of(game.secret, one, other)
+  claim one == other or (result == :ruled_out) == have_dined_coldly(game, Couple.of(one, other))
 
   proof pairing.six_couples_leave_nobody_out(game.secret, one)
   is_ruled_out = if one == other {
@@ -91,6 +92,11 @@ pub fn deduced_fact(count: Int, total: Int) -> Fact {
 // settled.
 pub fn open_percent(count: Int, total: Int) -> Int {
   claim 1 <= result <= 99
+
+  // Between those limits, it's within half a point.
+  claim if 0 < total <= 100 * count <= 99 * total {
+    2 * (result * total - 100 * count).abs() <= total
+  }
 
   ((100 * count + total / 2) / total).clamp(1, 99)
 }

@@ -24,6 +24,21 @@ pub fn Notebook.has_cross(self, one: Guest, other: Guest) -> Bool {
 
 // A blank becomes a cross, a cross becomes a heart, and a heart is rubbed out.
 pub fn Notebook.cycle(edit self, one: Guest, other: Guest) {
+  // No other mark is lost, apart from a heart that one of these two had.
+  claim every cross: (Guest, Guest) {
+    cross == in_order(one, other) or @crosses.has(cross) == old @crosses.has(cross)
+  }
+
+  claim every guest: Guest {
+    if old @hearts[guest] is some(loved)
+        and guest != one
+        and guest != other
+        and loved != one
+        and loved != other {
+      @hearts[guest] == loved
+    }
+  }
+
   if @hearts[one] == other {
     @rub_out_heart(one)
   } else if @has_cross(one, other) {

@@ -20,12 +20,28 @@ pub type Season {
 }
   // Only a dance changes the records.
   claim every method except [dance] { @wins == old @wins }
+  // Nothing that's done at one party changes another's evening.
+  claim every method except [visit, start_over, switch_to] { @set_aside == old @set_aside }
+  // Nor does it change the couples or an earlier dinner, whichever move the page passes to `play`.
+  claim every method except [visit, start_over, switch_to] {
+    @current.party == old @current.party
+      and @current.seed == old @current.seed
+      and (old @current.served).is_prefix_of(@current.served)
+  }
+  // An evening can't end without its win being recorded.
+  claim every method except [visit, start_over, switch_to, dance] {
+    @current.is_over() == old @current.is_over()
+  }
 
 pub Season is Json
 
 pub fn Season.new(take current: Evening) -> Season { Season { current } }
 
 pub fn Season.evening_at(self, party: Party) -> Evening? {
+  spec evenings = [@current] + @set_aside
+  claim if result is some(found) { found.party == party and evenings.has(found) }
+  claim (result is none) == every evening in evenings { evening.party != party }
+
   if @current.party == party {
     @current
   } else {

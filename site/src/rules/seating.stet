@@ -24,11 +24,16 @@ pub fn Seating.shuffled(edit rng: random.Rng) -> Seating {
   seating
 }
 
+pub spec fn Seating.is_swap_of(self, before: Seating, one: Guest, other: Guest) -> Bool {
+  @chairs[one] == before.chairs[other]
+    and @chairs[other] == before.chairs[one]
+    and every guest in 0..guest_count {
+      guest == one or guest == other or @chairs[guest] == before.chairs[guest]
+    }
+}
+
 pub fn Seating.swap(edit self, one: Guest, other: Guest) {
-  claim @chairs[one] == old @chairs[other] and @chairs[other] == old @chairs[one]
-  claim every guest in 0..guest_count {
-    guest == one or guest == other or @chairs[guest] == old @chairs[guest]
-  }
+  claim @is_swap_of(old self, one, other)
 
   @chairs.swap(one, other)
 }

@@ -38,7 +38,9 @@ pub view HelpDialog(on.close) {
       </dd>
       <dt>"The diary"</dt>
       <dd>
-        "Beside a report, " <Icon name={icons.check}/> " means “The notebook’s hearts explain this”, and "
+        "Beside a report, "
+        <Icon name={icons.check}/>
+        " means “The notebook’s hearts explain this”, and "
         <Icon name={icons.triangle_alert}/> " means “Your marks contradict this”."
       </dd>
       <dt>"The threads"</dt>
