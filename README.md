@@ -7,7 +7,9 @@ A logic puzzle for the browser. Twelve guests include several secret couples. Yo
 - **Call the dance.** You win if every couple dances together. The unattached may dance with one another in any way.
 - **Read the review,** which scores each dinner, and shows a more even seating if there was one.
 
-Games and records are kept in the browser. Share copies a link that gives a friend the same couples.
+Games and records are kept in the browser, and its tabs share them. A move that's meant for a game which another tab has since changed is refused, with a notice. A save that can't be read gives way to a new season, also with a notice. Share copies a link that gives a friend the same couples.
+
+Start over asks first if anything has been done in a game that isn't finished. A link asks then too, and also before it replaces a finished game. The line-up is kept while you go back to dinner, though going to the dance again brings together every couple that has a heart. On the floor, the butler only brings together those that he's certain of.
 
 It's written in Stet, whose pages are experimental, and it has been tried only in Chromium.
 
@@ -15,6 +17,11 @@ It's written in Stet, whose pages are experimental, and it has been tried only i
     stet test
     stet prove
     stet release        # writes site/dist, to be served at the top of a site
+
+## Open questions for the owner
+- **Should couples that the player has already seen count for a record?** Today they do. Share a game, lose it, press Play again and open the link: the same couples can be danced after one dinner, for "Best 1 · Unaided 1", even if the butler helped the first time. Records never get worse, so that one stays. The alternative is to remember the seeds that have been begun, and to play those again only for practice.
+- **Should the same companies under different aunts be refused as a repeat?** Today that dinner is served and counted, though it can teach nothing unless Odile's company has changed.
+- **Should Shuffle ask first, or have an undo?** Today it replaces a seating that was planned by hand. Likewise, Start over and Play again drop a finished game's review at once.
 
 ## How a dinner is scored
 A seating sorts the pairings that were still possible into piles, one for each set of reports that the aunts might give. That split is as good as `total² / Σ pile²` equal piles. The score is the number of those beyond the first, as a percentage of the same for the most even seating of all. So it doesn't depend on what the aunts then said, and a dinner that could teach nothing gets 0.
@@ -25,25 +32,27 @@ The review tries every way to divide the guests among the tables, apart from mir
 These are proved, in site/src/rules, of every call that returns:
 - **Nobody has two sweethearts,** in the secret or in any pairing that's considered. That the shuffle which draws the secret gives such a pairing is checked on every call.
 - **Every report is true** of the couples among the guests at that table, and gives their exact number unless the aunt is coy. So is the one in an aunt's bubble, of the guests who are now with her, and she has one just when she has seen that company at a dinner.
-- **No move changes the secret or an earlier report.** That covers every method of an `Evening`, and the replay that rebuilds the game from it. Only serving adds a dinner, which has the seating as planned, and nothing changes after the dance. Telling whether a dinner would repeat an earlier one, and so be refused, is only tested.
+- **No move changes the secret or an earlier report.** That covers every method of an `Evening`, every move that the page passes to the `Season`, and the replay that rebuilds the game. Only serving adds a dinner, which has the seating as planned, and nothing changes after the dance. A dinner is refused just when every aunt would see the same guests as at one earlier dinner, so it could have taught nothing.
+- **The player's work stays as it was left.** Only marking and erasing change the pencil marks, and marking a square loses no other square's mark, apart from a heart that one of its guests had. Only a swap or a shuffle changes the planned seating. Only a swap or lining couples up changes the line-up, and lining up parts no partners unless one of them is in those couples. A game that isn't under way is finished or untouched. That the page asks before it replaces one is only tested.
+- **A move, a dance or a fresh start is made just when the saved evening is the one that it was meant for.** That the page passes the evening which it was showing, or asking about, is only tested.
 - **The remaining possibilities include the truth.** They are just the pairings, with the party's number of couples, that fit every report, and none is listed twice.
-- **The notebook's ink is never wrong,** with the butler or without him, whatever is pencilled in. He inks in all that the possibilities agree on, and his odds are exact counts of them. Rounding those to a percentage is only tested.
+- **The notebook's ink is never wrong,** with the butler or without him, whatever is pencilled in. Without him, two guests are crossed out just when they've shared a table with no couples. He inks in all that the possibilities agree on, and his odds are exact counts of them, which are rounded to the nearest percentage from 1 to 99.
 - **The aunts name nobody.** Until the dance, two secrets that give the same reports give the same possibilities, bubbles and ink, with the butler or without him. That the page shows nothing else of the secret is only tested.
 - **The dance is won just when every secret couple dances together,** and those are the couples that the aunts reported on. So a host who lines up the last possible pairing wins. A win within par gets three roses, one within two more dinners gets two, any other gets one, and a loss gets none.
-- **A win is recorded once, and nothing else is.** It has the number of dinners served, and is unaided only if the butler was never called. A party's record is the fewest dinners among its wins. Visiting a party or starting it over changes no record, and no other party's evening.
+- **A win is recorded once, and nothing else is.** It has the number of dinners served, and is unaided only if the butler was never called in that evening. An evening that's begun again from its link counts as a new one. A party's record is the fewest dinners among its wins. Visiting a party or starting it over changes no record. Neither of those, nor a move or a dance, changes another party's evening.
 - **Each dinner is scored on the pairings that were possible before it,** and so is the seating that it's compared with. The score owes nothing to the secret, or to what the aunts said at that dinner or later. A pile's size is the number of those pairings that would give its reports, and the piles add up to them all.
 - **A score follows the formula above,** rounded down. It's from 0 to 100, is 0 for a single pile, is never 100 if the review shows a better seating, and is never lower for a more even split of the same pairings against the same best. That no seating is more even than the review's best is only tested.
 - **No two guests share a chair,** and a swap moves only its two guests.
 
-The claims share a few small definitions with the code, which are checked by examples: which chairs a table has, what a report's words allow, which places on the floor are partners, and the sum of the piles' squares. What `stet prove` lists as assumed is that some functions which the claims call do return.
+The claims share a few small definitions with the code, which are checked by examples: which chairs a table has and who is in them, who is in a couple, what a report's words allow, which places on the floor are partners, what a new or a finished evening is, and the sums of the piles and of their squares. What `stet prove` lists as assumed is that some functions which the claims call do return.
 
 The proofs stop at the edge of rules/. That each button makes the right move, and that play.stet hands each rule the right values, is only tested. A saved game is checked as it's loaded, for a shared chair or a heart that's on only one guest.
 
 These are only tested:
 - The six parties' tables and par, that the secret is drawn fairly, and that the first version's saves and links keep their meaning.
 - That the search finds the most even seating. It's compared with a plain trial of every seating late in each of the six parties, and its shortcut for guests who have always sat together is compared with going without. The first dinner isn't searched, since all first seatings are alike.
-- That the page gives nothing away. play.stet keeps the secret from the views until the dance, and a test plays two secrets with the same reports side by side, at three parties, with the butler and without him. It compares all the text, but only some of the attributes.
-- Pencil marks, and the diary's warnings about them. Marks that are right get no warning. But it looks at one table at a time, so marks can be wrong without one.
+- That the page gives nothing away. play.stet doesn't hand the views the secret until the dance, though they could work it out from the evening's seed. A test plays two secrets with the same reports side by side, at three parties, with the butler and without him. It compares all the text, but only some of the attributes.
+- What a press does to its own square, and the diary's warnings about pencil marks. Marks that are right get no warning. But it looks at one table at a time, so marks can be wrong without one.
 - All that the page draws and does, including dragging, the keyboard, saving, two tabs, links and fitting a phone.
 
 The secret comes from a seed that's in the saved game and in the link, so someone who wants to cheat can.
@@ -59,4 +68,4 @@ The secret comes from a seed that's in the saved game and in the link, so someon
 It uses Stet's look, icons, dialogs, toasts and tooltips, and extra/sortable's `dragging`. It leaves these parts:
 - **extra/data_table and its grid** show records to sort, filter and edit as text. The notebook is a fixed, mirrored square of marks, and the diary and the review are pictures in the order of the dinners.
 - **extra/sortable's lists** insert a row among others. Here two guests change places round a table in an SVG.
-- **extra/undo** isn't needed, since a swap is undone by swapping again, and a dinner can't be taken back.
+- **extra/undo** would only help with Shuffle, since a swap is undone by swapping again, and a dinner can't be taken back.

@@ -14,7 +14,8 @@ pub table Aunt | label: Str | is_coy: Bool {
 
 pub data Table { aunt: Aunt, circle: Circle }
 
-// `par` is a dinner or two more than the planner needs, on average, to be certain of the couples.
+// `par` is 0.7 to 1.7 dinners more than the planner needs, on average, to be certain of the
+// couples.
 pub table Party | title: Str               | couple_count: CoupleCount | par: Int {
   vicarage      | "Supper at the Vicarage" | 3                         | 6
   harvest       | "The Harvest Home"       | 6                         | 6
