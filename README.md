@@ -36,7 +36,7 @@ These are proved, in site/src/rules, of every call that returns:
 - **The player's work stays as it was left.** Only marking and erasing change the pencil marks, and marking a square loses no other square's mark, apart from a heart that one of its guests had. Only a swap or a shuffle changes the planned seating. Only a swap or lining couples up changes the line-up, and lining up parts no partners unless one of them is in those couples. A game that isn't under way is finished or untouched. That the page asks before it replaces one is only tested.
 - **A move, a dance or a fresh start is made just when the saved evening is the one that it was meant for.** That the page passes the evening which it was showing, or asking about, is only tested.
 - **The remaining possibilities include the truth.** They are just the pairings, with the party's number of couples, that fit every report, and none is listed twice.
-- **The notebook's ink is never wrong,** with the butler or without him, whatever is pencilled in. Without him, two guests are crossed out just when they've shared a table with no couples. He inks in all that the possibilities agree on, and his odds are exact counts of them, which are rounded to the nearest percentage from 1 to 99.
+- **The notebook's ink is never wrong,** with the butler or without him, whatever is pencilled in. Without him, and until the dance, two guests are crossed out just when they've shared a table with no couples. He inks in all that the possibilities agree on, and his odds are exact counts of them, which are rounded to the nearest percentage from 1 to 99.
 - **The aunts name nobody.** Until the dance, two secrets that give the same reports give the same possibilities, bubbles and ink, with the butler or without him. That the page shows nothing else of the secret is only tested.
 - **The dance is won just when every secret couple dances together,** and those are the couples that the aunts reported on. So a host who lines up the last possible pairing wins. A win within par gets three roses, one within two more dinners gets two, any other gets one, and a loss gets none.
 - **A win is recorded once, and nothing else is.** It has the number of dinners served, and is unaided only if the butler was never called in that evening. An evening that's begun again from its link counts as a new one. A party's record is the fewest dinners among its wins. Visiting a party or starting it over changes no record. Neither of those, nor a move or a dance, changes another party's evening.

@@ -125,6 +125,8 @@ pub fn Evening.serve(edit self) {
 }
 
 pub fn Evening.cycle_mark(edit self, one: Guest, other: Guest) {
+  claim @notebook.keeps_other_marks(old @notebook, one, other)
+
   if not @is_over() { @notebook.cycle(one, other) }
 }
 

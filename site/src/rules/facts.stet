@@ -92,6 +92,8 @@ pub fn deduced_fact(count: Int, total: Int) -> Fact {
 // settled.
 pub fn open_percent(count: Int, total: Int) -> Int {
   claim 1 <= result <= 99
+  claim if 0 < 100 * count < total { result == 1 }
+  claim if 0 < 99 * total < 100 * count { result == 99 }
 
   // Between those limits, it's within half a point.
   claim if 0 < total <= 100 * count <= 99 * total {
@@ -117,6 +119,10 @@ pub fn known_fact(game: Game, odds: Odds?, is_over: Bool, one: Guest, other: Gue
 
   counted = odds else return plain_fact(game, one, other)
   deduced_fact(counted.tallies[one][other], counted.total)
+}
+
+pub proof fn the_ink_is_plain_without_the_butler(game: Game, one: Guest, other: Guest) {
+  claim known_fact(game, none, false, one, other) == plain_fact(game, one, other)
 }
 
 // The butler inks in all that the possibilities agree on, and nothing else.

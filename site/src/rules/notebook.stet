@@ -22,22 +22,22 @@ pub fn Notebook.has_cross(self, one: Guest, other: Guest) -> Bool {
   @crosses.has(in_order(one, other))
 }
 
-// A blank becomes a cross, a cross becomes a heart, and a heart is rubbed out.
-pub fn Notebook.cycle(edit self, one: Guest, other: Guest) {
-  // No other mark is lost, apart from a heart that one of these two had.
-  claim every cross: (Guest, Guest) {
-    cross == in_order(one, other) or @crosses.has(cross) == old @crosses.has(cross)
+// No other square's mark has been lost, apart from a heart that one of these two had.
+pub spec fn Notebook.keeps_other_marks(self, before: Notebook, one: Guest, other: Guest) -> Bool {
+  keeps_crosses = every cross: (Guest, Guest) {
+    cross == in_order(one, other) or @crosses.has(cross) == before.crosses.has(cross)
   }
 
-  claim every guest: Guest {
-    if old @hearts[guest] is some(loved)
-        and guest != one
-        and guest != other
-        and loved != one
-        and loved != other {
-      @hearts[guest] == loved
+  keeps_crosses and every guest: Guest {
+    if before.hearts[guest] is some(loved) {
+      @hearts[guest] == loved or guest == one or guest == other or loved == one or loved == other
     }
   }
+}
+
+// A blank becomes a cross, a cross becomes a heart, and a heart is rubbed out.
+pub fn Notebook.cycle(edit self, one: Guest, other: Guest) {
+  claim @keeps_other_marks(old self, one, other)
 
   if @hearts[one] == other {
     @rub_out_heart(one)
