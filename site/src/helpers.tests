@@ -66,3 +66,14 @@ pub fn dance(tab: BrowserTab) {
   tab.click("To the dance")
   tab.click("Strike up the band")
 }
+
+pub fn go_to(tab: BrowserTab, title: Str) {
+  tab.click("Parties")
+  tab.click(css(".party", showing: title))
+}
+
+// Starts over in a game that's under way, which asks first.
+pub fn abandon(tab: BrowserTab) {
+  tab.click("Start over")
+  tab.click(css("dialog button", text: "Start over"))
+}

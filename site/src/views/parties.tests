@@ -1,15 +1,10 @@
-import test_tabs { BrowserTab, css, open_blank_tab, open_tab }
+import test_tabs { css, open_blank_tab, open_tab }
 import ../helpers {
-  company_of, dance, figure, mark_vicarage_couples, notebook_row, open_party, serve,
+  company_of, dance, figure, go_to, mark_vicarage_couples, notebook_row, open_party, serve,
   serve_two_dinners, swap,
 }
 
 with test_tabs
-
-fn go_to(tab: BrowserTab, title: Str) {
-  tab.click("Parties")
-  tab.click(css(".party", showing: title))
-}
 
 test "a party that's left half played is found as it was" {
   tab = open_party()

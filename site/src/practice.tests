@@ -1,0 +1,129 @@
+import test_tabs { BrowserTab, css, open_blank_tab, open_tab, wait }
+import ./helpers { abandon, dance, draw_heart, go_to, mark_vicarage_couples, open_party, serve }
+
+with test_tabs
+
+const link = "/?party=vicarage&invitation=1"
+const no_record = "This was practice, so it sets no record."
+
+fn is_practice(tab: BrowserTab) -> Bool { tab.has_text(css(".heading h2"), "Practice") }
+
+fn lose_and_play_again(tab: BrowserTab) {
+  serve(tab)
+  dance(tab)
+  expect tab.is_visible("The aunts are disappointed.") and not tab.is_visible(no_record)
+  tab.click("Play again")
+}
+
+fn win(tab: BrowserTab) {
+  mark_vicarage_couples(tab)
+  dance(tab)
+  expect tab.is_visible("Every couple danced together!")
+}
+
+// What Parties says of the vicarage, and how many roses it shows.
+fn records(tab: BrowserTab) -> (Text, Int) {
+  tab.click("Parties")
+  shown = (tab.texts(css(".progress"))[0], tab.count(css(".party .won")))
+  tab.press("escape")
+  shown
+}
+
+test "a deal whose answer has been read is practice, and sets no record" {
+  set_time_limit(120s)
+  tab = open_tab(link)
+  lose_and_play_again(tab)
+  expect not is_practice(tab)
+  tab.visit(link)
+  expect is_practice(tab)
+  tab.reload()
+  expect is_practice(tab)
+  serve(tab)
+  win(tab)
+  wait(1s)
+  expect tab.is_visible(no_record)
+  expect tab.count(css(".outcome .won")) == 3 and tab.texts(css(".score")) == ["100"]
+  expect records(tab) == ("Par 6", 0)
+
+  friend = open_tab(link, browser: "friend")
+  serve(friend)
+  win(friend)
+  expect not is_practice(friend) and not friend.is_visible(no_record)
+  expect records(friend) == ("Par 6 · Best 1 · Unaided 1", 3)
+}
+
+test "a deal that was abandoned after a dinner is practice, but not its number at another party" {
+  tab = open_tab(link)
+  serve(tab)
+  tab.click("Ring for the butler")
+  abandon(tab)
+  tab.visit(link)
+  expect is_practice(tab)
+  serve(tab)
+  dance(tab)
+  expect tab.is_visible("The aunts are disappointed.") and tab.is_visible(no_record)
+  tab.visit("/?party=harvest&invitation=1")
+  expect not is_practice(tab)
+}
+
+test "a deal that had no dinner isn't practice, and nor is a game that its link resumes" {
+  set_time_limit(120s)
+  tab = open_tab(link)
+  draw_heart(tab, "Ada and Kit")
+  abandon(tab)
+  tab.visit(link)
+  expect not is_practice(tab)
+  serve(tab)
+  tab.visit(link)
+  expect tab.count(css(".diary .ordinal")) == 1 and not is_practice(tab)
+  win(tab)
+  tab.visit(link)
+  expect not is_practice(tab) and not tab.is_visible(no_record)
+  expect records(tab) == ("Par 6 · Best 1 · Unaided 1", 3)
+}
+
+test "a deal that was played in one tab is practice in them all" {
+  first = open_tab(link)
+  lose_and_play_again(first)
+  second = open_tab(link)
+  expect is_practice(first) and is_practice(second)
+}
+
+test "a tab that hasn't heard that its deal was played and begun again sets no record" {
+  set_time_limit(120s)
+  stale = open_tab(link)
+  other = open_tab(link, browser: "other")
+  lose_and_play_again(other)
+  other.visit(link)
+  for tab in [stale, other] {
+    serve(tab)
+    mark_vicarage_couples(tab)
+    tab.click("To the dance")
+  }
+
+  stale.store(:local, "season", other.stored(:local, "season"), is_heard: false)
+  stale.click("Strike up the band")
+  expect stale.is_visible(no_record) and records(stale) == ("Par 6", 0)
+}
+
+// It has a win at the vicarage's invitation 1, and one dinner of the Harvest Home's 639468.
+const first_save: Str = embed "views/first_save.json"
+
+test "an older save keeps its records, and its games count as played" {
+  set_time_limit(120s)
+  tab = open_blank_tab()
+  tab.store(:local, "season", first_save)
+  tab.visit("/")
+  expect not is_practice(tab)
+  abandon(tab)
+  tab.visit("/?party=harvest&invitation=639468")
+  expect is_practice(tab)
+
+  go_to(tab, "Supper at the Vicarage")
+  expect not is_practice(tab)
+  tab.click("Play again")
+  tab.visit(link)
+  serve(tab)
+  win(tab)
+  expect is_practice(tab) and records(tab) == ("Par 6 · Best 2", 3)
+}
