@@ -81,3 +81,43 @@ test "whatever is played, the save is read back as it was" (moves: List<Move>) {
     expect json.try_decode<Season>(json.encode(season)) == season
   }
 }
+
+// There are only four deals here, so that they often come round again.
+type Either = Int where 0 <= it <= 1
+type Effort = look | dine | lose | win
+data Outing { party: Either, seed: Either, starts_over: Bool, effort: Effort }
+type Outings = List<Outing> where it.size <= 20
+
+test "the records are the wins of each deal's first game to have a dinner" (outings: Outings) {
+  var season = Season(Evening(:hunt, 1)), wins = List<Win>()
+
+  // A game is known by the outing that began it.
+  var present = Map<Party, (Int, Seed)>(), first_to_dine = Map<(Party, Seed), Int>()
+  for at, outing in outings {
+    party = Party.all[outing.party]
+    if outing.starts_over {
+      expect season.start_over(party, outing.seed, copy season.evening_at(party))
+    } else {
+      season.visit(party, outing.seed)
+    }
+
+    if outing.starts_over or not present.has(party) { present[party] = (at, outing.seed) }
+    (game, seed) = present[party]
+    is_first = (first_to_dine.get((party, seed)) else game) == game
+    if outing.effort != :look and not season.current.is_over() {
+      for move in [Move.shuffle(at), :serve] { make(edit season, move) }
+
+      if is_first { first_to_dine[(party, seed)] = game }
+      if outing.effort != :dine {
+        for move in [Move.line_up(outing.effort == :win), :dance] { make(edit season, move) }
+      }
+
+      if is_first and season.current.is_won() {
+        wins.push(Win { party, dinner_count: season.current.served.size, is_unaided: true })
+      }
+    }
+
+    season = json.decode<Season>(json.encode(season))
+    expect season.wins == wins
+  }
+}
