@@ -9,6 +9,8 @@ A logic puzzle for the browser. Twelve guests include several secret couples. Yo
 
 Games and records are kept in the browser, and its tabs share them. A move that's meant for a game which another tab has since changed is refused, with a notice. A save that can't be read gives way to a new season, also with a notice. Share copies a link that gives a friend the same couples.
 
+A deal is a party with its invitation number. Once a dinner has been served in a deal, any game that begins it again in this browser is **practice**. The heading and the outcome say so. It's played, judged and reviewed as usual, but changes no record in Parties. A link that only resumes a party's present game doesn't make it practice. An older save's games count as played if they've had a dinner, but it doesn't know of those that it had already dropped.
+
 Start over asks first if anything has been done in a game that isn't finished. A link asks then too, and also before it replaces a finished game. The line-up is kept while you go back to dinner, though going to the dance again brings together every couple that has a heart. On the floor, the butler only brings together those that he's certain of.
 
 It's written in Stet, whose pages are experimental, and it has been tried only in Chromium.
@@ -19,7 +21,6 @@ It's written in Stet, whose pages are experimental, and it has been tried only i
     stet release        # writes site/dist, to be served at the top of a site
 
 ## Open questions for the owner
-- **Should couples that the player has already seen count for a record?** Today they do. Share a game, lose it, press Play again and open the link: the same couples can be danced after one dinner, for "Best 1 · Unaided 1", even if the butler helped the first time. Records never get worse, so that one stays. The alternative is to remember the seeds that have been begun, and to play those again only for practice.
 - **Should the same companies under different aunts be refused as a repeat?** Today that dinner is served and counted, though it can teach nothing unless Odile's company has changed.
 - **Should Shuffle ask first, or have an undo?** Today it replaces a seating that was planned by hand. Likewise, Start over and Play again drop a finished game's review at once.
 
@@ -39,7 +40,8 @@ These are proved, in site/src/rules, of every call that returns:
 - **The notebook's ink is never wrong,** with the butler or without him, whatever is pencilled in. Without him, and until the dance, two guests are crossed out just when they've shared a table with no couples. He inks in all that the possibilities agree on, and his odds are exact counts of them, which are rounded to the nearest percentage from 1 to 99.
 - **The aunts name nobody.** Until the dance, two secrets that give the same reports give the same possibilities, bubbles and ink, with the butler or without him. That the page shows nothing else of the secret is only tested.
 - **The dance is won just when every secret couple dances together,** and those are the couples that the aunts reported on. So a host who lines up the last possible pairing wins. A win within par gets three roses, one within two more dinners gets two, any other gets one, and a loss gets none.
-- **A win is recorded once, and nothing else is.** It has the number of dinners served, and is unaided only if the butler was never called in that evening. An evening that's begun again from its link counts as a new one. A party's record is the fewest dinners among its wins. Visiting a party or starting it over changes no record. Neither of those, nor a move or a dance, changes another party's evening.
+- **A win is recorded once, unless it's practice, and nothing else is.** It has the number of dinners served, and is unaided only if the butler was never called in that evening. A party's record is the fewest dinners among its wins. Visiting a party or starting it over changes no record. Neither of those, nor a move or a dance, changes another party's evening.
+- **A practice game never changes a record, and the first game of a deal is never practice.** A new season has no spent deals. A deal is spent just when a game that had a dinner in it is replaced, and it stays spent. That a game is practice just when its deal is spent is a definition, which is tested against a model.
 - **Each dinner is scored on the pairings that were possible before it,** and so is the seating that it's compared with. The score owes nothing to the secret, or to what the aunts said at that dinner or later. A pile's size is the number of those pairings that would give its reports, and the piles add up to them all.
 - **A score follows the formula above,** rounded down. It's from 0 to 100, is 0 for a single pile, is never 100 if the review shows a better seating, and is never lower for a more even split of the same pairings against the same best. That no seating is more even than the review's best is only tested.
 - **No two guests share a chair,** and a swap moves only its two guests.

@@ -25,6 +25,7 @@ pub live party = @evening.party
 pub live tables = @party.tables()
 pub live stage = @evening.stage
 pub live is_over = @evening.is_over()
+pub live is_practice = @season.is_practice()
 
 // Finding the possibilities is slow, so the game follows only the parts of the evening it needs.
 live seed = @evening.seed

@@ -1,4 +1,5 @@
-// Everything that's saved: an evening for each party that has been visited, and the wins so far.
+// Everything that's saved: an evening for each party that has been visited, the wins so far, and
+// the deals that have been used up.
 import json { Json }
 import ./dance { Roses, roses_for }
 import ./evening { Evening, Seed }
@@ -10,6 +11,9 @@ spec fn Win.counts_for(self, party: Party, must_be_unaided: Bool) -> Bool {
   @party == party and if must_be_unaided { @is_unaided }
 }
 
+// A party with its invitation number, which together settle the couples.
+data Deal { party: Party, seed: Seed }
+
 // Every tab shares the season, so an evening may have changed since the player saw it. Each method
 // that changes or replaces one is given the evening that was `seen`. If it finds another, it does
 // nothing and returns false.
@@ -17,9 +21,17 @@ pub type Season {
   pub readonly current: Evening,
   set_aside: List<Evening> = [],
   wins: List<Win> = [],
+  // The deals of evenings that were replaced after a dinner. An evening that's still kept doesn't
+  // put its deal here, so it's never taken for a replay of itself.
+  spent_deals: List<Deal> = [],
 }
-  // Only a dance changes the records.
+  // Only a dance changes the records, and never in practice.
   claim every method except [dance] { @wins == old @wins }
+  claim every method {
+    if old @is_practice() { @wins == old @wins }
+  }
+  // An evening is practice from its start, or not at all.
+  claim every method except [start_over] { @spent_deals == old @spent_deals }
   // Nothing that's done at one party changes another's evening.
   claim every method except [visit, start_over, switch_to] { @set_aside == old @set_aside }
   // Nor does it change the couples or an earlier dinner, whichever move the page passes to `play`.
@@ -35,7 +47,16 @@ pub type Season {
 
 pub Season is Json
 
-pub fn Season.new(take current: Evening) -> Season { Season { current } }
+pub fn Season.new(take current: Evening) -> Season {
+  claim result.spent_deals.is_empty()
+
+  Season { current }
+}
+
+// Whether an earlier game of the current deal had a dinner.
+pub fn Season.is_practice(self) -> Bool {
+  @spent_deals.has(Deal { party: @current.party, seed: @current.seed })
+}
 
 pub fn Season.evening_at(self, party: Party) -> Evening? {
   spec evenings = [@current] + @set_aside
@@ -75,7 +96,28 @@ pub fn Season.start_over(edit self, party: Party, seed: Seed, seen: Evening?) ->
     other == party or identical(@evening_at(other), old @evening_at(other))
   }
 
+  // A deal is spent just when a game that had a dinner in it is replaced, and it stays spent.
+  claim every deal: Deal {
+    @spent_deals.has(deal)
+      == ((old @spent_deals).has(deal)
+        or (result
+          and seen is some(replaced)
+          and replaced.served.size > 0
+          and deal.party == replaced.party
+          and deal.seed == replaced.seed))
+  }
+
+  // So beginning the same deal again, after a dinner, is always practice.
+  claim if result and old @evening_at(party) is some(replaced) and replaced.served.size > 0 {
+    replaced.seed != seed or @is_practice()
+  }
+
   if @evening_at(party) != seen { return false }
+  if seen is some(replaced) and not replaced.served.is_empty() {
+    deal = Deal { party, seed: replaced.seed }
+    if not @spent_deals.has(deal) { @spent_deals.push(deal) }
+  }
+
   @switch_to(Evening(party, seed))
   true
 }
@@ -91,7 +133,7 @@ pub fn Season.dance(edit self, seen: Evening) -> Bool {
   claim result == (old @current == seen)
   claim result or identical(self, old self)
 
-  // A dance that's won is recorded once, and no other is.
+  // A dance that's won is recorded once, unless it's practice, and no other is.
   spec win = Win {
     party: old @current.party,
     dinner_count: old @current.served.size,
@@ -99,7 +141,13 @@ pub fn Season.dance(edit self, seen: Evening) -> Bool {
   }
 
   claim @wins
-    == old @wins + if @current.is_won() and not old @current.is_over() { [win] } else { [] }
+    == old @wins
+      + if @current.is_won() and not old (@current.is_over() or @is_practice()) {
+        [win]
+      } else {
+        []
+      }
+
   claim if result and old @current.stage is :lining_up(line_up) {
     identical(@current.stage, :danced(line_up))
   }
@@ -107,7 +155,7 @@ pub fn Season.dance(edit self, seen: Evening) -> Bool {
   if @current != seen { return false }
   if @current.is_over() { return true }
   @current.dance()
-  if @current.is_won() {
+  if @current.is_won() and not @is_practice() {
     @wins.push(Win {
       party: @current.party,
       dinner_count: @current.served.size,

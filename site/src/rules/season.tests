@@ -1,23 +1,23 @@
 import ./game { Game, secret_of }
 import ./pairing { Guest }
 
-fn win(edit season: Season, dinner_count: Int, rings_for_butler: Bool) {
-  expect season.start_over(:harvest, 5, copy season.evening_at(:harvest))
+fn win(edit season: Season, seed: Seed, dinner_count: Int, rings_for_butler: Bool) {
+  expect season.start_over(:harvest, seed, copy season.evening_at(:harvest))
   for dinner in 0..dinner_count {
     season.current.shuffle(dinner)
     season.current.serve()
   }
 
   if rings_for_butler { season.current.toggle_butler() }
-  season.current.line_up(Game(:harvest, 5).secret.couples)
+  season.current.line_up(Game(:harvest, seed).secret.couples)
   expect season.dance(copy season.current)
 }
 
 test "a party's records are its fewest dinners, with help and without" {
   var season = Season(Evening(:vicarage, 1))
-  win(edit season, 9, false)
-  win(edit season, 7, true)
-  win(edit season, 10, false)
+  win(edit season, 1, 9, false)
+  win(edit season, 2, 7, true)
+  win(edit season, 3, 10, false)
   expect season.dance(copy season.current)
   expect season.wins.size == 3
   expect season.fewest_dinners(:harvest) == 7
@@ -118,6 +118,6 @@ test "the records are the wins of each deal's first game to have a dinner" (outi
     }
 
     season = json.decode<Season>(json.encode(season))
-    expect season.wins == wins
+    expect season.wins == wins and season.is_practice() == not is_first
   }
 }

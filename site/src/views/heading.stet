@@ -8,6 +8,7 @@ pub view Heading() {
     <div>
       <h2>
         {play.party.title} " " <small>"Party {Int(play.party) + 1} of {Party.all.size}"</small>
+        if play.is_practice { " " <span class="badge primary">"Practice"</span> }
       </h2>
       <p>{introduction(play.party)}</p>
     </div>

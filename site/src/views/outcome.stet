@@ -26,6 +26,7 @@ pub view Outcome(line_up: Seating, secret: Pairing) {
         }
       </p>
       <p>{certainty(line_up)}</p>
+      if play.is_practice { <p>"This was practice, so it sets no record."</p> }
     </div>
     <div class="onward">
       <Bouquet roses={play.evening.roses()}/>
