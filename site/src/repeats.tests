@@ -1,0 +1,76 @@
+import test_tabs { BrowserTab, css, open_blank_tab, wait }
+import ./helpers { dance, open_party, serve, swap }
+
+with test_tabs
+
+const first_four: List<Text> = ["Ada", "Basil", "Clara", "Dev"]
+const middle_four: List<Text> = ["Edith", "Felix", "Greta", "Hugo"]
+const last_four: List<Text> = ["Iris", "Jasper", "Kit", "Leela"]
+
+fn exchange(tab: BrowserTab, company: [Text], other: [Text]) {
+  for at, name in company { swap(tab, name, other[at]) }
+}
+
+fn expect_repeat_of(tab: BrowserTab, dinner: Int) {
+  expect tab.is_disabled(css("button", showing: "Serve dinner"))
+  expect tab.texts(css(".prompt"))
+    == ["The aunts reported on these tables at dinner {dinner}. Swap guests for the next."]
+}
+
+test "the same companies under other aunts can't be served" {
+  tab = open_party()
+  serve(tab)
+  exchange(tab, first_four, middle_four)
+  expect_repeat_of(tab, 1)
+  expect tab.texts(css(".aunt:has(.bubble) .name")) == ["Aunt Winifred"]
+  swap(tab, "Ada", "Iris")
+  expect tab.texts(css(".prompt")) == ["Pick two guests to swap them, or serve dinner."]
+  tab.click("Serve dinner 2")
+  expect tab.count(css(".diary .ordinal")) == 2
+}
+
+test "the prompt names the dinner that had these tables" {
+  tab = open_party()
+  serve(tab)
+  expect_repeat_of(tab, 1)
+  swap(tab, "Ada", "Iris")
+  serve(tab)
+  expect_repeat_of(tab, 2)
+  swap(tab, "Ada", "Iris")
+  expect_repeat_of(tab, 1)
+}
+
+test "an exchange of tables is served if it changes Odile's company" {
+  tab = open_party(:riviera, 7)
+  serve(tab)
+  expect tab.texts(css(".bubble .report")) == ["No couples", "Even", "No couples"]
+  expect tab.texts(css(".heading dd")) == ["1", "6", "1,800"]
+  exchange(tab, first_four, middle_four)
+  serve(tab)
+  expect tab.texts(css(".bubble .report")) == ["No couples", "Even", "No couples"]
+  expect tab.texts(css(".heading dd")) == ["2", "6", "1,728"]
+}
+
+test "an exchange of tables is refused if Odile keeps her company" {
+  tab = open_party(:riviera, 7)
+  serve(tab)
+  exchange(tab, first_four, last_four)
+  expect_repeat_of(tab, 1)
+}
+
+// An earlier version served this second dinner, which only exchanges Maud's and Prudence's guests.
+const save_with_a_repeat: Str = embed "save_with_a_repeat.json"
+
+test "a saved game keeps a repeat that it was served, and the prompt names the latest" {
+  set_time_limit(120s)
+  tab = open_blank_tab()
+  tab.store(:local, "season", save_with_a_repeat)
+  tab.visit("/")
+  expect tab.texts(css(".diary .said"))
+    == ["No couples", "1 couple", "No couples", "1 couple", "No couples", "No couples"]
+  expect_repeat_of(tab, 2)
+  dance(tab)
+  wait(2s)
+  expect tab.texts(css(".narrowing")) == ["13,860 → 1,920 possible", "1,920 → 1,920 possible"]
+  expect tab.texts(css(".score")) == ["100", "0"]
+}
