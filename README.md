@@ -9,6 +9,8 @@ A logic puzzle for the browser. Twelve guests include several secret couples. Yo
 
 Games and records are kept in the browser, and its tabs share them. A move that's meant for a game which another tab has since changed is refused, with a notice. A save that can't be read gives way to a new season, also with a notice. Share copies a link that gives a friend the same couples.
 
+A dinner can't be served if it only repeats an earlier one's companies, even under other aunts, unless Odile's company is different. The prompt names the latest such dinner, until only one pairing is left. An older save that has such a repeat keeps it.
+
 A deal is a party with its invitation number. Once a dinner has been served in a deal, any game that begins it again in this browser is **practice**. The heading and the outcome say so. It's played, judged and reviewed as usual, but changes no record in Parties. A link that only resumes a party's present game doesn't make it practice. An older save's games count as played if they've had a dinner, but it doesn't know of those that it had already dropped.
 
 Start over asks first if anything has been done in a game that isn't finished. A link asks then too, and also before it replaces a finished game. The line-up is kept while you go back to dinner, though going to the dance again brings together every couple that has a heart. On the floor, the butler only brings together those that he's certain of.
@@ -21,7 +23,6 @@ It's written in Stet, whose pages are experimental, and it has been tried only i
     stet release        # writes site/dist, to be served at the top of a site
 
 ## Open questions for the owner
-- **Should the same companies under different aunts be refused as a repeat?** Today that dinner is served and counted, though it can teach nothing unless Odile's company has changed.
 - **Should Shuffle ask first, or have an undo?** Today it replaces a seating that was planned by hand. Likewise, Start over and Play again drop a finished game's review at once.
 
 ## How a dinner is scored
@@ -33,7 +34,8 @@ The review tries every way to divide the guests among the tables, apart from mir
 These are proved, in site/src/rules, of every call that returns:
 - **Nobody has two sweethearts,** in the secret or in any pairing that's considered. That the shuffle which draws the secret gives such a pairing is checked on every call.
 - **Every report is true** of the couples among the guests at that table, and gives their exact number unless the aunt is coy. So is the one in an aunt's bubble, of the guests who are now with her, and she has one just when she has seen that company at a dinner.
-- **No move changes the secret or an earlier report.** That covers every method of an `Evening`, every move that the page passes to the `Season`, and the replay that rebuilds the game. Only serving adds a dinner, which has the seating as planned, and nothing changes after the dance. A dinner is refused just when every aunt would see the same guests as at one earlier dinner, so it could have taught nothing.
+- **No move changes the secret or an earlier report.** That covers every method of an `Evening`, every move that the page passes to the `Season`, and the replay that rebuilds the game. Only serving adds a dinner, which has the seating as planned, and nothing changes after the dance.
+- **A dinner is refused just when one earlier dinner had the same companies,** under whichever aunts, and Odile, if she's there, had the same company as now. Such a dinner could have taught nothing, whoever the couples are: any two pairings that gave the same reports then would give the same reports now.
 - **The player's work stays as it was left.** Only marking and erasing change the pencil marks, and marking a square loses no other square's mark, apart from a heart that one of its guests had. Only a swap or a shuffle changes the planned seating. Only a swap or lining couples up changes the line-up, and lining up parts no partners unless one of them is in those couples. A game that isn't under way is finished or untouched. That the page asks before it replaces one is only tested.
 - **A move, a dance or a fresh start is made just when the saved evening is the one that it was meant for.** That the page passes the evening which it was showing, or asking about, is only tested.
 - **The remaining possibilities include the truth.** They are just the pairings, with the party's number of couples, that fit every report, and none is listed twice.

@@ -44,6 +44,30 @@ pub fn reports_for(tables: [Table], seating: Seating, pairing: Pairing) -> List<
   })
 }
 
+// Whoever the couples are, `planned` tells apart no two pairings that `earlier` didn't.
+pub spec fn teaches_nothing_after(tables: [Table], earlier: Seating, planned: Seating) -> Bool {
+  every one: Pairing {
+    every other: Pairing {
+      if reports_for(tables, earlier, one) == reports_for(tables, earlier, other) {
+        reports_for(tables, planned, one) == reports_for(tables, planned, other)
+      }
+    }
+  }
+}
+
+// Whether each company of `planned` also sat together in `earlier`, under an aunt who says just as
+// much.
+pub fn asks_the_same(tables: [Table], earlier: Seating, planned: Seating) -> Bool {
+  claim if result { teaches_nothing_after(tables, earlier, planned) }
+
+  tables.all(table => {
+    company = planned.guests_in(table.circle)
+    tables.any(
+      other => other.aunt.is_coy == table.aunt.is_coy and earlier.guests_in(other.circle) == company
+    )
+  })
+}
+
 pub data Dinner { seating: Seating, reports: List<Report> }
 
 pub fn Dinner.fits(self, tables: [Table], pairing: Pairing) -> Bool {

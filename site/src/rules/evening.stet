@@ -2,7 +2,7 @@
 import json { Json }
 import random
 import ./dance { Roses, are_partners, bring_together, roses_for, unites }
-import ./dinner { reports_for }
+import ./dinner { asks_the_same, teaches_nothing_after }
 import ./game { Game, secret_of }
 import ./notebook { Notebook }
 import ./pairing { Couple, Guest, Pairing }
@@ -91,28 +91,35 @@ pub fn Evening.shuffle(edit self, seed: Seed) {
   @seating = Seating.shuffled(edit rng)
 }
 
-// Whether every aunt would see just the same guests as at some earlier dinner.
+// The index of the latest dinner that the planned seating would repeat.
+pub fn Evening.repeated_dinner(self) -> Size? {
+  spec tables = @party.tables()
+  claim if result is some(at) { asks_the_same(tables, @served[at], @seating) }
+  claim every at, earlier in @served {
+    if asks_the_same(tables, earlier, @seating) { result is some(latest) and at <= latest }
+  }
+
+  @served.find_last_where(earlier => asks_the_same(@party.tables(), earlier, @seating))
+}
+
 pub fn Evening.would_repeat(self) -> Bool {
+  // One earlier dinner had the same companies, under whichever aunts, and Odile had the same one.
   spec tables = @party.tables()
   claim result == any earlier in @served {
     every table in tables {
-      earlier.guests_in(table.circle) == @seating.guests_in(table.circle)
+      any other in tables {
+        earlier.guests_in(other.circle) == @seating.guests_in(table.circle)
+          and (other.aunt == :odile) == (table.aunt == :odile)
+      }
     }
   }
 
   // A dinner that's refused could have taught nothing, whoever the couples are.
   claim if result {
-    any earlier in @served {
-      every pairing: Pairing {
-        reports_for(tables, earlier, pairing) == reports_for(tables, @seating, pairing)
-      }
-    }
+    any earlier in @served { teaches_nothing_after(tables, earlier, @seating) }
   }
 
-  @served.any(earlier => {
-    @party.tables()
-      .all(table => earlier.guests_in(table.circle) == @seating.guests_in(table.circle))
-  })
+  @repeated_dinner() is not none
 }
 
 // A dinner is never repeated, so a second press of the button can't cost the player one.

@@ -56,8 +56,8 @@ fn prompt() -> Text {
     return "Only one pairing fits the reports now. Find it, and go to the dance."
   }
 
-  if play.evening.would_repeat() {
-    return "The aunts have seen this seating. Pick two guests to swap them."
+  if play.evening.repeated_dinner() is some(at) {
+    return "The aunts reported on these tables at dinner {at + 1}. Swap guests for the next."
   }
 
   "Pick two guests to swap them, or serve dinner."
