@@ -9,6 +9,8 @@ A logic puzzle for the browser. Twelve guests include several secret couples. Yo
 
 Games and records are kept in the browser, and its tabs share them. A move that's meant for a game which another tab has since changed is refused, with a notice. A save that can't be read gives way to a new season, also with a notice. Share copies a link that gives a friend the same couples.
 
+After a shuffle, **Undo shuffle** brings every guest back to their chair from before it, or from before the first of several in a row, and changes nothing else. The offer ends once it's used, or with a swap, a dinner, going to the dance or a change of game, in any tab. It outlasts marks and the butler. It's only made in the tab that shuffled, so a reload or another tab's shuffle ends it too.
+
 A dinner can't be served if it only repeats an earlier one's companies, even under other aunts, unless Odile's company is different. The prompt names the latest such dinner, until only one pairing is left. An older save that has such a repeat keeps it.
 
 A deal is a party with its invitation number. Once a dinner has been served in a deal, any game that begins it again in this browser is **practice**. The heading and the outcome say so. It's played, judged and reviewed as usual, but changes no record in Parties. A link that only resumes a party's present game doesn't make it practice. An older save's games count as played if they've had a dinner, but it doesn't know of those that it had already dropped.
@@ -21,9 +23,6 @@ It's written in Stet, whose pages are experimental, and it has been tried only i
     stet test
     stet prove
     stet release        # writes site/dist, to be served at the top of a site
-
-## Open questions for the owner
-- **Should Shuffle ask first, or have an undo?** Today it replaces a seating that was planned by hand. Likewise, Start over and Play again drop a finished game's review at once.
 
 ## How a dinner is scored
 A seating sorts the pairings that were still possible into piles, one for each set of reports that the aunts might give. That split is as good as `total² / Σ pile²` equal piles. The score is the number of those beyond the first, as a percentage of the same for the most even seating of all. So it doesn't depend on what the aunts then said, and a dinner that could teach nothing gets 0.
