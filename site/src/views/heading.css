@@ -2,7 +2,7 @@
 .heading > div { flex: 1 1 20rem; }
 h2 { margin: 0; font-size: 1.6rem; letter-spacing: 0; }
 h2 small { margin-left: 0.4rem; color: var(--gold); font-size: 0.85rem; font-weight: 400; white-space: nowrap; }
-.badge { margin-left: 0.2rem; font-size: 0.85rem; vertical-align: 0.05em; }
+.badge { margin-left: 0.2rem; border: 1px solid; font-size: 0.85rem; vertical-align: baseline; }
 p { margin: 0; color: var(--muted-foreground); }
 
 dl { display: flex; margin: 0; text-align: center; }
