@@ -35,7 +35,8 @@ These are proved, in site/src/rules, of every call that returns:
 - **Every report is true** of the couples among the guests at that table, and gives their exact number unless the aunt is coy. So is the one in an aunt's bubble, of the guests who are now with her, and she has one just when she has seen that company at a dinner.
 - **No move changes the secret or an earlier report.** That covers every method of an `Evening`, every move that the page passes to the `Season`, and the replay that rebuilds the game. Only serving adds a dinner, which has the seating as planned, and nothing changes after the dance.
 - **A dinner is refused just when one earlier dinner had the same companies,** under whichever aunts, and Odile, if she's there, had the same company as now. Such a dinner could have taught nothing, whoever the couples are: any two pairings that gave the same reports then would give the same reports now.
-- **The player's work stays as it was left.** Only marking and erasing change the pencil marks, and marking a square loses no other square's mark, apart from a heart that one of its guests had. Only a swap or a shuffle changes the planned seating. Only a swap or lining couples up changes the line-up, and lining up parts no partners unless one of them is in those couples. A game that isn't under way is finished or untouched. That the page asks before it replaces one is only tested.
+- **The player's work stays as it was left.** Only marking and erasing change the pencil marks, and marking a square loses no other square's mark, apart from a heart that one of its guests had. Only a swap, a shuffle or its undoing changes the planned seating. Only a swap or lining couples up changes the line-up, and lining up parts no partners unless one of them is in those couples. A game that isn't under way is finished or untouched. That the page asks before it replaces one is only tested.
+- **Undo shuffle changes only the planned seating,** and so never a dinner, a mark or the line-up. It doesn't replace a seating that differs from the shuffled one, or another deal's. That the page remembers the right seating, and when it makes the offer, are only tested.
 - **A move, a dance or a fresh start is made just when the saved evening is the one that it was meant for.** That the page passes the evening which it was showing, or asking about, is only tested.
 - **The remaining possibilities include the truth.** They are just the pairings, with the party's number of couples, that fit every report, and none is listed twice.
 - **The notebook's ink is never wrong,** with the butler or without him, whatever is pencilled in. Without him, and until the dance, two guests are crossed out just when they've shared a table with no couples. He inks in all that the possibilities agree on, and his odds are exact counts of them, which are rounded to the nearest percentage from 1 to 99.
@@ -71,4 +72,4 @@ The secret comes from a seed that's in the saved game and in the link, so someon
 It uses Stet's look, icons, dialogs, toasts and tooltips, and extra/sortable's `dragging`. It leaves these parts:
 - **extra/data_table and its grid** show records to sort, filter and edit as text. The notebook is a fixed, mirrored square of marks, and the diary and the review are pictures in the order of the dinners.
 - **extra/sortable's lists** insert a row among others. Here two guests change places round a table in an SVG.
-- **extra/undo** would only help with Shuffle, since a swap is undone by swapping again, and a dinner can't be taken back.
+- **extra/undo** keeps a history to go back and forth in. Undo shuffle remembers just one seating, and has no redo.

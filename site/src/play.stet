@@ -3,7 +3,7 @@ import storage
 import widgets/dialog
 import widgets/toasts
 import ./rules/dinner { Report }
-import ./rules/evening { Evening, Seed, seed_count }
+import ./rules/evening { Evening, Seed, Shuffles, seed_count }
 import ./rules/facts { Odds }
 import ./rules/game { Game }
 import ./rules/pairing { Couple, Guest }
@@ -14,10 +14,14 @@ import ./rules/sheet { Sheet }
 var first_seed = new_seed()
 
 live saved =
-  storage.slot("season", Season(Evening(:vicarage, @first_seed)), on.outside_change: put_down())
+  storage.slot("season", Season(Evening(:vicarage, @first_seed)), on.outside_change: after_change())
 
 // The guest who has been picked, and is waiting for someone to change places with.
 pub var picked: Guest? = none
+
+// What Undo shuffle would take back, for as long as it's on offer.
+var shuffles: Shuffles? = none
+pub live can_undo_shuffle = @shuffles is not none
 
 pub live season = @saved.value
 pub live evening = @season.current
@@ -49,10 +53,16 @@ pub live sheet = Sheet.during(@game, @notebook, @odds, @is_over)
 
 fn new_seed() -> Seed { Random.below(seed_count) }
 
+// An offer that has ended is forgotten, so that it doesn't come back when a swap is swapped back.
+fn after_change() {
+  put_down()
+  if @shuffles is some(shuffles) and not @evening.can_undo(shuffles) { @shuffles = none }
+}
+
 // Returns false if the season refuses the change, because another tab got there first.
 fn change_season(make_change: pure fn(edit Season) -> Bool) -> ignorable Bool {
-  @picked = none
   is_made = @saved.change(season => make_change(edit season))
+  after_change()
   if not is_made {
     toasts.show("That wasn’t done, since the game had moved on in another tab.", kind: :warning)
   }
@@ -93,7 +103,13 @@ pub fn swap(one: Guest, other: Guest) { change(evening => evening.swap(one, othe
 
 pub fn shuffle() {
   luck = new_seed()
-  change(evening => evening.shuffle(luck))
+  before = copy (@shuffles?.before else @evening.seating)
+  if change(evening => evening.shuffle(luck)) { @shuffles = Shuffles { before, after: @evening } }
+}
+
+pub fn undo_shuffle() {
+  offered = copy @shuffles else return
+  if change(evening => evening.undo_shuffle(offered)) { @shuffles = none }
 }
 
 pub fn serve() { change(evening => evening.serve()) }
@@ -131,8 +147,8 @@ pub fn dance() {
 
 pub fn visit(destination: Party) {
   luck = new_seed()
-  @picked = none
   @saved.change(season => season.visit(destination, luck))
+  after_change()
 }
 
 pub fn start_over() {

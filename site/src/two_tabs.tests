@@ -61,6 +61,14 @@ test "sharing from a tab that's behind doesn't undo the other tab's dinners" {
   expect tab.stored(:local, "season") == saved
 }
 
+test "a tab that's behind doesn't undo a shuffle over the other tab's swap" {
+  tab = open_party()
+  tab.click("Shuffle")
+  saved = behind_the_back_of(tab, other => swap(other, "Ada", "Kit"))
+  tab.click(each("Undo shuffle", "Shuffle", "Share"))
+  expect tab.stored(:local, "season") == saved and not tab.is_visible("Undo shuffle")
+}
+
 test "a tab that can't save isn't taken to be behind" {
   tab = open_party()
   tab.set_storage_full(true)

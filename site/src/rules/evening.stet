@@ -49,7 +49,7 @@ pub type Evening {
   claim every method except [serve] { @served == old @served }
   // The marks, the planned seating and the line-up stay as the host left them.
   claim every method except [cycle_mark, erase_marks] { @notebook == old @notebook }
-  claim every method except [swap, shuffle] { @seating == old @seating }
+  claim every method except [swap, shuffle, undo_shuffle] { @seating == old @seating }
   claim every method except [swap, line_up] { @line_up_so_far() == old @line_up_so_far() }
 
 pub Evening is Json
@@ -89,6 +89,29 @@ pub fn Evening.shuffle(edit self, seed: Seed) {
   if @is_over() { return }
   var rng = random.new(seed)
   @seating = Seating.shuffled(edit rng)
+}
+
+// One or more shuffles in a row: the seating before the first, and the evening after the last.
+pub data Shuffles { before: Seating, after: Evening }
+
+// Shuffles can be undone while only the marks and the butler have changed since.
+pub fn Evening.can_undo(self, shuffles: Shuffles) -> Bool {
+  @stage == :dining and self == Evening { ..shuffles.after, notebook: @notebook, butler: @butler }
+}
+
+pub fn Evening.undo_shuffle(edit self, shuffles: Shuffles) {
+  claim @seating == if old @can_undo(shuffles) { shuffles.before } else { old @seating }
+
+  // It never changes a dinner, a mark or the line-up.
+  claim identical(self, Evening { ..old self, seating: @seating })
+
+  // Nor does it replace a seating that has been changed since, or one in another deal.
+  spec shuffled = shuffles.after
+  claim if old @seating != shuffled.seating or @party != shuffled.party or @seed != shuffled.seed {
+    @seating == old @seating
+  }
+
+  if @can_undo(shuffles) { @seating = shuffles.before }
 }
 
 // The index of the latest dinner that the planned seating would repeat.

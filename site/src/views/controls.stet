@@ -15,7 +15,12 @@ pub view Controls() {
 view DinnerButtons() {
   live is_solved = play.sheet.couples().size == play.party.couple_count
 
-  <button class="ghost" on.click={play.shuffle()}><Icon name={icons.shuffle}/>"Shuffle"</button>
+  <div class="shuffle">
+    <button class="ghost" on.click={play.shuffle()}><Icon name={icons.shuffle}/>"Shuffle"</button>
+    if play.can_undo_shuffle {
+      <button class="small undo" on.click={play.undo_shuffle()}>"Undo shuffle"</button>
+    }
+  </div>
   <button
     class.primary={not @is_solved}
     disabled={play.evening.would_repeat()}
