@@ -1,4 +1,4 @@
-import test_tabs { BrowserTab, css, role }
+import test_tabs { BoundingBox, BrowserTab, css, role, wait }
 import ../helpers {
   company_of, dance, draw_heart, figure, mark_vicarage_couples, notebook_row, open_party, serve,
   serve_two_dinners, swap,
@@ -127,4 +127,30 @@ test "a host who goes over par gets fewer roses" {
   dance(tab)
   expect tab.texts(css(".outcome p"))[0] == "It took 7 dinners, 1 over par, without the butler."
   expect tab.count(css(".outcome .won")) == 2
+}
+
+fn encloses(outer: BoundingBox, inner: BoundingBox) -> Bool {
+  outer.x <= inner.x
+    and inner.x + inner.width <= outer.x + outer.width
+    and outer.y <= inner.y
+    and inner.y + inner.height <= outer.y + outer.height
+}
+
+// Words are clear if no dotted line comes near, or they're on a card that's drawn over all the
+// lines.
+fn expect_clear_words(tab: BrowserTab, words: Str) {
+  lines = tab.bounding_boxes(css(".longing"))
+  cards = tab.bounding_boxes(css(".longing ~ g:not(:has(~ .longing)) rect:has(+ text)"))
+  for box in tab.bounding_boxes(words) {
+    expect not lines.any(line => line.overlaps(box)) or cards.any(card => encloses(card, box))
+  }
+}
+
+test "a parted couple's line doesn't run through the words Wrong partner" {
+  set_time_limit(120s)
+  tab = open_party()
+  serve(tab)
+  dance(tab)
+  wait(1s)
+  expect_clear_words(tab, css("#room text", text: "Wrong partner"))
 }
