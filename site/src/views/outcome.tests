@@ -3,6 +3,8 @@ import ../helpers {
   company_of, dance, draw_heart, figure, mark_vicarage_couples, notebook_row, open_party, serve,
   serve_two_dinners, swap,
 }
+import ../rules/game { secret_of }
+import ../rules/party { Party }
 
 with test_tabs
 
@@ -153,4 +155,18 @@ test "a parted couple's line doesn't run through the words Wrong partner" {
   dance(tab)
   wait(1s)
   expect_clear_words(tab, css("#room text", text: "Wrong partner"))
+}
+
+test "no words on the floor are crossed by a line, whoever is parted, and on a phone too" {
+  set_time_limit(120s)
+  party = each(Party.harvest, Party.regatta, Party.hunt)
+  tab = open_party(party)
+  serve(tab)
+  draw_heart(tab, couple_names(secret_of(party, 1).couples[0]))
+  dance(tab)
+  for width in [1280, 340] {
+    tab.resize(width, 800)
+    wait(1s)
+    expect_clear_words(tab, css("#room text:not(.guest text)"))
+  }
 }
