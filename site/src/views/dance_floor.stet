@@ -21,6 +21,12 @@ pub view DanceFloor(plan: Plan, line_up: Seating) {
         d="M{from.x} {from.y}Q{(from.x + to.x) / 2.0} {(from.y + to.y) / 2.0 - 130.0} {to.x} {to.y}"
       />
     }
+    // The words come last, each on a card, so that the lines pass behind them.
+    for spot in 0..max_couples {
+      <g transform="translate({plan.bay(spot).x} {plan.bay(spot).y})">
+        <Gossip dancers={dancers_at(line_up, spot)} secret={game.secret}/>
+      </g>
+    }
   }
 }
 
@@ -33,7 +39,13 @@ view Spotlight(dancers: Couple) {
     if @has_heart {
       <g transform="translate(0 -58) scale(1.5)"><path class="heart" d={symbols.heart}/></g>
     }
-    if play.revealed is some(game) { <text y="78">{gossip(dancers, game.secret)}</text> }
+  </g>
+}
+
+view Gossip(dancers: Couple, secret: Pairing) {
+  <g class="gossip" class.happy={secret.couples.has(dancers)}>
+    <rect x="-74" y="58" width="148" height="28" rx="14"/>
+    <text y="78">{gossip(dancers, secret)}</text>
   </g>
 }
 

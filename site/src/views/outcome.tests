@@ -26,7 +26,7 @@ test "the marked couples are lined up, and win if they're right" {
   ]
   expect tab.is_visible(role(:img, "3 of 3 roses")) and tab.count(css(".outcome .won")) == 3
   expect tab.texts(css(".guest.waltzing")) == ["Ada", "Clara", "Edith", "Greta", "Hugo", "Leela"]
-  expect tab.count(css(".spotlight text", text: "Just friends")) == 3
+  expect tab.count(css(".gossip", text: "Just friends")) == 3
 }
 
 test "a wrong line-up shows who was parted, and can't be mended afterward" {
@@ -43,7 +43,7 @@ test "a wrong line-up shows who was parted, and can't be mended afterward" {
     "The reports had already ruled that line-up out.",
   ]
   expect tab.is_visible(role(:img, "0 of 3 roses")) and tab.count(css(".longing")) == 2
-  expect tab.count(css(".spotlight text", text: "Wrong partner")) == 2
+  expect tab.count(css(".gossip", text: "Wrong partner")) == 2
   expect tab.texts(css(".guest.waltzing")) == ["Edith", "Leela"]
   expect notebook_row(tab, 0) == "XXXXXXHXXXXX"
 
@@ -73,7 +73,7 @@ test "the floor gives nothing away before the music, and the player can go back 
   tab.click("To the dance")
   swap(tab, "Basil", "Greta")
   expect whereabouts(tab, "Ada") == "Dancing with Greta"
-  expect tab.count(css(".waltzing, .spotlight.lit, .spotlight text, .longing")) == 0
+  expect tab.count(css(".waltzing, .spotlight.lit, .gossip, .longing")) == 0
   tab.click("Back to dinner")
   expect company_of(tab, "Maud") == "ABCD"
 }
