@@ -127,3 +127,21 @@ test "the butler's odds are rounded to the nearest" {
   tab.click("Ring for the butler")
   expect tab.texts(css("#square-0-1 text")) == ["5"]
 }
+
+const six_pairs: List<Text> = [
+  "Ada and Basil", "Clara and Dev", "Edith and Felix", "Greta and Hugo", "Iris and Jasper",
+  "Kit and Leela",
+]
+
+test "the notebook warns of a couple too many, without moving its squares on a phone" {
+  set_time_limit(120s)
+  tab = open_party()
+  tab.resize(320, 2000)
+  square = tab.bounding_box("Ada and Basil")
+  for pair in six_pairs[..4] { draw_heart(tab, pair) }
+
+  expect tab.texts(css(".notebook .warning")) == ["4 couples marked, but there are only 3"]
+  expect tab.bounding_box("Ada and Basil") == square and not tab.overflows_horizontally(css("html"))
+  tab.click("Ada and Basil")
+  expect tab.is_visible("3 of 3 couples marked") and tab.count(css(".notebook .warning")) == 0
+}
