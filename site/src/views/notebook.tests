@@ -1,5 +1,6 @@
 import test_tabs { css, wait }
 import ../helpers { dance, draw_heart, notebook_row, open_party, serve, serve_two_dinners, swap }
+import ../rules/party { Party }
 
 with test_tabs
 
@@ -144,4 +145,22 @@ test "the notebook warns of a couple too many, without moving its squares on a p
   expect tab.bounding_box("Ada and Basil") == square and not tab.overflows_horizontally(css("html"))
   tab.click("Ada and Basil")
   expect tab.is_visible("3 of 3 couples marked") and tab.count(css(".notebook .warning")) == 0
+}
+
+test "at every party, the notebook warns just when more couples are marked than there are" {
+  set_time_limit(120s)
+  party = each(Party.all)
+  tab = open_party(party)
+  for at, pair in six_pairs {
+    draw_heart(tab, pair)
+    (marked, couples) = (at + 1, party.couple_count)
+    expect tab.texts(css(".notebook .warning"))
+      == if marked > couples {
+        ["{marked} couples marked, but there are only {couples}"]
+      } else {
+        []
+      }
+
+    expect tab.is_visible("{marked} of {couples} couples marked") == (marked <= couples)
+  }
 }
