@@ -3,7 +3,7 @@
 A logic puzzle for the browser. Twelve guests include several secret couples. You seat them at small tables, and after each dinner an aunt says how many couples sat at hers, but never who. Find the couples in as few dinners as you can, and pair everyone up for the one dance. There are six parties, and the last three have Aunt Odile, who only says whether her number was odd.
 
 - **Seat the guests** by picking two, or by dragging one onto another, and serve dinner.
-- **Work it out** from the diary, with crosses and hearts in the notebook. If you'd rather just choose the seatings, ring for the butler, who inks in what's certain and gives the odds for the rest.
+- **Work it out** from the diary, with crosses and hearts in the notebook, which warns if you mark more couples than the party has. If you'd rather just choose the seatings, ring for the butler, who inks in what's certain and gives the odds for the rest.
 - **Call the dance.** You win if every couple dances together. The unattached may dance with one another in any way.
 - **Read the review,** which scores each dinner, and shows a more even seating if there was one.
 

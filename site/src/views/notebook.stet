@@ -11,15 +11,27 @@ pub view NotebookPanel() {
       if play.is_over {
         <span class="hearts">"The truth at last"</span>
       } else {
-        <span class="hearts">
-          "{play.sheet.couples().size} of {play.party.couple_count} couples marked"
-        </span>
+        <Tally/>
         <Eraser/>
       }
     </header>
     <Grid/>
     if not play.is_over { <ButlerBell/> }
   </section>
+}
+
+view Tally() {
+  live marked = play.sheet.couples().size
+  live couples = play.party.couple_count
+
+  if @marked > @couples {
+    <span class="hearts warning" role="alert">
+      <Icon name={icons.triangle_alert}/>
+      "{@marked} couples marked, but there are only {@couples}"
+    </span>
+  } else {
+    <span class="hearts">"{@marked} of {@couples} couples marked"</span>
+  }
 }
 
 view Eraser() {
