@@ -53,7 +53,7 @@ The claims share a few small definitions with the code, which are checked by exa
 The proofs stop at the edge of rules/. That each button makes the right move, and that play.stet hands each rule the right values, is only tested. A saved game is checked as it's loaded, for a shared chair or a heart that's on only one guest.
 
 These are only tested:
-- The six parties' tables and par, that the secret is drawn fairly, and that the first version's saves and links keep their meaning.
+- The six parties' tables and par, that the secret is drawn fairly, that each new game gets a freshly drawn invitation number, and that the first version's saves and links keep their meaning.
 - That the search finds the most even seating. It's compared with a plain trial of every seating late in each of the six parties, and its shortcut for guests who have always sat together is compared with going without. The first dinner isn't searched, since all first seatings are alike.
 - That the page gives nothing away. play.stet doesn't hand the views the secret until the dance, though they could work it out from the evening's seed. A test plays two secrets with the same reports side by side, at three parties, with the butler and without him. It compares all the text, but only some of the attributes.
 - What a press does to its own square, and the diary's warnings about pencil marks. Marks that are right get no warning. But it looks at one table at a time, so marks can be wrong without one.

@@ -1,5 +1,5 @@
-import test_tabs { css, open_tab }
-import ./helpers { dance, open_party, serve }
+import test_tabs { BrowserTab, css, open_tab }
+import ./helpers { abandon, dance, go_to, open_party, serve }
 
 with test_tabs
 
@@ -58,4 +58,35 @@ test "a party that's shared before anything is played is still the same after a 
   tab.reload()
   tab.click("Share")
   expect link is not none and tab.copied() == link
+}
+
+fn expect_new_number(tab: BrowserTab, edit numbers: List<Int>) {
+  tab.click("Share")
+  link = tab.copied() else panic("nothing was copied")
+  number = link.cut_text("invitation=").1?.to_int() else panic("the link has no number")
+  expect not numbers.has(number)
+  numbers.push(number)
+}
+
+test "each new game gets a freshly drawn invitation number" {
+  set_time_limit(120s)
+  tab = open_party()
+  var numbers: List<Int> = [1]
+  serve(tab)
+  dance(tab)
+  tab.click("Play again")
+  expect_new_number(tab, edit numbers)
+  for title in ["The Harvest Home", "Back from the Riviera"] {
+    go_to(tab, title)
+    expect_new_number(tab, edit numbers)
+  }
+
+  tab.click("Start over")
+  expect_new_number(tab, edit numbers)
+  serve(tab)
+  abandon(tab)
+  expect_new_number(tab, edit numbers)
+  for browser in ["friend", "cousin"] {
+    expect_new_number(open_tab("/", browser: browser), edit numbers)
+  }
 }
