@@ -3,13 +3,13 @@
 A logic puzzle for the browser. Twelve guests include several secret couples. You seat them at small tables, and after each dinner an aunt says how many couples sat at hers, but never who. Find the couples in as few dinners as you can, and pair everyone up for the one dance. There are six parties, and the last three have Aunt Odile, who only says whether her number was odd.
 
 - **Seat the guests** by picking two, or by dragging one onto another, and serve dinner.
-- **Work it out** from the diary, with crosses and hearts in the notebook, which warns if you mark more couples than the party has. If you'd rather just choose the seatings, ring for the butler, who inks in what's certain and gives the odds for the rest.
+- **Work it out** from the diary, with crosses and hearts in the notebook, which warns if you mark more couples than the party has. If you're stuck, ask for a hint, which gives one step and its reason. If you'd rather just choose the seatings, ring for the butler, who inks in what's certain and gives the odds for the rest.
 - **Call the dance.** You win if every couple dances together. The unattached may dance with one another in any way.
 - **Read the review,** which scores each dinner, and shows a more even seating if there was one.
 
 Games and records are kept in the browser, and its tabs share them. A move that's meant for a game which another tab has since changed is refused, with a notice. A save that can't be read gives way to a new season, also with a notice. Share copies a link that gives a friend the same couples.
 
-After a shuffle, **Undo shuffle** brings every guest back to their chair from before it, or from before the first of several in a row, and changes nothing else. The offer ends once it's used, or with a swap, a dinner, going to the dance or a change of game, in any tab. It outlasts marks and the butler. It's only made in the tab that shuffled, so a reload or another tab's shuffle ends it too.
+After a shuffle, **Undo shuffle** brings every guest back to their chair from before it, or from before the first of several in a row, and changes nothing else. The offer ends once it's used, or with a swap, a dinner, going to the dance or a change of game, in any tab. It outlasts marks, hints and the butler. It's only made in the tab that shuffled, so a reload or another tab's shuffle ends it too.
 
 A dinner can't be served if it only repeats an earlier one's companies, even under other aunts, unless Odile's company is different. The prompt names the latest such dinner, until only one pairing is left. An older save that has such a repeat keeps it.
 
@@ -23,6 +23,20 @@ It's written in Stet, whose pages are experimental, and it has been tried only i
     stet test
     stet prove
     stet release        # writes site/dist, to be served at the top of a site
+
+## Hints
+**Hint** works from the first dinner until the band strikes up, so also on the floor, but not while the butler is present.
+
+A pencil mark is *sound* if it's true of every pairing still possible, a *mistake* if it's true of none, and otherwise a *guess*. Marks under ink are ignored, but a cross still counts when a heart in its row has made it faint. A hint takes as *given* the ink, the sound marks and the party's rules. It never rests on a guess, and outlines any that there are. Its *reason* is the fewest reports that prove it, with what's given, or if more than three are needed, some of which none can be spared. They're shown oldest first.
+
+The hint is the first of these that applies:
+1. **A mistake,** with hearts and rings before crosses, and then in reading order. Rub it out blanks that square alone.
+2. **A step,** which narrows one guest's choices further than the ink and sound marks show, or finds a heart or ring that isn't drawn yet. A sound heart shows that its guests have nobody else. It's the step that needs the fewest reports, then leaves the fewest choices, then whose guest is first in the alphabet, or any step if all need more than three. Tell me names the choices. Pencil it in draws the heart or ring if there's one choice, and otherwise crosses out the rest of the row, apart from its ink. On the floor that heart brings its couple together, as any other does.
+3. **Nothing more follows,** or with one pairing left, the notebook is complete.
+
+A hint closes when the marks, the dinners or the game change in any tab, when the butler comes, and when the band strikes up. It stays through swaps, shuffles and going to the floor and back. It's only shown in the tab that asked, until a reload.
+
+Hints cost no dinners or roses, but a game in which any has been shown can't set an Unaided record. Its outcome says "with hints", unless the butler was called too. Older saves have had no hints.
 
 ## How a dinner is scored
 A seating sorts the pairings that were still possible into piles, one for each set of reports that the aunts might give. That split is as good as `total² / Σ pile²` equal piles. The score is the number of those beyond the first, as a percentage of the same for the most even seating of all. So it doesn't depend on what the aunts then said, and a dinner that could teach nothing gets 0.
