@@ -27,6 +27,7 @@ pub type Evening {
   pub readonly served: List<Seating> = [],
   pub readonly notebook: Notebook = Notebook(),
   pub readonly butler: Butler = :never_called,
+  pub readonly has_had_hint: Bool = false,
   pub readonly stage: Stage = :dining,
   // The line-up that the host left on going back to dinner.
   waiting_line_up: Seating? = none,
@@ -43,6 +44,8 @@ pub type Evening {
   claim every method {
     if @butler == :never_called { old @butler == :never_called }
   }
+  // Nor is a hint, and nothing else counts as one.
+  claim every method except [note_hint] { @has_had_hint == old @has_had_hint }
   // Nothing but the dance ends an evening.
   claim every method except [dance] { @is_over() == old @is_over() }
   // Nothing but serving counts as a dinner.
@@ -94,9 +97,15 @@ pub fn Evening.shuffle(edit self, seed: Seed) {
 // One or more shuffles in a row: the seating before the first, and the evening after the last.
 pub data Shuffles { before: Seating, after: Evening }
 
-// Shuffles can be undone while only the marks and the butler have changed since.
+// Shuffles can be undone while only the marks and the help have changed since.
 pub fn Evening.can_undo(self, shuffles: Shuffles) -> Bool {
-  @stage == :dining and self == Evening { ..shuffles.after, notebook: @notebook, butler: @butler }
+  @stage == :dining
+    and self == Evening {
+      ..shuffles.after,
+      notebook: @notebook,
+      butler: @butler,
+      has_had_hint: @has_had_hint,
+    }
 }
 
 pub fn Evening.undo_shuffle(edit self, shuffles: Shuffles) {
@@ -169,6 +178,18 @@ pub fn Evening.toggle_butler(edit self) {
 
   if @is_over() { return }
   @butler = if @butler == :present { :dismissed } else { :present }
+}
+
+pub fn Evening.can_have_hint(self) -> Bool {
+  not @served.is_empty() and @butler != :present and not @is_over()
+}
+
+// A hint costs nothing but the Unaided record.
+pub fn Evening.note_hint(edit self) {
+  claim @has_had_hint == old (@has_had_hint or @can_have_hint())
+  claim identical(self, Evening { ..old self, has_had_hint: @has_had_hint })
+
+  if @can_have_hint() { @has_had_hint = true }
 }
 
 // Takes the guests to the dance floor, with the couples that the player believes in side by side.

@@ -40,6 +40,30 @@ test "no move changes an evening that's over" {
   expect evening == danced
 }
 
+test "a hint can be had from the first dinner until the dance, while the butler is away" {
+  var evening = Evening(:vicarage, 1)
+  expect not evening.can_have_hint()
+  evening.serve()
+  expect evening.can_have_hint()
+  evening.toggle_butler()
+  expect not evening.can_have_hint()
+  evening.toggle_butler()
+  evening.line_up([])
+  expect evening.can_have_hint()
+  evening.dance()
+  expect not evening.can_have_hint()
+}
+
+test "a shuffle can still be undone after a hint" {
+  var evening = Evening(:vicarage, 1)
+  evening.serve()
+  evening.shuffle(5)
+  shuffles = Shuffles { before: Seating.in_order(), after: evening }
+  evening.note_hint()
+  evening.undo_shuffle(shuffles)
+  expect evening.seating == Seating.in_order() and evening.has_had_hint
+}
+
 // With so few tables and shuffles to choose from, seatings often come round again.
 type Few = Int where 0 <= it < 4
 type Change = exchange(Few, Few) | swap(Guest, Guest) | shuffle(Few)

@@ -137,7 +137,7 @@ pub fn Season.dance(edit self, seen: Evening) -> Bool {
   spec win = Win {
     party: old @current.party,
     dinner_count: old @current.served.size,
-    is_unaided: old @current.butler == :never_called,
+    is_unaided: old @current.butler == :never_called and not old @current.has_had_hint,
   }
 
   claim @wins
@@ -159,7 +159,7 @@ pub fn Season.dance(edit self, seen: Evening) -> Bool {
     @wins.push(Win {
       party: @current.party,
       dinner_count: @current.served.size,
-      is_unaided: @current.butler == :never_called,
+      is_unaided: @current.butler == :never_called and not @current.has_had_hint,
     })
   }
 

@@ -25,6 +25,14 @@ test "a party's records are its fewest dinners, with help and without" {
   expect season.best_roses(:harvest) == 2 and season.best_roses(:vicarage) == 0
 }
 
+test "a win after a hint keeps its dinners and roses, but isn't unaided" {
+  var season = Season(Evening(:vicarage, 1))
+  for move in [Move.serve, :hint, :line_up(true), :dance] { make(edit season, move) }
+
+  expect season.wins == [Win { party: :vicarage, dinner_count: 1, is_unaided: false }]
+  expect season.best_roses(:vicarage) == 3
+}
+
 test "each party keeps the evening that was last begun there" (steps: List<(Party, Seed, Bool)>) {
   var season = Season(Evening(:vicarage, 1)), seeds = Map<Party, Seed>()
   seeds[:vicarage] = 1
@@ -55,6 +63,7 @@ type Move =
   | serve
   | mark(Guest, Guest)
   | ring
+  | hint
   | line_up(is_right: Bool)
   | go_back
   | dance
@@ -67,6 +76,7 @@ fn make(edit season: Season, move: Move) {
     :serve => evening.serve()
     :mark(one, other) => for _ in 0..1 + one % 2 { evening.cycle_mark(one, other) }
     :ring => evening.toggle_butler()
+    :hint => evening.note_hint()
     :line_up(is_right) =>
       evening.line_up(if is_right { secret_of(evening.party, evening.seed).couples } else { [] })
     :go_back => evening.return_to_dinner()

@@ -62,10 +62,12 @@ fn standing() -> Text {
     "{over} over par"
   }
 
-  help = if play.evening.butler == :never_called {
-    "without the butler"
-  } else {
+  help = if play.evening.butler != :never_called {
     "with the butler’s help"
+  } else if play.evening.has_had_hint {
+    "with hints"
+  } else {
+    "without the butler"
   }
 
   "It took {dinners.with_noun("dinner", "dinners")}, {score}, {help}."
