@@ -31,7 +31,7 @@ A pencil mark is *sound* if it's true of every pairing still possible, a *mistak
 
 The hint is the first of these that applies:
 1. **A mistake,** with hearts and rings before crosses, and then in reading order. Rub it out blanks that square alone.
-2. **A step,** which narrows one guest's choices further than the ink and sound marks show, or finds a heart or ring that isn't drawn yet. A sound heart shows that its guests have nobody else. It's the step that needs the fewest reports, then leaves the fewest choices, then whose guest is first in the alphabet, or any step if all need more than three. Tell me names the choices. Pencil it in draws the heart or ring if there's one choice, and otherwise crosses out the rest of the row, apart from its ink. On the floor that heart brings its couple together, as any other does.
+2. **A step,** which narrows one guest's choices further than the ink and sound marks show, or finds a heart or ring that isn't drawn yet. A sound heart shows that its guests have nobody else. It's the step that needs the fewest reports, then leaves the fewest choices, then whose guest is first in the alphabet, or any step if all need more than three. Tell me names the choices. Pencil it in draws the heart or ring if there's one choice, and otherwise crosses out the rest of the row. On the floor that heart brings its couple together, as any other does.
 3. **Nothing more follows,** or with one pairing left, the notebook is complete.
 
 A hint closes when the marks, the dinners or the game change in any tab, when the butler comes, and when the band strikes up. It stays through swaps, shuffles and going to the floor and back. It's only shown in the tab that asked, until a reload.

@@ -51,7 +51,9 @@ pub type Evening {
   // Nothing but serving counts as a dinner.
   claim every method except [serve] { @served == old @served }
   // The marks, the planned seating and the line-up stay as the host left them.
-  claim every method except [cycle_mark, erase_marks] { @notebook == old @notebook }
+  claim every method except [cycle_mark, rub_out, pencil_in, erase_marks] {
+    @notebook == old @notebook
+  }
   claim every method except [swap, shuffle, undo_shuffle] { @seating == old @seating }
   claim every method except [swap, line_up] { @line_up_so_far() == old @line_up_so_far() }
 
@@ -167,6 +169,14 @@ pub fn Evening.cycle_mark(edit self, one: Guest, other: Guest) {
   claim @notebook.keeps_other_marks(old @notebook, one, other)
 
   if not @is_over() { @notebook.cycle(one, other) }
+}
+
+pub fn Evening.rub_out(edit self, one: Guest, other: Guest) {
+  if not @is_over() { @notebook.rub_out(one, other) }
+}
+
+pub fn Evening.pencil_in(edit self, guest: Guest, choices: [Guest]) {
+  if not @is_over() { @notebook.pencil_in(guest, choices) }
 }
 
 pub fn Evening.erase_marks(edit self) {

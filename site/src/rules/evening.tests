@@ -36,6 +36,8 @@ test "no move changes an evening that's over" {
   danced = copy evening
   evening.shuffle(5)
   evening.cycle_mark(1, 2)
+  evening.rub_out(0, 6)
+  evening.pencil_in(1, [2])
   evening.erase_marks()
   expect evening == danced
 }

@@ -1,6 +1,7 @@
 // The player's own pencil marks. A guest who is matched with themselves is marked as unattached.
 import json { Json }
-import ./pairing { Guest, guest_count }
+import ./jotting { Jotting }
+import ./pairing { Guest, guest_count, guests }
 
 pub type Notebook {
   // Whom each guest shares a heart with.
@@ -20,6 +21,10 @@ pub fn Notebook.new() -> Notebook {
 
 pub fn Notebook.has_cross(self, one: Guest, other: Guest) -> Bool {
   @crosses.has(in_order(one, other))
+}
+
+pub fn Notebook.has(self, mark: Jotting) -> Bool {
+  if mark.is_heart { @hearts[mark.one] == mark.other } else { @has_cross(mark.one, mark.other) }
 }
 
 // No other square's mark has been lost, apart from a heart that one of these two had.
@@ -49,6 +54,29 @@ pub fn Notebook.cycle(edit self, one: Guest, other: Guest) {
   }
 }
 
+pub fn Notebook.rub_out(edit self, one: Guest, other: Guest) {
+  claim every mark: Jotting {
+    @has(mark) == (old @has(mark) and not mark.is_at(one, other))
+  }
+
+  if @hearts[one] == other { @rub_out_heart(one) }
+  @crosses.retain(cross => cross != in_order(one, other))
+}
+
+// Draws the heart or ring if there's one choice, and otherwise crosses out the rest of the row.
+pub fn Notebook.pencil_in(edit self, guest: Guest, choices: [Guest]) {
+  if choices is [only] {
+    @draw_heart(guest, only)
+    return
+  }
+
+  for other in guests {
+    if not choices.has(other) and not @has_cross(guest, other) {
+      @crosses.push(in_order(guest, other))
+    }
+  }
+}
+
 fn Notebook.draw_heart(edit self, one: Guest, other: Guest) {
   @rub_out_heart(one)
   @rub_out_heart(other)
@@ -72,4 +100,25 @@ test "a mark goes from blank to cross to heart to blank, from either side" {
   expect notebook.hearts[7] == 2 and not notebook.has_cross(2, 7)
   notebook.cycle(7, 2)
   expect notebook == Notebook()
+}
+
+test "rubbing out blanks one square, from either side, and no other" {
+  var notebook = Notebook()
+  for (one, other) in [(2, 5), (2, 9), (2, 7), (2, 7)] { notebook.cycle(one, other) }
+
+  notebook.rub_out(5, 2)
+  expect notebook.hearts[2] == 7 and notebook.crosses == [(2, 9)]
+  notebook.rub_out(7, 2)
+  expect notebook.hearts == Notebook().hearts and notebook.crosses == [(2, 9)]
+}
+
+test "one choice is pencilled in as a heart or ring, and several by crossing out the rest" {
+  var notebook = Notebook()
+  notebook.pencil_in(3, [3])
+  notebook.pencil_in(7, [0])
+  expect notebook.hearts[3] == 3 and notebook.hearts[0] == 7 and notebook.crosses == []
+  for _ in 0..2 { notebook.pencil_in(0, [6, 7]) }
+
+  expect guests.filter(other => not notebook.has_cross(0, other)) == [6, 7]
+  expect notebook.hearts[0] == 7 and notebook.crosses.size == 10
 }

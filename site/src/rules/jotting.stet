@@ -1,0 +1,49 @@
+// What a mark in the notebook says, and whether the reports bear it out.
+import ./pairing { Guest, Pairing, guests }
+
+// A heart says that its two guests are matched, and a cross that they aren't. On the diagonal, a
+// heart is drawn as a ring.
+pub data Jotting { one: Guest, other: Guest, is_heart: Bool } where one <= other
+
+// Hearts and rings come before crosses, and each kind is in reading order.
+pub const all_jottings: List<Jotting> = [true, false].flat_map(is_heart => {
+  guests.flat_map(one => {
+    guests.filter(other => other >= one).map(other => Jotting { one, other, is_heart })
+  })
+})
+
+pub fn Jotting.of(one: Guest, other: Guest, is_heart: Bool) -> Jotting {
+  Jotting { one: min(one, other), other: max(one, other), is_heart }
+}
+
+pub fn Jotting.opposite(self) -> Jotting { Jotting { ..self, is_heart: not @is_heart } }
+
+pub fn Jotting.is_at(self, row: Guest, column: Guest) -> Bool {
+  self == Jotting.of(row, column, @is_heart)
+}
+
+pub fn Jotting.is_true_of(self, pairing: Pairing) -> Bool {
+  (pairing.match_of(@one) == @other) == @is_heart
+}
+
+pub fn Jotting.is_sound(self, possibilities: [Pairing]) -> Bool {
+  possibilities.all(pairing => @is_true_of(pairing))
+}
+
+pub fn Jotting.is_mistake(self, possibilities: [Pairing]) -> Bool {
+  not possibilities.any(pairing => @is_true_of(pairing))
+}
+
+test "a mark is sound if it's true of every pairing, and a mistake if it's true of none" {
+  // Guest 0 loves either 1 or 2, and 3 is unattached.
+  possibilities = [1, 2].filter_map(loved => Pairing.of([pairing.Couple.of(0, loved)]))
+  for (one, other, is_sound, is_mistake) in [
+    (0, 1, false, false), (2, 2, false, false), (3, 3, true, false), (3, 0, false, true),
+  ] {
+    heart = Jotting.of(one, other, true)
+    cross = heart.opposite()
+    expect heart.is_sound(possibilities) == is_sound and cross.is_mistake(possibilities) == is_sound
+    expect heart.is_mistake(possibilities) == is_mistake
+      and cross.is_sound(possibilities) == is_mistake
+  }
+}
