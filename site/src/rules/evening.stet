@@ -4,6 +4,7 @@ import random
 import ./dance { Roses, are_partners, bring_together, roses_for, unites }
 import ./dinner { asks_the_same, teaches_nothing_after }
 import ./game { Game, secret_of }
+import ./hint { Advice }
 import ./notebook { Notebook }
 import ./pairing { Couple, Guest, Pairing }
 import ./party { Party }
@@ -51,9 +52,7 @@ pub type Evening {
   // Nothing but serving counts as a dinner.
   claim every method except [serve] { @served == old @served }
   // The marks, the planned seating and the line-up stay as the host left them.
-  claim every method except [cycle_mark, rub_out, pencil_in, erase_marks] {
-    @notebook == old @notebook
-  }
+  claim every method except [cycle_mark, follow_hint, erase_marks] { @notebook == old @notebook }
   claim every method except [swap, shuffle, undo_shuffle] { @seating == old @seating }
   claim every method except [swap, line_up] { @line_up_so_far() == old @line_up_so_far() }
 
@@ -171,12 +170,8 @@ pub fn Evening.cycle_mark(edit self, one: Guest, other: Guest) {
   if not @is_over() { @notebook.cycle(one, other) }
 }
 
-pub fn Evening.rub_out(edit self, one: Guest, other: Guest) {
-  if not @is_over() { @notebook.rub_out(one, other) }
-}
-
-pub fn Evening.pencil_in(edit self, guest: Guest, choices: [Guest]) {
-  if not @is_over() { @notebook.pencil_in(guest, choices) }
+pub fn Evening.follow_hint(edit self, advice: Advice) {
+  if not @is_over() { advice.follow(edit @notebook) }
 }
 
 pub fn Evening.erase_marks(edit self) {

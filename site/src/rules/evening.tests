@@ -1,3 +1,5 @@
+import ./jotting { Jotting }
+
 fn lined_up(pairs: [(Guest, Guest)]) -> Evening {
   var evening = Evening(:vicarage, 1)
   evening.line_up(pairs.map(((one, other)) => Couple.of(one, other)))
@@ -36,8 +38,8 @@ test "no move changes an evening that's over" {
   danced = copy evening
   evening.shuffle(5)
   evening.cycle_mark(1, 2)
-  evening.rub_out(0, 6)
-  evening.pencil_in(1, [2])
+  evening.follow_hint(:mistake(Jotting.of(0, 6, false)))
+  evening.follow_hint(:step(1, [2]))
   evening.erase_marks()
   expect evening == danced
 }

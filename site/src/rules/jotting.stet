@@ -18,8 +18,15 @@ pub fn Jotting.of(one: Guest, other: Guest, is_heart: Bool) -> Jotting {
 
 pub fn Jotting.opposite(self) -> Jotting { Jotting { ..self, is_heart: not @is_heart } }
 
+pub fn Jotting.has(self, guest: Guest) -> Bool { @one == guest or @other == guest }
+
 pub fn Jotting.is_at(self, row: Guest, column: Guest) -> Bool {
   self == Jotting.of(row, column, @is_heart)
+}
+
+// Besides itself, a heart shows a cross in every other square of its guests' rows.
+pub fn Jotting.shows(self, mark: Jotting) -> Bool {
+  mark == self or (@is_heart and not mark.is_heart and mark != @opposite() and (mark.has(@one) or mark.has(@other)))
 }
 
 pub fn Jotting.is_true_of(self, pairing: Pairing) -> Bool {
