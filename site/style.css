@@ -13,6 +13,7 @@
   --pencil: light-dark(#3458a8, #9dbbff);
   --rose: light-dark(#b8264f, #ff8aa5);
   --gold: light-dark(#8a6416, #e3c073);
+  --lamplight: light-dark(#ffe08a, #85640f);
   --leaf: light-dark(#24694f, #7fd0ab);
 }
 

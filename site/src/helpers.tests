@@ -58,6 +58,14 @@ pub fn serve_two_dinners(tab: BrowserTab) {
   serve(tab)
 }
 
+// These leave one pairing at the vicarage.
+pub fn serve_three_dinners(tab: BrowserTab) {
+  serve_two_dinners(tab)
+  swap(tab, "Clara", "Basil")
+  swap(tab, "Hugo", "Dev")
+  serve(tab)
+}
+
 pub fn mark_vicarage_couples(tab: BrowserTab) {
   for couple in ["Ada and Greta", "Clara and Hugo", "Edith and Leela"] { draw_heart(tab, couple) }
 }

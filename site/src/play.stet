@@ -6,6 +6,7 @@ import ./rules/dinner { Report }
 import ./rules/evening { Evening, Seed, Shuffles, seed_count }
 import ./rules/facts { Odds }
 import ./rules/game { Game }
+import ./rules/hint { Hint, hint_for }
 import ./rules/pairing { Couple, Guest }
 import ./rules/party { Party }
 import ./rules/season { Season }
@@ -22,6 +23,13 @@ pub var picked: Guest? = none
 // What Undo shuffle would take back, for as long as it's on offer.
 var shuffles: Shuffles? = none
 pub live can_undo_shuffle = @shuffles is not none
+
+data OpenHint { hint: Hint, given_in: Evening, is_told: Bool = false }
+
+// The hint that this tab is showing.
+var open_hint: OpenHint? = none
+pub live hint: Hint? = @open_hint?.hint
+pub live is_hint_told = @open_hint?.is_told == true
 
 pub live season = @saved.value
 pub live evening = @season.current
@@ -53,10 +61,12 @@ pub live sheet = Sheet.during(@game, @notebook, @odds, @is_over)
 
 fn new_seed() -> Seed { Random.below(seed_count) }
 
-// An offer that has ended is forgotten, so that it doesn't come back when a swap is swapped back.
+// An offer or a hint that has ended is forgotten, so that it doesn't come back when the change that
+// ended it is reversed.
 fn after_change() {
   put_down()
   if @shuffles is some(shuffles) and not @evening.can_undo(shuffles) { @shuffles = none }
+  if @open_hint is some(open) and not @evening.keeps_hint_from(open.given_in) { close_hint() }
 }
 
 // Returns false if the season refuses the change, because another tab got there first.
@@ -116,7 +126,10 @@ pub fn serve() { change(evening => evening.serve()) }
 
 pub fn cycle_mark(one: Guest, other: Guest) {
   if not @sheet.mark(one, other).can_change { return }
-  if not change(evening => evening.cycle_mark(one, other)) { return }
+  if change(evening => evening.cycle_mark(one, other)) { bring_heart_to_floor(one, other) }
+}
+
+fn bring_heart_to_floor(one: Guest, other: Guest) {
   if @stage is :lining_up(_) and one != other and @sheet.mark(one, other).is_heart {
     bring_to_floor([Couple.of(one, other)])
   }
@@ -127,6 +140,27 @@ pub fn erase_marks() {
   if await dialog.confirm("Erase all your pencil marks?", accept: "Erase", is_destructive: true) {
     change_season(season => season.play(seen, evening => evening.erase_marks()))
   }
+}
+
+// A hint is only shown once the save says that the game has had one.
+pub fn ask_for_hint() {
+  if @open_hint is not none or not @evening.can_have_hint() { return }
+  found = hint_for(@game, @notebook)
+  if change(evening => evening.note_hint()) {
+    @open_hint = OpenHint { hint: found, given_in: @evening }
+  }
+}
+
+pub fn tell_hint() {
+  if edit @open_hint is some(open) { open.is_told = true }
+}
+
+pub fn close_hint() { @open_hint = none }
+
+pub fn follow_hint() {
+  advice = copy @hint?.advice else return
+  if not change(evening => evening.follow_hint(advice)) { return }
+  if advice is :step(guest, choices) and choices is [only] { bring_heart_to_floor(guest, only) }
 }
 
 pub fn toggle_butler() {

@@ -197,6 +197,15 @@ pub fn Evening.note_hint(edit self) {
   if @can_have_hint() { @has_had_hint = true }
 }
 
+// Whether a hint that was given in the `earlier` evening can go on showing.
+pub fn Evening.keeps_hint_from(self, earlier: Evening) -> Bool {
+  @can_have_hint()
+    and @has_had_hint
+    and (@party, @seed) == (earlier.party, earlier.seed)
+    and @served == earlier.served
+    and @notebook == earlier.notebook
+}
+
 // Takes the guests to the dance floor, with the couples that the player believes in side by side.
 pub fn Evening.line_up(edit self, couples: [Couple]) {
   claim old @is_over() or @stage is :lining_up(_)

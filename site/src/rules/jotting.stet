@@ -26,7 +26,11 @@ pub fn Jotting.is_at(self, row: Guest, column: Guest) -> Bool {
 
 // Besides itself, a heart shows a cross in every other square of its guests' rows.
 pub fn Jotting.shows(self, mark: Jotting) -> Bool {
-  mark == self or (@is_heart and not mark.is_heart and mark != @opposite() and (mark.has(@one) or mark.has(@other)))
+  mark == self
+    or (@is_heart
+      and not mark.is_heart
+      and mark != @opposite()
+      and (mark.has(@one) or mark.has(@other)))
 }
 
 pub fn Jotting.is_true_of(self, pairing: Pairing) -> Bool {

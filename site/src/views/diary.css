@@ -51,4 +51,9 @@ li { display: grid; grid-template-columns: 1.5rem 1fr; align-items: center; }
   .diner :global(.cameo) { width: min(1.75rem, 92%); height: auto; }
   .name { font-size: 0; }
   .name::first-letter { font-size: 0.8rem; }
+
+  /* A report that stands alone has room for names, and no place in a row to say whose it is. */
+  .extracts .teller { display: inline; }
+  .extracts .diner { flex: 0 1 3.1rem; }
+  .extracts .name, .extracts .name::first-letter { font-size: 0.7rem; }
 }

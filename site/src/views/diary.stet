@@ -2,6 +2,7 @@
 import icons { Icon }
 import ../cast { look_of, name_of }
 import ../play
+import ../rules/clue { Clue }
 import ../rules/dinner { Dinner, Report }
 import ../rules/pairing { Guest }
 import ../rules/party { Aunt }
@@ -30,6 +31,22 @@ pub view DinnerTables(dinner: Dinner) {
       />
     }
   </div>
+}
+
+// Single reports, each beside its dinner's number.
+pub view Extracts(clues: List<Clue>) {
+  <ol class="extracts">
+    for at, clue in clues key at {
+      <li>
+        <b class="ordinal"><span class="sr-only">"Dinner "</span>"{clue.dinner + 1}"</b>
+        <Entry
+          aunt={clue.table.aunt}
+          company={clue.seating.guests_in(clue.table.circle)}
+          report={clue.report}
+        />
+      </li>
+    }
+  </ol>
 }
 
 view Entry(aunt: Aunt, company: List<Guest>, report: Report) {

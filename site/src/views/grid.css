@@ -6,7 +6,7 @@
 .squares th :global(.cameo) { display: block; width: min(1.4rem, 96%); height: auto; margin-inline: auto; }
 .squares th span { display: flex; align-items: center; justify-content: end; gap: 0.2rem; padding-right: 0.15rem; }
 .squares th span :global(.cameo) { width: 1.3rem; margin: 0; }
-.squares th.lit, .squares .picked th { border-radius: 0.3rem; background: #ffd76a; color: #33202a; }
+.squares th.lit, .squares :is(.picked, .hinted) th { border-radius: 0.3rem; background: #ffd76a; color: #33202a; }
 
 .squares tbody td { border: 1px solid var(--rule); }
 .squares tbody td:nth-child(4n + 1) { border-right-color: var(--heavy-rule); }
@@ -29,5 +29,9 @@
 [data-mark="ink_cross"] .cross { stroke: var(--muted-foreground); stroke-width: 1.5; scale: 0.75; }
 [data-mark="ink_heart"] .heart { fill: var(--rose); }
 [data-mark="ink_heart"] .ring { stroke: var(--leaf); stroke-width: 3; }
+
+.squares .hinted td, .squares td:has(.mistake) { background: var(--lamplight); }
+.guess svg { outline: 2px dashed var(--pencil); outline-offset: -2px; }
+.square.guess .cross { opacity: 1; scale: 1; }
 
 .caption { min-height: 1.5em; margin: 0.4rem 0 0; font-size: 0.85rem; text-align: center; }

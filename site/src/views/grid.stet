@@ -41,7 +41,7 @@ pub view Grid() {
     </thead>
     <tbody>
       for row in guests {
-        <tr class.picked={play.picked == row}>
+        <tr class.picked={play.picked == row} class.hinted={is_hinted(row)}>
           <th scope="row" class.lit={@current?.0 == row}>
             <span>{name_of(row)}<Cameo look={look_of(row)}/></span>
           </th>
@@ -73,15 +73,18 @@ pub view Grid() {
 view Square(row: Guest, column: Guest, ...button) {
   live mark = play.sheet.mark(row, column)
   live percent = if @mark == :blank { percent_likely(row, column) } else { none }
+  live is_guess = play.hint is some(hint) and hint.guesses.any(guess => guess.is_at(row, column))
 
   <button
     id="square-{row}-{column}"
     class="plain square"
     class.diagonal={row == column}
+    class.mistake={play.hint?.advice is some(:mistake(wrong)) and wrong.is_at(row, column)}
+    class.guess={@is_guess}
     style.--likelihood="{@percent else 0}%"
     data-mark={@mark}
     aria-label={question(row, column)}
-    aria-description={answer(row, column)}
+    aria-description="{answer(row, column)}{if @is_guess { ", but it’s only a guess" } else { "" }}"
     aria-disabled={not @mark.can_change}
     on.click={play.cycle_mark(row, column)}
     ...
@@ -99,6 +102,8 @@ view Square(row: Guest, column: Guest, ...button) {
     </svg>
   </button>
 }
+
+fn is_hinted(row: Guest) -> Bool { play.hint?.advice is some(:step(guest, _)) and guest == row }
 
 fn question(row: Guest, column: Guest) -> Text {
   if row == column { "{name_of(row)} unattached" } else { "{name_of(row)} and {name_of(column)}" }

@@ -14,5 +14,5 @@ h3 { flex: none; margin: 0 auto 0 0; }
 .hearts.warning { display: flex; align-items: center; gap: 0.3rem; margin-block: -0.25rem; color: var(--rose); font-weight: 700; line-height: 1; }
 .warning :global(svg), header button { flex: none; }
 
-.butler { display: flex; align-items: center; gap: 0.75rem; margin-top: 0.5rem; padding-top: 0.6rem; border-top: 1px solid var(--rule); }
-.butler p { flex: 1; margin: 0; color: var(--muted-foreground); font-size: 0.85rem; line-height: 1.25; }
+.offer { display: flex; align-items: center; gap: 0.75rem; margin-top: 0.5rem; padding-top: 0.6rem; border-top: 1px solid var(--rule); }
+.offer p { flex: 1; margin: 0; color: var(--muted-foreground); font-size: 0.85rem; line-height: 1.25; }

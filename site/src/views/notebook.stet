@@ -3,6 +3,7 @@ import icons { Icon }
 import ../play
 import ../rules/notebook { Notebook }
 import ./grid { Grid }
+import ./hint { HintCard }
 
 pub view NotebookPanel() {
   <section class="notebook" aria-label="Notebook">
@@ -16,7 +17,10 @@ pub view NotebookPanel() {
       }
     </header>
     <Grid/>
-    if not play.is_over { <ButlerBell/> }
+    if not play.is_over {
+      <HintOffer/>
+      <ButlerBell/>
+    }
   </section>
 }
 
@@ -46,8 +50,31 @@ view Eraser() {
   </button>
 }
 
+view HintOffer() {
+  <div class="offer">
+    <p id="hint-cost">
+      "A hint costs no dinners or roses, but this game then can’t set an Unaided record."
+    </p>
+    <button
+      id="ask-hint"
+      class="small"
+      aria-describedby="hint-cost"
+      disabled={not play.evening.can_have_hint()}
+      on.click={
+        play.ask_for_hint()
+        Window.scroll_into_view("hint")
+      }
+      on.keydown.escape={play.close_hint()}
+    >
+      <Icon name={icons.lightbulb}/>
+      "Hint"
+    </button>
+  </div>
+  <HintCard on.done={Window.focus("ask-hint")}/>
+}
+
 view ButlerBell() {
-  <div class="butler">
+  <div class="offer butler">
     <p>
       if play.has_butler {
         "Hobbs has inked in what’s certain. His numbers are the chances out of 100."
