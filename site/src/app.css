@@ -10,4 +10,7 @@ main { display: grid; grid-template-columns: minmax(0, 1fr); gap: 1rem 1.5rem; }
   main > :global(header) { grid-column: 1 / -1; }
   .floor, .record { grid-column: 1; }
   .aside { position: sticky; top: 0.75rem; grid-area: 2 / 2 / 4; align-self: start; }
+
+  /* It doesn't move with the page, so it scrolls by itself if a hint makes it taller than the window. */
+  .aside > :global(section) { max-height: calc(100dvh - 1.5rem); overflow-y: auto; scrollbar-width: thin; }
 }

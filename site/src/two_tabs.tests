@@ -1,5 +1,5 @@
 import test_tabs { BrowserTab, css, open_tab }
-import ./helpers { notebook_row, open_party, serve, serve_two_dinners, swap }
+import ./helpers { mark_vicarage_couples, notebook_row, open_party, serve, serve_two_dinners, swap }
 
 with test_tabs
 
@@ -67,6 +67,33 @@ test "a tab that's behind doesn't undo a shuffle over the other tab's swap" {
   saved = behind_the_back_of(tab, other => swap(other, "Ada", "Kit"))
   tab.click(each("Undo shuffle", "Shuffle", "Share"))
   expect tab.stored(:local, "season") == saved and not tab.is_visible("Undo shuffle")
+}
+
+test "a tab that's behind neither gives a hint nor follows one" {
+  tab = open_party()
+  serve_two_dinners(tab)
+  is_open = each(false, true)
+  if is_open {
+    for button in ["Hint", "Tell me"] { tab.click(button) }
+  }
+
+  saved = behind_the_back_of(tab, other => other.click("Basil and Edith"))
+  tab.click(if is_open { "Pencil it in" } else { "Hint" })
+  expect tab.stored(:local, "season") == saved and not tab.is_visible("Look at Ada.")
+  tab.click("Hint")
+  expect tab.is_visible("Look at Ada.")
+}
+
+test "a tab that's behind doesn't dance unaided after a hint that it hasn't heard of" {
+  tab = open_party()
+  serve(tab)
+  mark_vicarage_couples(tab)
+  tab.click("To the dance")
+  saved = behind_the_back_of(tab, other => other.click("Hint"))
+  tab.click("Strike up the band")
+  expect tab.stored(:local, "season") == saved
+  tab.click("Strike up the band")
+  expect tab.is_visible("It took 1 dinner, 5 under par, with hints.")
 }
 
 test "a tab that can't save isn't taken to be behind" {

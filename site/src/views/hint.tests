@@ -1,8 +1,15 @@
-import test_tabs { BrowserTab, css, open_tab, wait }
+import json
+import test_tabs { BrowserTab, css, open_blank_tab, open_tab, wait }
 import ../helpers {
-  dance, draw_heart, mark_vicarage_couples, notebook_row, open_party, serve, serve_three_dinners,
-  serve_two_dinners,
+  abandon, dance, draw_heart, figure, go_to, mark_vicarage_couples, notebook_row, open_party, serve,
+  serve_three_dinners, serve_two_dinners, swap,
 }
+import ../rules/dinner { reports_for }
+import ../rules/evening { Evening }
+import ../rules/game { secret_of }
+import ../rules/party { Party }
+import ../rules/season { Season }
+import ../words { couple_names }
 
 with test_tabs
 
@@ -173,4 +180,128 @@ test "Odile's reports give hints too" {
   }
 
   expect ask(tab) == [nothing_more]
+}
+
+type Ending = mark | dinner | butler | dance | other_party | fresh_start
+
+test "a hint closes for good when the marks, dinners or game change, or at the butler or the dance" {
+  set_time_limit(5m)
+  tab = open_party()
+  serve_two_dinners(tab)
+  tab.click("Shuffle")
+  expect ask(tab) == ["Look at Ada.", maud_at_two]
+  mover = if each(false, true) { open_tab("/") } else { tab }
+  match each(Ending.all) {
+    :mark => for _ in 0..3 { mover.click("Basil and Edith") }
+    :dinner => serve(mover)
+    :butler => for button in ["Ring for the butler", "That will be all"] { mover.click(button) }
+    :dance => dance(mover)
+    :other_party => for title in ["Regatta Week", "Supper at the Vicarage"] { go_to(mover, title) }
+    :fresh_start => abandon(mover)
+  }
+
+  expect hint_lines(tab) == [] and tab.count(css("tr.hinted")) == 0
+}
+
+test "a hint stays as it is through swaps, shuffles, the floor and another hint, in any tab" {
+  set_time_limit(120s)
+  tab = open_party()
+  serve_two_dinners(tab)
+  for button in ["Hint", "Tell me"] { tab.click(button) }
+
+  mover = if each(false, true) { open_tab("/") } else { tab }
+  swap(mover, "Ada", "Kit")
+  for button in ["Shuffle", "Hint", "To the dance"] { mover.click(button) }
+
+  swap(mover, "Ada", "Kit")
+  expect hint_lines(tab) == ["Look at Ada.", maud_at_two, "Ada’s sweetheart is Greta or Hugo."]
+}
+
+test "on the floor, a heart that's pencilled in brings its couple together" {
+  tab = open_party()
+  serve_three_dinners(tab)
+  tab.click("To the dance")
+  swap(tab, "Greta", "Kit")
+  _ = take_step(tab)
+  expect tab.attribute(figure("Ada"), "aria-description") == "Dancing with Kit"
+  _ = take_step(tab)
+  expect tab.attribute(figure("Ada"), "aria-description") == "Dancing with Greta"
+}
+
+test "even a hint that says nothing counts, in every tab, and only for its own game" {
+  set_time_limit(120s)
+  tab = open_party()
+  serve(tab)
+  other = open_tab("/")
+  expect ask(other) == [nothing_more] and hint_lines(tab) == []
+  rings = each(false, true)
+  mark_vicarage_couples(tab)
+  if rings { tab.click("Ring for the butler") }
+  dance(tab)
+  expect tab.is_visible(
+    "It took 1 dinner, 5 under par, {if rings { "with the butler’s help" } else { "with hints" }}."
+  )
+
+  tab.visit("/?party=vicarage&invitation=2")
+  tab.click("Accept")
+  serve(tab)
+  for couple in secret_of(:vicarage, 2).couples { draw_heart(tab, couple_names(couple)) }
+
+  dance(tab)
+  expect tab.is_visible("It took 1 dinner, 5 under par, without the butler.")
+}
+
+test "hints can be taken and closed with the keyboard alone" {
+  tab = open_party()
+  serve_two_dinners(tab)
+
+  // The region is there beforehand, or a screen reader wouldn't announce what comes into it.
+  expect tab.count(css(".hint [role=status]")) == 1
+  tab.focus("Hint")
+  for key in ["enter", "tab", "enter"] { tab.press(key) }
+
+  expect tab.is_focused("Pencil it in")
+  tab.press("enter")
+  expect tab.is_focused("Hint") and notebook_row(tab, 0) == "xXXXxx..xxxx"
+  for keys in [["escape"][..], ["tab", "escape"], ["tab", "tab", "enter"]] {
+    tab.press("enter")
+    expect hint_lines(tab) == ["Look at Clara.", maud_at_two]
+    for key in keys { tab.press(key) }
+
+    expect hint_lines(tab) == [] and tab.is_focused("Hint")
+  }
+}
+
+// Ten dinners at which every table has a couple, so that nothing is in ink and the most pairings
+// have to be sifted.
+fn hard_game(party: Party) -> BrowserTab {
+  var evening = Evening(party, 1), luck = 0
+  secret = secret_of(party, 1)
+  while evening.served.size < 10 {
+    evening.shuffle(luck)
+    luck += 1
+    if not reports_for(party.tables(), evening.seating, secret).has(:exactly(0)) { evening.serve() }
+  }
+
+  tab = open_blank_tab()
+  tab.store(:local, "season", json.encode(Season(evening)))
+  tab.visit("/")
+  tab
+}
+
+test "a hint after ten dinners fits a phone, and its buttons are in view in a low window" {
+  set_time_limit(120s)
+  tab = hard_game(each(Party.regatta, Party.masquerade))
+  (width, height) = each((320, 568), (1100, 600))
+  tab.resize(width, height)
+  tab.click("Hint")
+  for button in ["Tell me", "Pencil it in"] {
+    box = tab.bounding_box(button)
+    expect 0.0 <= box.y and box.y + box.height <= F64(height)
+    expect not tab.overflows_horizontally(css("html"))
+      and not tab.overflows_horizontally(css(".hint"))
+    expect tab.is_visible(css(".hint li:first-child .teller"))
+    tab.click(button)
+    wait(1s)
+  }
 }
