@@ -43,11 +43,19 @@ pub view HelpDialog(on.close) {
         " means “The notebook’s hearts explain this”, and "
         <Icon name={icons.triangle_alert}/> " means “Your marks contradict this”."
       </dd>
+      <dt>"Hints"</dt>
+      <dd>
+        "A hint points out a mark that can’t be right, or else a guest to look at, and shows the reports that prove it. Try it yourself, or press Tell me. It takes the ink and your sound marks as given, and outlines any that are only guesses. Hints cost no dinners or roses, but a game that has had one can’t set an Unaided record."
+      </dd>
       <dt>"The threads"</dt>
       <dd>"A thread across a table joins two guests whom your notebook hasn’t crossed out."</dd>
       <dt>"The dance"</dt>
       <dd>
-        "The unattached can dance with one another in any way. Finish within par for three roses, or within {grace} more dinners for two. The butler costs no roses, but there’s a separate record for managing without him."
+        "The unattached can dance with one another in any way. Finish within par for three roses, or within {grace} more dinners for two. The butler costs no roses, but there’s a separate record for managing without him or hints."
+      </dd>
+      <dt>"Practice"</dt>
+      <dd>
+        "Once you’ve served a dinner, beginning the same invitation again hides the same couples, so that game is practice. It’s played and reviewed as usual, but sets no record."
       </dd>
       <dt>"A good dinner"</dt>
       <dd>

@@ -305,3 +305,12 @@ test "a hint after ten dinners fits a phone, and its buttons are in view in a lo
     wait(1s)
   }
 }
+
+test "the cost is given beside the button, and How to play explains hints and practice" {
+  tab = open_party()
+  expect tab.attribute("Hint", "aria-describedby") == "hint-cost"
+  expect tab.texts(css("#hint-cost"))
+    == ["A hint costs no dinners or roses, but this game then can’t set an Unaided record."]
+  tab.click("How to play")
+  expect ["Hints", "Practice"].all(topic => tab.texts(css("dialog dt")).has(topic))
+}
