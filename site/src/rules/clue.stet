@@ -1,5 +1,6 @@
 // Single reports, and what some of them prove together.
-import ./dinner { Dinner, Report }
+import ./dinner { Report }
+import ./game { Game }
 import ./jotting { Jotting }
 import ./pairing { Pairing }
 import ./party { Table }
@@ -8,12 +9,31 @@ import ./seating { Seating }
 // What one aunt said at one dinner. `dinner` is that dinner's index.
 pub data Clue { dinner: Size, table: Table, seating: Seating, report: Report }
 
+// It's just what that table's aunt said at that dinner.
+pub spec fn Clue.is_from(self, game: Game) -> Bool {
+  game.dinners.get(@dinner) is some(dinner)
+    and @seating == dinner.seating
+    and any at, table in game.tables { @table == table and @report == dinner.reports[at] }
+}
+
 // Every report so far, oldest first.
-pub fn clues_of(dinners: [Dinner], tables: [Table]) -> List<Clue> {
+pub fn clues_of(game: Game) -> List<Clue> {
+  claim every clue in result { clue.is_from(game) }
+  claim every pairing: Pairing {
+    leaves(result, pairing)
+      == every dinner in game.dinners { dinner.is_true_of(game.tables, pairing) }
+  }
+
   var clues = List<Clue>()
-  for index, dinner in dinners {
-    for at, table in tables {
+  for index, dinner in game.dinners {
+    for at, table in game.tables {
       clues.push(Clue { dinner: index, table, seating: dinner.seating, report: dinner.reports[at] })
+    }
+  }
+
+  prove every index, dinner in game.dinners {
+    every at, table in game.tables {
+      clues.has(Clue { dinner: index, table, seating: dinner.seating, report: dinner.reports[at] })
     }
   }
 
@@ -21,6 +41,10 @@ pub fn clues_of(dinners: [Dinner], tables: [Table]) -> List<Clue> {
 }
 
 pub fn Clue.allows(self, pairing: Pairing) -> Bool {
+  claim if (@report is :exactly(_)) != @table.aunt.is_coy {
+    result == @report.is_true_at(@table, @seating, pairing)
+  }
+
   @report.allows(pairing.couples.count(couple => @seating.has_both_in(@table.circle, couple)))
 }
 
@@ -33,6 +57,9 @@ pub fn proves(reason: [Clue], mark: Jotting, suspects: [Pairing]) -> Bool {
 
 // Drops each report that the proof of this mark can spare.
 pub fn pared(clues: [Clue], mark: Jotting, suspects: [Pairing]) -> List<Clue> {
+  claim if proves(clues, mark, suspects) { proves(result, mark, suspects) }
+  claim every clue in result { clues.has(clue) }
+
   rivals = suspects.filter(pairing => not mark.is_true_of(pairing))
   var reason: List<Clue> = clues
   for clue in clues {

@@ -49,6 +49,19 @@ pub fn plain_fact(game: Game, one: Guest, other: Guest) -> Fact {
   if is_ruled_out { :ruled_out } else { :open }
 }
 
+pub proof fn plain_facts_fit_every_possibility(
+  game: Game,
+  possible: Pairing,
+  one: Guest,
+  other: Guest,
+) {
+  require possible.couples.size == game.party.couple_count
+  require every dinner in game.dinners { dinner.is_true_of(game.tables, possible) }
+  claim plain_fact(game, one, other).is_true_of(possible, one, other)
+
+  pairing.six_couples_leave_nobody_out(possible, one)
+}
+
 // For one guest, how many of the possible pairings give each match.
 pub fn tally(possibilities: [Pairing], guest: Guest) -> List<Int> {
   claim result.size == guest_count

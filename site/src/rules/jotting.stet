@@ -1,16 +1,35 @@
 // What a mark in the notebook says, and whether the reports bear it out.
-import ./pairing { Guest, Pairing, guests }
+import ./pairing { Guest, Pairing, guest_count }
 
 // A heart says that its two guests are matched, and a cross that they aren't. On the diagonal, a
 // heart is drawn as a ring.
 pub data Jotting { one: Guest, other: Guest, is_heart: Bool } where one <= other
 
 // Hearts and rings come before crosses, and each kind is in reading order.
-pub const all_jottings: List<Jotting> = [true, false].flat_map(is_heart => {
-  guests.flat_map(one => {
-    guests.filter(other => other >= one).map(other => Jotting { one, other, is_heart })
-  })
-})
+pub fn all_jottings() -> List<Jotting> {
+  claim every mark: Jotting { result.has(mark) }
+
+  in_reading_order(true) + in_reading_order(false)
+}
+
+fn in_reading_order(is_heart: Bool) -> List<Jotting> {
+  claim every mark: Jotting { result.has(mark) == (mark.is_heart == is_heart) }
+
+  var marks = List<Jotting>()
+  for one in 0..guest_count {
+    for other in one..guest_count {
+      invariant every mark: Jotting {
+        marks.has(mark)
+          == (mark.is_heart == is_heart
+            and (mark.one < one or (mark.one == one and mark.other < other)))
+      }
+
+      marks.push(Jotting { one, other, is_heart })
+    }
+  }
+
+  marks
+}
 
 pub fn Jotting.of(one: Guest, other: Guest, is_heart: Bool) -> Jotting {
   Jotting { one: min(one, other), other: max(one, other), is_heart }
