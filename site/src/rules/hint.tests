@@ -1,6 +1,7 @@
 import random
 import ./dinner { reports_for }
 import ./facts { Odds }
+import ./pairing { all_pairings, guest_count, guests }
 import ./party { Party }
 import ./seating { Seating }
 import ./sheet { Sheet }

@@ -39,6 +39,20 @@ pub fn Jotting.opposite(self) -> Jotting { Jotting { ..self, is_heart: not @is_h
 
 pub fn Jotting.has(self, guest: Guest) -> Bool { @one == guest or @other == guest }
 
+pub spec fn Jotting.across_from(self, guest: Guest) -> Guest {
+  if @one == guest { @other } else { @one }
+}
+
+// Whether this is one of the marks that say that the guest has just these choices.
+pub spec fn Jotting.is_drawn_for(self, guest: Guest, choices: [Guest]) -> Bool {
+  @has(guest)
+    and if @is_heart {
+      choices == [@across_from(guest)]
+    } else {
+      choices.size != 1 and not choices.has(@across_from(guest))
+    }
+}
+
 pub fn Jotting.is_at(self, row: Guest, column: Guest) -> Bool {
   self == Jotting.of(row, column, @is_heart)
 }

@@ -1,7 +1,7 @@
 // The player's own pencil marks. A guest who is matched with themselves is marked as unattached.
 import json { Json }
 import ./jotting { Jotting }
-import ./pairing { Guest, guest_count, guests }
+import ./pairing { Guest, guest_count }
 
 pub type Notebook {
   // Whom each guest shares a heart with.
@@ -54,23 +54,37 @@ pub fn Notebook.cycle(edit self, one: Guest, other: Guest) {
   }
 }
 
-pub fn Notebook.rub_out(edit self, one: Guest, other: Guest) {
-  claim every mark: Jotting {
-    @has(mark) == (old @has(mark) and not mark.is_at(one, other))
-  }
+pub fn Notebook.rub_out(edit self, wrong: Jotting) {
+  claim every mark: Jotting { @has(mark) == (old @has(mark) and mark != wrong) }
 
-  if @hearts[one] == other { @rub_out_heart(one) }
-  @crosses.retain(cross => cross != in_order(one, other))
+  if not wrong.is_heart {
+    @crosses.retain(cross => cross != (wrong.one, wrong.other))
+  } else if @has(wrong) {
+    @rub_out_heart(wrong.one)
+  }
 }
 
 // Draws the heart or ring if there's one choice, and otherwise crosses out the rest of the row.
 pub fn Notebook.pencil_in(edit self, guest: Guest, choices: [Guest]) {
+  // No mark is lost, apart from a heart that a new heart's guest had.
+  claim every mark: Jotting {
+    is_displaced = mark.is_heart and choices is [only] and (mark.has(guest) or mark.has(only))
+    @has(mark) == (mark.is_drawn_for(guest, choices) or (old @has(mark) and not is_displaced))
+  }
+
   if choices is [only] {
     @draw_heart(guest, only)
     return
   }
 
-  for other in guests {
+  for other in 0..guest_count {
+    invariant @hearts == old @hearts
+    invariant every mark: Jotting {
+      @has(mark)
+        == (old @has(mark)
+          or (mark.is_drawn_for(guest, choices) and mark.across_from(guest) < other))
+    }
+
     if not choices.has(other) and not @has_cross(guest, other) {
       @crosses.push(in_order(guest, other))
     }
@@ -106,9 +120,9 @@ test "rubbing out blanks one square, from either side, and no other" {
   var notebook = Notebook()
   for (one, other) in [(2, 5), (2, 9), (2, 7), (2, 7)] { notebook.cycle(one, other) }
 
-  notebook.rub_out(5, 2)
+  notebook.rub_out(Jotting.of(5, 2, false))
   expect notebook.hearts[2] == 7 and notebook.crosses == [(2, 9)]
-  notebook.rub_out(7, 2)
+  notebook.rub_out(Jotting.of(7, 2, true))
   expect notebook.hearts == Notebook().hearts and notebook.crosses == [(2, 9)]
 }
 
@@ -119,6 +133,6 @@ test "one choice is pencilled in as a heart or ring, and several by crossing out
   expect notebook.hearts[3] == 3 and notebook.hearts[0] == 7 and notebook.crosses == []
   for _ in 0..2 { notebook.pencil_in(0, [6, 7]) }
 
-  expect guests.filter(other => not notebook.has_cross(0, other)) == [6, 7]
+  expect pairing.guests.filter(other => not notebook.has_cross(0, other)) == [6, 7]
   expect notebook.hearts[0] == 7 and notebook.crosses.size == 10
 }

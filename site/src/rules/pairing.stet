@@ -82,6 +82,10 @@ pub fn Pairing.match_of(self, guest: Guest) -> Guest {
   if couple.first == guest { couple.second } else { couple.first }
 }
 
+pub proof fn love_is_returned(pairing: Pairing, guest: Guest) {
+  claim pairing.match_of(pairing.match_of(guest)) == guest
+}
+
 fn can_follow(couples: [Couple], next: Couple) -> Bool {
   couples.all(earlier => earlier.can_precede(next))
 }
