@@ -36,8 +36,6 @@ pub fn after_a_hint(game: Game, notebook: Notebook) -> Notebook? {
   advice.follow(edit after)
   prove every it in game.possibilities() {
     every one: Guest { it.match_of(it.match_of(one)) == one }
-  } by {
-    pairing.love_is_returned(it, one)
   }
 
   prove every mark: Jotting {

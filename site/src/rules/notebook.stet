@@ -78,7 +78,6 @@ pub fn Notebook.pencil_in(edit self, guest: Guest, choices: [Guest]) {
   }
 
   for other in 0..guest_count {
-    invariant @hearts == old @hearts
     invariant every mark: Jotting {
       @has(mark)
         == (old @has(mark)
