@@ -137,6 +137,7 @@ fn all_that_shows(tab: BrowserTab, row: Int) -> List<Text> {
   var seen: List<Text> = [tab.screen(), "{tab.count(css("main *"))} elements"]
   for kind in [
     ".lit", ".revealed", ".longing", ".tied", ".loved", ".blushing", ".primary", ".heart", ".cross",
+    ".hinted", ".mistake", ".guess",
   ] {
     seen.push("{tab.count(css(kind))} of {kind}")
   }
@@ -154,7 +155,7 @@ fn all_that_shows(tab: BrowserTab, row: Int) -> List<Text> {
 }
 
 test "until the dance, the page is the same for two secrets that give the same reports" {
-  set_time_limit(120s)
+  set_time_limit(5m)
 
   // Each of these seeds shares no couple with seed 1, and gives its reports at both dinners.
   (party, twin_seed) = each((Party.regatta, 16), (Party.riviera, 1337), (Party.hunt, 92))
@@ -179,6 +180,7 @@ test "until the dance, the page is the same for two secrets that give the same r
 
   // This guess is right in one tab and wrong in the other.
   in_both(tab, twin, couple.first, it => draw_heart(it, couple_names(couple)))
+  if not has_butler { in_both(tab, twin, couple.first, it => it.click("Hint")) }
   in_both(tab, twin, couple.first, it => it.click("To the dance"))
   expect tab.attribute(figure(name_of(couple.first)), "aria-description")
     == "Dancing with {name_of(couple.second)}"

@@ -171,6 +171,8 @@ pub fn Evening.cycle_mark(edit self, one: Guest, other: Guest) {
 }
 
 pub fn Evening.follow_hint(edit self, advice: Advice) {
+  claim every shuffles: Shuffles { @can_undo(shuffles) == old @can_undo(shuffles) }
+
   if not @is_over() { advice.follow(edit @notebook) }
 }
 
@@ -193,6 +195,7 @@ pub fn Evening.can_have_hint(self) -> Bool {
 pub fn Evening.note_hint(edit self) {
   claim @has_had_hint == old (@has_had_hint or @can_have_hint())
   claim identical(self, Evening { ..old self, has_had_hint: @has_had_hint })
+  claim every shuffles: Shuffles { @can_undo(shuffles) == old @can_undo(shuffles) }
 
   if @can_have_hint() { @has_had_hint = true }
 }

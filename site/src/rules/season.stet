@@ -40,6 +40,10 @@ pub type Season {
       and @current.seed == old @current.seed
       and (old @current.served).is_prefix_of(@current.served)
   }
+  // No move makes an evening forget a hint.
+  claim every method except [visit, start_over, switch_to] {
+    if old @current.has_had_hint { @current.has_had_hint }
+  }
   // An evening can't end without its win being recorded.
   claim every method except [visit, start_over, switch_to, dance] {
     @current.is_over() == old @current.is_over()

@@ -1,8 +1,12 @@
+import json
 import test_tabs { css, open_blank_tab, open_tab }
 import ../helpers {
-  company_of, dance, figure, go_to, mark_vicarage_couples, notebook_row, open_party, serve,
-  serve_two_dinners, swap,
+  company_of, dance, draw_heart, figure, go_to, mark_vicarage_couples, notebook_row, open_party,
+  serve, serve_two_dinners, swap,
 }
+import ../rules/game { secret_of }
+import ../rules/season { Season }
+import ../words { couple_names }
 
 with test_tabs
 
@@ -139,4 +143,19 @@ test "a season that the first version saved has the same reports and records" {
     == "It took 2 dinners, 4 under par, with the butler’s help."
   tab.click("Parties")
   expect tab.texts(css(".progress"))[..2] == ["Par 6 · Best 2", "Par 6 · Under way"]
+}
+
+test "a game that the first version saved has had no hints" {
+  tab = open_blank_tab()
+  tab.store(:local, "season", first_save)
+  tab.visit("/")
+  tab.click("Erase my marks")
+  tab.click("Erase")
+  season = json.decode<Season>(first_save)
+  for couple in secret_of(:harvest, season.current.seed).couples {
+    draw_heart(tab, couple_names(couple))
+  }
+
+  tab.click("Strike up the band")
+  expect tab.is_visible("It took 1 dinner, 5 under par, without the butler.")
 }
