@@ -45,7 +45,7 @@ pub view HelpDialog(on.close) {
       </dd>
       <dt>"Hints"</dt>
       <dd>
-        "A hint points out a mark that can’t be right, or else a guest to look at, and shows the reports that prove it. Try it yourself, or press Tell me. It takes the ink and your sound marks as given, and outlines any that are only guesses. Hints cost no dinners or roses, but a game that has had one can’t set an Unaided record."
+        "A hint points out a mark that can’t be right, or else a guest to look at, and shows the reports that prove it. Try it yourself, or press Tell me. It builds on the ink and on those of your marks that must be right, and outlines any that are only guesses. Hints cost no dinners or roses, but a game that has had one can’t set an Unaided record."
       </dd>
       <dt>"The threads"</dt>
       <dd>"A thread across a table joins two guests whom your notebook hasn’t crossed out."</dd>
