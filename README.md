@@ -5,7 +5,7 @@ A logic puzzle for the browser. Twelve guests include several secret couples. Yo
 - **Seat the guests** by picking two, or by dragging one onto another, and serve dinner.
 - **Work it out** from the diary, with crosses and hearts in the notebook, which warns if you mark more couples than the party has. If you're stuck, ask for a hint, which gives one step and its reason. If you'd rather just choose the seatings, ring for the butler, who inks in what's certain and gives the odds for the rest.
 - **Call the dance.** You win if every couple dances together. The unattached may dance with one another in any way.
-- **Read the review,** which scores each dinner, and shows a more even seating if there was one.
+- **Read the review,** which scores each dinner, and shows a more even seating if there was one. From there you can go back to any dinner, and try again.
 
 Games and records are kept in the browser, and its tabs share them. A move that's meant for a game which another tab has since changed is refused, with a notice. A save that can't be read gives way to a new season, also with a notice. Share copies a link that gives a friend the same couples.
 
@@ -37,6 +37,13 @@ The hint is the first of these that applies:
 A hint closes when the marks, the dinners or the game change in any tab, when the butler comes, and when the band strikes up. It stays through swaps, shuffles and going to the floor and back. It's only shown in the tab that asked, until a reload.
 
 Hints cost no dinners or roses, but a game in which any has been shown can't set an Unaided record. Its outcome says "with hints", unless the butler was called too. Older saves have had no hints.
+
+## Going back to a dinner
+After a win or a loss, every dinner in the review has **Try again from here**, which seats the guests as they were at it. A more even seating has **Try this seating**, which seats them at the tables that it shows. Neither asks first.
+
+Either one goes back to just before that dinner was served, with the same couples. The earlier dinners stay. That dinner, the later ones, the line-up and the pencil marks are gone, and nothing is served until you serve it. In the tab where it was pressed, the tables come into view and get the keyboard's focus.
+
+The dance has given the couples away, so the game that follows is **practice**, even from dinner 1. A record that the finished game set still stands. The butler leaves, but the help that was had isn't forgotten, since the kept dinners may owe something to it. So the next outcome still says "with the butler’s help" or "with hints".
 
 ## How a dinner is scored
 A seating sorts the pairings that were still possible into piles, one for each set of reports that the aunts might give. That split is as good as `total² / Σ pile²` equal piles. The score is the number of those beyond the first, as a percentage of the same for the most even seating of all. So it doesn't depend on what the aunts then said, and a dinner that could teach nothing gets 0.
