@@ -280,6 +280,36 @@ pub fn Evening.roses(self) -> Roses {
   roses_for(@is_won(), @served.size, @party.par)
 }
 
+// The same deal begun again, just before the dinner at this index, with `seating` planned for it.
+pub fn Evening.before_dinner(self, at: Size, seating: Seating) -> Evening {
+  require at < @served.size
+
+  // The earlier dinners are kept, and nothing else that the host did: no mark, and no line-up.
+  claim identical(result, Evening {
+    ..Evening(@party, @seed),
+    seating,
+    served: result.served,
+    butler: result.butler,
+    has_had_hint: result.has_had_hint,
+  })
+
+  claim result.served == @served[..at]
+
+  // The butler leaves, but the kept dinners may owe something to him or to a hint.
+  claim result.butler != :present
+  claim (result.butler == :never_called) == (@butler == :never_called)
+  claim result.has_had_hint == @has_had_hint
+
+  Evening {
+    party: @party,
+    seed: @seed,
+    seating,
+    served: @served[..at],
+    butler: if @butler == :present { :dismissed } else { @butler },
+    has_had_hint: @has_had_hint,
+  }
+}
+
 // Whether starting over would throw away any of the player's work.
 pub fn Evening.is_under_way(self) -> Bool {
   // Any other evening is finished, or is just as its link would begin it again.

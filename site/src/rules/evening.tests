@@ -68,6 +68,28 @@ test "a shuffle can still be undone after a hint" {
   expect evening.seating == Seating.in_order() and evening.has_had_hint
 }
 
+test "going back to a dinner is like playing up to it again, apart from the help that was had" {
+  (kept, has_help) = (each(0..3), each(false, true))
+  var played = Evening(:hunt, 5), again = Evening(:hunt, 5)
+  for dinner in 0..3 {
+    played.shuffle(dinner)
+    played.serve()
+    if dinner <= kept { again.shuffle(dinner) }
+    if dinner < kept { again.serve() }
+  }
+
+  played.cycle_mark(0, 6)
+  if has_help {
+    played.note_hint()
+    played.toggle_butler()
+    again = Evening { ..again, butler: :dismissed, has_had_hint: true }
+  }
+
+  played.line_up([Couple.of(0, 6)])
+  played.dance()
+  expect played.before_dinner(kept, played.served[kept]) == again
+}
+
 // With so few tables and shuffles to choose from, seatings often come round again.
 type Few = Int where 0 <= it < 4
 type Change = exchange(Few, Few) | swap(Guest, Guest) | shuffle(Few)

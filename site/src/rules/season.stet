@@ -4,6 +4,7 @@ import json { Json }
 import ./dance { Roses, roses_for }
 import ./evening { Evening, Seed }
 import ./party { Party }
+import ./seating { Seating }
 
 pub data Win { party: Party, dinner_count: Size, is_unaided: Bool }
 
@@ -31,21 +32,22 @@ pub type Season {
     if old @is_practice() { @wins == old @wins }
   }
   // An evening is practice from its start, or not at all.
-  claim every method except [start_over] { @spent_deals == old @spent_deals }
+  claim every method except [start_over, try_again] { @spent_deals == old @spent_deals }
   // Nothing that's done at one party changes another's evening.
   claim every method except [visit, start_over, switch_to] { @set_aside == old @set_aside }
   // Nor does it change the couples or an earlier dinner, whichever move the page passes to `play`.
   claim every method except [visit, start_over, switch_to] {
-    @current.party == old @current.party
-      and @current.seed == old @current.seed
-      and (old @current.served).is_prefix_of(@current.served)
+    @current.party == old @current.party and @current.seed == old @current.seed
+  }
+  claim every method except [visit, start_over, switch_to, try_again] {
+    (old @current.served).is_prefix_of(@current.served)
   }
   // No move makes an evening forget a hint.
   claim every method except [visit, start_over, switch_to] {
     if old @current.has_had_hint { @current.has_had_hint }
   }
   // An evening can't end without its win being recorded.
-  claim every method except [visit, start_over, switch_to, dance] {
+  claim every method except [visit, start_over, switch_to, dance, try_again] {
     @current.is_over() == old @current.is_over()
   }
 
@@ -117,13 +119,41 @@ pub fn Season.start_over(edit self, party: Party, seed: Seed, seen: Evening?) ->
   }
 
   if @evening_at(party) != seen { return false }
-  if seen is some(replaced) and not replaced.served.is_empty() {
-    deal = Deal { party, seed: replaced.seed }
-    if not @spent_deals.has(deal) { @spent_deals.push(deal) }
-  }
-
+  if seen is some(replaced) { spend_deal(edit @spent_deals, replaced) }
   @switch_to(Evening(party, seed))
   true
+}
+
+// Replaces a finished evening with one that goes on from just before the dinner at this index.
+pub fn Season.try_again(edit self, seen: Evening, at: Size, seating: Seating) -> Bool {
+  spec goes_back = result and seen.is_over() and at < seen.served.size
+  claim result == (old @current == seen)
+  claim if goes_back {
+    identical(@current, (old @current).before_dinner(at, seating))
+  } else {
+    identical(self, old self)
+  }
+
+  // The dance has given the couples away, so this deal can set no more records. No other is spent.
+  claim if goes_back { @is_practice() }
+  claim every deal: Deal {
+    @spent_deals.has(deal)
+      == ((old @spent_deals).has(deal)
+        or (goes_back and deal.party == seen.party and deal.seed == seen.seed))
+  }
+
+  if @current != seen { return false }
+  if @current.is_over() and at < @current.served.size {
+    spend_deal(edit @spent_deals, @current)
+    @current = @current.before_dinner(at, seating)
+  }
+
+  true
+}
+
+fn spend_deal(edit spent_deals: List<Deal>, replaced: Evening) {
+  deal = Deal { party: replaced.party, seed: replaced.seed }
+  if not replaced.served.is_empty() and not spent_deals.has(deal) { spent_deals.push(deal) }
 }
 
 fn Season.switch_to(edit self, take next: Evening) {

@@ -33,6 +33,29 @@ test "a win after a hint keeps its dinners and roses, but isn't unaided" {
   expect season.best_roses(:vicarage) == 3
 }
 
+test "going back keeps the win that was recorded, and a quicker one afterward isn't" {
+  var season = Season(Evening(:vicarage, 1))
+  win(edit season, 1, 9, false)
+  for kept in [4, 0] {
+    make(edit season, :try_again(kept))
+    expect season.is_practice() and season.current.served.size == kept
+    for move in [Move.serve, :line_up(true), :dance] { make(edit season, move) }
+
+    expect season.current.is_won()
+    expect season.wins == [Win { party: :harvest, dinner_count: 9, is_unaided: true }]
+  }
+}
+
+test "there's no going back before the dance, or to a dinner that wasn't served" {
+  var season = Season(Evening(:vicarage, 1))
+  for (move, at) in [(Move.serve, 0), (:line_up(true), 0), (:dance, 1)] {
+    make(edit season, move)
+    before = copy season
+    make(edit season, :try_again(at))
+    expect season == before
+  }
+}
+
 test "each party keeps the evening that was last begun there" (steps: List<(Party, Seed, Bool)>) {
   var season = Season(Evening(:vicarage, 1)), seeds = Map<Party, Seed>()
   seeds[:vicarage] = 1
@@ -67,6 +90,7 @@ type Move =
   | line_up(is_right: Bool)
   | go_back
   | dance
+  | try_again(at: Size)
 
 fn make(edit season: Season, move: Move) {
   edit evening = season.current
@@ -81,6 +105,9 @@ fn make(edit season: Season, move: Move) {
       evening.line_up(if is_right { secret_of(evening.party, evening.seed).couples } else { [] })
     :go_back => evening.return_to_dinner()
     :dance => { expect season.dance(copy season.current) }
+    :try_again(at) => {
+      expect season.try_again(copy season.current, at, Seating.in_order())
+    }
   }
 }
 
@@ -95,7 +122,7 @@ test "whatever is played, the save is read back as it was" (moves: List<Move>) {
 // There are only four deals here, so that they often come round again.
 type Either = Int where 0 <= it <= 1
 type Effort = look | dine | lose | win
-data Outing { party: Either, seed: Either, starts_over: Bool, effort: Effort }
+data Outing { party: Either, seed: Either, starts_over: Bool, goes_back: Bool, effort: Effort }
 type Outings = List<Outing> where it.size <= 20
 
 test "the records are the wins of each deal's first game to have a dinner" (outings: Outings) {
@@ -112,6 +139,11 @@ test "the records are the wins of each deal's first game to have a dinner" (outi
     }
 
     if outing.starts_over or not present.has(party) { present[party] = (at, outing.seed) }
+    if outing.goes_back and season.current.is_over() {
+      make(edit season, :try_again(season.current.served.size - 1))
+      present[party] = (at, present[party].1)
+    }
+
     (game, seed) = present[party]
     is_first = (first_to_dine.get((party, seed)) else game) == game
     if outing.effort != :look and not season.current.is_over() {
