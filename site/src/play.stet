@@ -10,6 +10,7 @@ import ./rules/hint { Hint, hint_for }
 import ./rules/pairing { Couple, Guest }
 import ./rules/party { Party }
 import ./rules/season { Season }
+import ./rules/seating { Seating }
 import ./rules/sheet { Sheet }
 
 var first_seed = new_seed()
@@ -177,6 +178,11 @@ pub fn return_to_dinner() { change(evening => evening.return_to_dinner()) }
 pub fn dance() {
   seen = copy @evening
   change_season(season => season.dance(seen))
+}
+
+pub fn try_again(at: Size, seating: Seating) -> Bool {
+  seen = copy @evening
+  change_season(season => season.try_again(seen, at, seating))
 }
 
 pub fn visit(destination: Party) {

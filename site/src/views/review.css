@@ -34,6 +34,9 @@ h4 { margin: 0; font-size: 1.05rem; }
 .piles .heard { min-width: 5px; background: #b8264f; color: #fff; }
 .piles span:focus-visible { min-width: 10px; outline: 3px solid var(--foreground); outline-offset: -3px; }
 
+button { justify-self: start; }
+details button { margin-top: 0.4rem; }
+
 details { margin: 0; padding: 0; border: 0; }
 summary { width: fit-content; padding: 0; color: var(--rose); font-size: 0.9rem; }
 details .piles { margin-block: 0.4rem; }
@@ -45,6 +48,7 @@ details .piles { margin-block: 0.4rem; }
   header { display: grid; grid-template-columns: auto 1fr auto; }
   .grade { grid-area: 2 / 1 / 3 / 3; margin: 0; }
   .score { grid-area: 1 / 3 / 3; }
+  button { min-height: 2.6rem; }
   .suggestion { flex-wrap: nowrap; gap: 0.2rem; }
   .suggestion > div { min-width: 0; padding-inline: 0.1rem; }
 }

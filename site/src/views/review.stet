@@ -56,15 +56,28 @@ view Assessment(number: Int, dinner: Dinner, verdict: Verdict) {
       <Piles name="served-{number}" split={verdict.split} heard={copy dinner.reports}/>
       <p class="luck">"{forecast(verdict.split)} The red one is what the aunts did say."</p>
     }
+    <TryAgain label="Try again from here" number={number} seating={dinner.seating}/>
     if verdict.can_be_bettered() {
       <details>
         <summary>"See a more even seating"</summary>
         <Suggestion seating={verdict.best_seating}/>
         <Piles name="better-{number}" split={verdict.best_split} heard={none}/>
         <p class="better">{forecast(verdict.best_split)}</p>
+        <TryAgain label="Try this seating" number={number} seating={verdict.best_seating}/>
       </details>
     }
   </li>
+}
+
+// Goes back to just before the dinner that has this number, with the guests in `seating`.
+view TryAgain(label: Str, number: Int, seating: Seating) {
+  <button
+    class="small"
+    aria-label="{label}, dinner {number}"
+    on.click={_ = play.try_again(number - 1, seating)}
+  >
+    {label}
+  </button>
 }
 
 // A bar with a piece for each pile, from the largest down. The arrow keys move among the pieces.
