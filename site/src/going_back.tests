@@ -1,7 +1,7 @@
 import test_tabs { BrowserTab, css, open_tab, wait }
 import ./helpers {
-  company_of, dance, mark_vicarage_couples, notebook_row, open_party, serve, serve_three_dinners,
-  swap,
+  company_of, dance, figure, mark_vicarage_couples, notebook_row, open_party, serve,
+  serve_three_dinners, swap,
 }
 import ./rules/pairing { guests }
 
@@ -106,8 +106,24 @@ test "going back sends the butler away, in every tab and after a reload" {
   serve(tab)
   expect bubbles(tab) == ["No couples", "No couples", "No couples"]
   expect standing(tab) == ["3", "6", "3"]
+  mark_vicarage_couples(tab)
   finish(tab)
-  expect tab.count(css(".score")) == 3
+  expect tab.is_visible("It took 3 dinners, 3 under par, with the butler’s help.")
+}
+
+test "a hint from before going back is remembered, but its marks aren't" {
+  set_time_limit(120s)
+  tab = open_party()
+  serve_three_dinners(tab)
+  for button in ["Hint", "Tell me", "Pencil it in"] { tab.click(button) }
+
+  expect notebook_row(tab, 0) != ".XXX........"
+  finish(tab)
+  try_again_from(tab, 2)
+  expect notebook_row(tab, 0) == ".XXX........"
+  mark_vicarage_couples(tab)
+  dance(tab)
+  expect tab.is_visible("It took 1 dinner, 5 under par, with hints.")
 }
 
 test "a lost game can be gone back into, and Odile gets the guests that were suggested for her" {
@@ -124,4 +140,63 @@ test "a lost game can be gone back into, and Odile gets the guests that were sug
   expect standing(tab) == ["1", "6", "1,152"] and company_of(tab, "Odile") == "AEFI"
   serve(tab)
   expect bubbles(tab) == ["No couples", "Odd", "No couples"] and standing(tab) == ["2", "6", "48"]
+}
+
+fn shows_whole_room(tab: BrowserTab, window_height: Int) -> Bool {
+  room = tab.bounding_box(css("#room"))
+  0.0 <= room.y and room.y + room.height <= F64(window_height)
+}
+
+test "going back by keyboard brings the tables into view, and the focus to them" {
+  set_time_limit(120s)
+  tab = win_in_three()
+  tab.resize(360, 760)
+  for _ in 0..20 {
+    if not tab.is_focused("Try again from here, dinner 3") { tab.press("tab") }
+  }
+
+  expect tab.is_focused("Try again from here, dinner 3") and not shows_whole_room(tab, 760)
+  tab.press("enter")
+  expect shows_whole_room(tab, 760) and tab.is_focused(css("#room"))
+  expect tab.is_visible("Shuffle") and not tab.is_visible("Undo shuffle")
+
+  // Another Enter serves nothing, and Tab goes on to the guests.
+  tab.press("enter")
+  tab.press("tab")
+  expect standing(tab) == ["2", "6", "10"] and tab.is_focused(figure("Ada"))
+}
+
+test "the buttons fit a small phone, and a tap brings the tables into view too" {
+  set_time_limit(120s)
+  tab = win_in_three()
+  tab.resize(340, 700)
+  tab.click(css(".assessment:nth-child(3) summary"))
+  boxes = ["Try again from here", "Try this seating"].map(it => tab.bounding_box("{it}, dinner 3"))
+  expect boxes.all(box => 0.0 <= box.x and box.x + box.width <= 340.0)
+  expect not tab.overflows_horizontally(css("html")) and not shows_whole_room(tab, 700)
+
+  // A press that came at once, where the last one was, would be ignored as a double press.
+  wait(1s)
+  tab.tap("Try this seating, dinner 3")
+  expect shows_whole_room(tab, 700) and tab.is_focused(css("#room"))
+
+  // They're as easy to hit as the other buttons.
+  expect boxes.all(box => box.height >= tab.bounding_box("Serve dinner 3").height - 0.1)
+}
+
+test "a double click doesn't serve dinner, though that button comes up under the pointer" {
+  set_time_limit(120s)
+  tab = win_in_three()
+  tab.resize(360, 760)
+  button = "Try again from here, dinner 3"
+  tab.hover(button)
+  tab.scroll_by(button, 0.0, tab.bounding_box(button).y - 560.0)
+  wait(1s)
+  pressed = tab.bounding_box(button)
+  tab.point_at(button, 120.0, 20.0)
+  tab.double_click(button)
+  expect standing(tab) == ["2", "6", "10"]
+  serving = tab.bounding_box("Serve dinner 3")
+  expect 0.0 < pressed.x + 120.0 - serving.x < serving.width
+  expect 0.0 < pressed.y + 20.0 - serving.y < serving.height
 }

@@ -52,6 +52,26 @@ test "a deal whose answer has been read is practice, and sets no record" {
   expect records(friend) == ("Par 6 · Best 1 · Unaided 1", 3)
 }
 
+test "going back to a dinner is practice, so it neither sets a record nor loses one" {
+  set_time_limit(120s)
+  (was_won, dinner) = each((false, 1), (false, 2), (true, 1))
+  tab = open_tab(link)
+  serve(tab)
+  tab.click("Shuffle")
+  serve(tab)
+  if was_won { win(tab) } else { dance(tab) }
+  wait(1s)
+  expect not is_practice(tab)
+  tab.click("Try again from here, dinner {dinner}")
+  tab.reload()
+  expect is_practice(tab)
+  if dinner == 1 { serve(tab) }
+  win(tab)
+  expect tab.is_visible("It took 1 dinner, 5 under par, without the butler.")
+  expect tab.is_visible(no_record)
+  expect records(tab) == if was_won { ("Par 6 · Best 2 · Unaided 2", 3) } else { ("Par 6", 0) }
+}
+
 test "a deal that was abandoned after a dinner is practice, but not its number at another party" {
   tab = open_tab(link)
   serve(tab)

@@ -74,3 +74,20 @@ test "a saved game keeps a repeat that it was served, and the prompt names the l
   expect tab.texts(css(".narrowing")) == ["13,860 → 1,920 possible", "1,920 → 1,920 possible"]
   expect tab.texts(css(".score")) == ["100", "0"]
 }
+
+test "going back keeps an older save's repeat, but doesn't serve one again" {
+  set_time_limit(120s)
+  tab = open_blank_tab()
+  tab.store(:local, "season", save_with_a_repeat)
+  tab.visit("/")
+  tab.click("Shuffle")
+  serve(tab)
+  for dinner in [3, 2] {
+    dance(tab)
+    wait(2s)
+    tab.click("Try again from here, dinner {dinner}")
+    expect tab.texts(css(".heading dd")) == ["{dinner - 1}", "6", "1,920"]
+  }
+
+  expect_repeat_of(tab, 1)
+}

@@ -1,5 +1,7 @@
-import test_tabs { BrowserTab, css, open_tab }
-import ./helpers { mark_vicarage_couples, notebook_row, open_party, serve, serve_two_dinners, swap }
+import test_tabs { BrowserTab, css, open_tab, wait }
+import ./helpers {
+  dance, mark_vicarage_couples, notebook_row, open_party, serve, serve_two_dinners, swap,
+}
 
 with test_tabs
 
@@ -94,6 +96,26 @@ test "a tab that's behind doesn't dance unaided after a hint that it hasn't hear
   expect tab.stored(:local, "season") == saved
   tab.click("Strike up the band")
   expect tab.is_visible("It took 1 dinner, 5 under par, with hints.")
+}
+
+test "a tab that's behind doesn't go back into a game that the other tab has left or gone back into" {
+  set_time_limit(120s)
+  tab = open_party()
+  serve(tab)
+  dance(tab)
+  wait(1s)
+  plays_again = each(false, true)
+  saved = behind_the_back_of(tab, other => {
+    wait(1s)
+    other.click(if plays_again { "Play again" } else { "Try again from here, dinner 1" })
+    other.click("Shuffle")
+    serve(other)
+    dance(other)
+  })
+
+  tab.click("Try again from here, dinner 1")
+  expect tab.stored(:local, "season") == saved
+  expect tab.is_visible("That wasn’t done, since the game had moved on in another tab.")
 }
 
 test "a tab that can't save isn't taken to be behind" {

@@ -61,6 +61,10 @@ pub view HelpDialog(on.close) {
       <dd>
         "The best seating is one where you can’t guess what the aunts will say. The review scores each dinner on that, and not on its luck."
       </dd>
+      <dt>"Trying again"</dt>
+      <dd>
+        "From the review you can go back to just before any dinner, with its own seating or a more even one. The couples are the same, so that game is practice too."
+      </dd>
     </dl>
   </Modal>
 }

@@ -7,6 +7,7 @@ import ../rules/seating { Seating }
 import ../rules/split { Split }
 import ../words { report_label }
 import ./diary { Company, DinnerTables }
+import ./room { show_room }
 
 pub view Review(game: Game) {
   var verdicts: List<Verdict>? = none
@@ -74,7 +75,7 @@ view TryAgain(label: Str, number: Int, seating: Seating) {
   <button
     class="small"
     aria-label="{label}, dinner {number}"
-    on.click={_ = play.try_again(number - 1, seating)}
+    on.click={if play.try_again(number - 1, seating) { show_room() }}
   >
     {label}
   </button>

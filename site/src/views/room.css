@@ -16,8 +16,12 @@ svg {
   display: block;
   width: 100%;
   overflow: visible;
+  outline: none;
+  scroll-margin: 1rem;
   font-family: var(--font-heading);
   user-select: none;
   -webkit-user-select: none;
   -webkit-tap-highlight-color: transparent;
 }
+
+svg:focus-visible { outline: 2px solid #8fd3ff; }

@@ -30,6 +30,11 @@ live spots = match play.stage {
   :lining_up(line_up) | :danced(line_up) => line_up.chairs.map(place => @plan.place_on_floor(place))
 }
 
+pub fn show_room() {
+  Window.scroll_to("room")
+  Window.focus("room")
+}
+
 pub view Room() {
   // The guest who is being dragged, and where to.
   var carried: (Guest, Point)? = none
@@ -69,6 +74,7 @@ pub view Room() {
       id="room"
       viewBox="0 0 {@plan.width()} {@plan.height()}"
       role="group"
+      tabindex="-1"
       on.keydown.escape={give_up()}
       on.touchmove={if @drag.is_lifted { event.prevent_default() }}
       aria-label="The room"
