@@ -2,11 +2,11 @@
 import json { Json }
 import random
 import ./dance { Roses, are_partners, bring_together, roses_for, unites }
-import ./dinner { asks_the_same, teaches_nothing_after }
+import ./dinner { asks_the_same, left_by, teaches_nothing_after }
 import ./game { Game, secret_of }
 import ./hint { Advice }
 import ./notebook { Notebook }
-import ./pairing { Couple, Guest, Pairing }
+import ./pairing { Couple, Guest, Pairing, all_pairings }
 import ./party { Party }
 import ./seating { Seating }
 
@@ -307,6 +307,23 @@ pub fn Evening.before_dinner(self, at: Size, seating: Seating) -> Evening {
     served: @served[..at],
     butler: if @butler == :present { :dismissed } else { @butler },
     has_had_hint: @has_had_hint,
+  }
+}
+
+// The page works out the count, the bubbles, the ink and the hints from the game that's replayed
+// and from the notebook. After going back, neither has anything from that dinner or a later one.
+pub proof fn going_back_keeps_just_the_earlier_dinners(ended: Evening, at: Size, seating: Seating) {
+  require at < ended.served.size
+
+  spec back = ended.before_dinner(at, seating)
+  claim back.notebook == Notebook()
+  claim if Game.replay(ended.party, ended.seed, ended.served) returns whole {
+    if Game.replay(back.party, back.seed, back.served) returns kept {
+      kept.secret == whole.secret
+        and kept.dinners == whole.dinners[..at]
+        and kept.possibilities()
+          == left_by(whole.dinners[..at], whole.tables, all_pairings(ended.party.couple_count))
+    }
   }
 }
 
