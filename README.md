@@ -54,18 +54,19 @@ The review tries every way to divide the guests among the tables, apart from mir
 These are proved, in site/src/rules, of every call that returns:
 - **Nobody has two sweethearts,** in the secret or in any pairing that's considered. That the shuffle which draws the secret gives such a pairing is checked on every call.
 - **Every report is true** of the couples among the guests at that table, and gives their exact number unless the aunt is coy. So is the one in an aunt's bubble, of the guests who are now with her, and she has one just when she has seen that company at a dinner.
-- **No move changes the secret or an earlier report.** That covers every method of an `Evening`, every move that the page passes to the `Season`, and the replay that rebuilds the game. Only serving adds a dinner, which has the seating as planned, and nothing changes after the dance.
+- **No move changes the secret or an earlier report.** That covers every method of an `Evening`, every move that the page passes to the `Season`, and the replay that rebuilds the game. Only serving adds a dinner, which has the seating as planned, and nothing changes after the dance. Going back isn't a move: like starting over, it replaces the finished game with another.
+- **Going back keeps the couples, and just the earlier dinners,** each with the seating and the reports that it had. The possibilities are then those that the kept dinners leave. The new game has the seating that was asked for, no marks, no line-up and no butler present, and keeps nothing else but whether help was had. So the rules below for bubbles, ink and hints apply to the kept dinners alone. It only happens after the dance, and the new game is always practice. That each button passes the right dinner and seating is only tested.
 - **A dinner is refused just when one earlier dinner had the same companies,** under whichever aunts, and Odile, if she's there, had the same company as now. Such a dinner could have taught nothing, whoever the couples are: any two pairings that gave the same reports then would give the same reports now.
 - **The player's work stays as it was left.** Only marking, erasing and taking a hint change the pencil marks, and marking a square loses no other square's mark, apart from a heart that one of its guests had. Only a swap, a shuffle or its undoing changes the planned seating. Only a swap or lining couples up changes the line-up, and lining up parts no partners unless one of them is in those couples. A game that isn't under way is finished or untouched. That the page asks before it replaces one is only tested.
 - **Undo shuffle changes only the planned seating,** and so never a dinner, a mark or the line-up. It doesn't replace a seating that differs from the shuffled one, or another deal's. That the page remembers the right seating, and when it makes the offer, are only tested.
-- **A move, a dance or a fresh start is made just when the saved evening is the one that it was meant for.** That the page passes the evening which it was showing, or asking about, is only tested.
+- **A move, a dance, a fresh start or going back is accepted just when the saved evening is the one that it was meant for.** That the page passes the evening which it was showing, or asking about, is only tested.
 - **The remaining possibilities include the truth.** They are just the pairings, with the party's number of couples, that fit every report, and none is listed twice.
 - **The notebook's ink is never wrong,** with the butler or without him, whatever is pencilled in. Without him, and until the dance, two guests are crossed out just when they've shared a table with no couples. He inks in all that the possibilities agree on, and his odds are exact counts of them, which are rounded to the nearest percentage from 1 to 99.
 - **A hint is never wrong, and follows from just its reports and what's given.** Those are reports that the aunts really made, and the hint is true of every pairing that fits them, the ink, the sound marks and the party's number of couples. It points out a mistake just when there is one, and its guesses are just the marks that are guesses. That its reason is the shortest, and that the right mistake or step is chosen, are only tested.
 - **Taking hint after hint always ends.** Each one that's taken rubs out a mistake or draws a new sound mark, and loses no mark that isn't a mistake. Once there's none to take, no mistake is left outside the ink, and the notebook shows all that the butler would ink. Neither having a hint nor taking one stops a shuffle from being undone.
 - **The aunts name nobody.** Until the dance, two secrets that give the same reports give the same possibilities, bubbles and ink, with the butler or without him, and with the same marks they give the same hint. That the page shows nothing else of the secret is only tested.
 - **The dance is won just when every secret couple dances together,** and those are the couples that the aunts reported on. So a host who lines up the last possible pairing wins. A win within par gets three roses, one within two more dinners gets two, any other gets one, and a loss gets none.
-- **A win is recorded once, unless it's practice, and nothing else is.** It has the number of dinners served, and is unaided only if the butler was never called in that evening and no hint was noted in it. No move forgets either. That the page notes each hint before it shows it is only tested. A party's record is the fewest dinners among its wins. Visiting a party or starting it over changes no record. Neither of those, nor a move or a dance, changes another party's evening.
+- **A win is recorded once, unless it's practice, and nothing else is.** It has the number of dinners served, and is unaided only if the butler was never called in that evening and no hint was noted in it. No move forgets either, and nor does going back. That the page notes each hint before it shows it is only tested. A party's record is the fewest dinners among its wins. Visiting a party, starting it over or going back changes no record. None of those, nor a move or a dance, changes another party's evening.
 - **A practice game never changes a record, and the first game of a deal is never practice.** A new season has no spent deals. A deal is spent just when a game that had a dinner in it is replaced, and it stays spent. That a game is practice just when its deal is spent is a definition, which is tested against a model.
 - **Each dinner is scored on the pairings that were possible before it,** and so is the seating that it's compared with. The score owes nothing to the secret, or to what the aunts said at that dinner or later. A pile's size is the number of those pairings that would give its reports, and the piles add up to them all.
 - **A score follows the formula above,** rounded down. It's from 0 to 100, is 0 for a single pile, is never 100 if the review shows a better seating, and is never lower for a more even split of the same pairings against the same best. That no seating is more even than the review's best is only tested.
@@ -81,7 +82,7 @@ These are only tested:
 - That a hint is the one that the rules above choose. Hints are taken to the end in games of one to ten dinners at every party, and each is compared with a plain model. When a hint closes is tested on the page. Its speed is only measured by hand: under half a second in the hardest ten-dinner games that were tried. It grows with the cube of the reports, and a contrived game of 100 dinners took 17 seconds.
 - That the page gives nothing away. play.stet doesn't hand the views the secret until the dance, though they could work it out from the evening's seed. A test plays two secrets with the same reports side by side, at three parties, with the butler and without him. It compares all the text, but only some of the attributes.
 - What a press does to its own square, and the diary's warnings about pencil marks. Marks that are right get no warning. But it looks at one table at a time, so marks can be wrong without one.
-- All that the page draws and does, including dragging, the keyboard, saving, two tabs, links and fitting a phone.
+- All that the page draws and does, including dragging, the keyboard and its focus, saving, two tabs, links and fitting a phone.
 
 The secret comes from a seed that's in the saved game and in the link, so someone who wants to cheat can.
 
