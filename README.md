@@ -51,40 +51,57 @@ A seating sorts the pairings that were still possible into piles, one for each s
 The review tries every way to divide the guests among the tables, apart from mirror images of ones that it has tried. So a score of 100 means that no seating was more even.
 
 ## The rules that it keeps
-These are proved, in site/src/rules, of every call that returns:
-- **Nobody has two sweethearts,** in the secret or in any pairing that's considered. That the shuffle which draws the secret gives such a pairing is checked on every call.
-- **Every report is true** of the couples among the guests at that table, and gives their exact number unless the aunt is coy. So is the one in an aunt's bubble, of the guests who are now with her, and she has one just when she has seen that company at a dinner.
-- **No move changes the secret or an earlier report.** That covers every method of an `Evening`, every move that the page passes to the `Season`, and the replay that rebuilds the game. Only serving adds a dinner, which has the seating as planned, and nothing changes after the dance. Going back isn't a move: like starting over, it replaces the finished game with another.
-- **Going back keeps the couples, and just the earlier dinners,** each with the seating and the reports that it had. The possibilities are then those that the kept dinners leave. The new game has the seating that was asked for, no marks, no line-up and no butler present, and keeps nothing else but whether help was had. So the rules below for bubbles, ink and hints apply to the kept dinners alone. It only happens after the dance, and the new game is always practice. That each button passes the right dinner and seating is only tested.
-- **A dinner is refused just when one earlier dinner had the same companies,** under whichever aunts, and Odile, if she's there, had the same company as now. Such a dinner could have taught nothing, whoever the couples are: any two pairings that gave the same reports then would give the same reports now.
-- **The player's work stays as it was left.** Only marking, erasing and taking a hint change the pencil marks, and marking a square loses no other square's mark, apart from a heart that one of its guests had. Only a swap, a shuffle or its undoing changes the planned seating. Only a swap or lining couples up changes the line-up, and lining up parts no partners unless one of them is in those couples. A game that isn't under way is finished or untouched. That the page asks before it replaces one is only tested.
-- **Undo shuffle changes only the planned seating,** and so never a dinner, a mark or the line-up. It doesn't replace a seating that differs from the shuffled one, or another deal's. That the page remembers the right seating, and when it makes the offer, are only tested.
-- **A move, a dance, a fresh start or going back is accepted just when the saved evening is the one that it was meant for.** That the page passes the evening which it was showing, or asking about, is only tested.
-- **The remaining possibilities include the truth.** They are just the pairings, with the party's number of couples, that fit every report, and none is listed twice.
-- **The notebook's ink is never wrong,** with the butler or without him, whatever is pencilled in. Without him, and until the dance, two guests are crossed out just when they've shared a table with no couples. He inks in all that the possibilities agree on, and his odds are exact counts of them, which are rounded to the nearest percentage from 1 to 99.
-- **A hint is never wrong, and follows from just its reports and what's given.** Those are reports that the aunts really made, and the hint is true of every pairing that fits them, the ink, the sound marks and the party's number of couples. It points out a mistake just when there is one, and its guesses are just the marks that are guesses. That its reason is the shortest, and that the right mistake or step is chosen, are only tested.
-- **Taking hint after hint always ends.** Each one that's taken rubs out a mistake or draws a new sound mark, and loses no mark that isn't a mistake. Once there's none to take, no mistake is left outside the ink, and the notebook shows all that the butler would ink. Neither having a hint nor taking one stops a shuffle from being undone.
-- **The aunts name nobody.** Until the dance, two secrets that give the same reports give the same possibilities, bubbles and ink, with the butler or without him, and with the same marks they give the same hint. That the page shows nothing else of the secret is only tested.
-- **The dance is won just when every secret couple dances together,** and those are the couples that the aunts reported on. So a host who lines up the last possible pairing wins. A win within par gets three roses, one within two more dinners gets two, any other gets one, and a loss gets none.
-- **A win is recorded once, unless it's practice, and nothing else is.** It has the number of dinners served, and is unaided only if the butler was never called in that evening and no hint was noted in it. No move forgets either, and nor does going back. That the page notes each hint before it shows it is only tested. A party's record is the fewest dinners among its wins. Visiting a party, starting it over or going back changes no record. None of those, nor a move or a dance, changes another party's evening.
-- **A practice game never changes a record, and the first game of a deal is never practice.** A new season has no spent deals. A deal is spent just when a game that had a dinner in it is replaced, and it stays spent. That a game is practice just when its deal is spent is a definition, which is tested against a model.
-- **Each dinner is scored on the pairings that were possible before it,** and so is the seating that it's compared with. The score owes nothing to the secret, or to what the aunts said at that dinner or later. A pile's size is the number of those pairings that would give its reports, and the piles add up to them all.
-- **A score follows the formula above,** rounded down. It's from 0 to 100, is 0 for a single pile, is never 100 if the review shows a better seating, and is never lower for a more even split of the same pairings against the same best. That no seating is more even than the review's best is only tested.
+These are proved of the game's rules, in site/src/rules, except where they say otherwise. **The page itself is only tested:** that each button makes the right move in the game on screen, and that the page shows what the rules answer.
+
+The couples and the reports:
+- **Nobody has two sweethearts,** in the secret or in any possible pairing. The draw of the secret is checked for that on every call.
 - **No two guests share a chair,** and a swap moves only its two guests.
+- **Every report is true.** It gives the exact number of couples at that table, or from Odile, whether it's odd. An aunt has a bubble just when she has seen her present guests together at a dinner, and it's true of them.
+- **The remaining possibilities include the truth.** They're just the pairings that have the party's number of couples and fit every report, and each is counted once.
+- **The aunts name nobody.** Until the dance, two secrets that give the same reports give the same possibilities, bubbles and ink, and with the same marks, the same hint.
 
-The claims share a few small definitions with the code, which are checked by examples: which chairs a table has and who is in them, who is in a couple, what a report's words allow, what a pencil mark says and shows and when it's sound or a mistake, when a hint may be had, which places on the floor are partners, what a new or a finished evening is, and the sums of the piles and of their squares. What `stet prove` lists as assumed is that some functions which the claims call do return.
+Playing:
+- **No move changes the couples or an earlier report.** Only serving adds a dinner, which has the seating as planned. Nothing changes after the dance. Starting over and going back aren't moves, since they replace the game with another.
+- **A dinner is refused just when one earlier dinner had the same companies,** under whichever aunts, and Odile, if she's there, had the same company as now. Such a dinner could have taught nothing, whoever the couples are.
+- **Within a game, your work stays as you left it.**
+  - Only marking, erasing and taking a hint change the pencil marks. Marking a square loses no other mark, apart from a heart that one of its guests had.
+  - Only a swap, a shuffle or Undo shuffle changes the planned seating.
+  - Only a swap or bringing couples together changes the line-up. Bringing a couple together parts no one but them and their partners.
+- **Undo shuffle changes only the planned seating,** and never replaces one that has been changed since, or another deal's. Hints don't stop it.
+- **Going back keeps the couples, and just the earlier dinners,** with their seatings and reports. The possibilities, bubbles, ink and hints then go by those dinners alone. The new game has the seating that was asked for, with no marks, line-up or butler present. It can only follow a dance, and is always practice.
+- **A move, a dance, starting over or going back is refused if the saved game isn't the one that it was meant for.** But if two tabs save within a few milliseconds, one move can be lost without a notice.
+- **Nothing that's done at one party changes another party's game.**
 
-The proofs stop at the edge of rules/. That each button makes the right move, and that play.stet hands each rule the right values, is only tested. A saved game is checked as it's loaded, for a shared chair or a heart that's on only one guest.
+The notebook and hints:
+- **The ink is never wrong,** whatever is pencilled in. Without the butler, and until the dance, two guests are crossed out in ink just when an aunt has said "No couples" of a table that they shared. Odile never says that.
+- **The butler inks in all that the possibilities agree on.** His odds are exact counts of them, shown as the nearest percentage from 1 to 99.
+- **A hint is never wrong, and follows from just its reports and what's given.** Those are reports that the aunts really made. It points out a mistake just when there's one that isn't under ink, and outlines just the guesses.
+- **Following hint after hint always ends,** with no mistake left outside the ink, and the notebook showing all that the butler would ink. On the way, only mistakes are rubbed out, and only sound marks are drawn. That's proved of the advice. That Rub it out and Pencil it in carry it out in your notebook is only tested.
+
+The dance, the records and the review:
+- **The dance is won just when every secret couple dances together.** So if one pairing is left and you line it up, you win. A win within par gets three roses, one within two more dinners gets two, any other gets one, and a loss gets none.
+- **Each win that isn't practice is recorded once, and nothing else changes a record.** A party's Best is the fewest dinners among its wins. Unaided counts just the wins with no butler and no hint. Once either is noted in a game, no move forgets it, and nor does going back.
+- **A practice game never changes a record.** A deal is remembered as played just when a game that had a dinner in it is replaced, and it stays so. The first game of a deal is never practice, and every game of a played deal is, but that part is only tested.
+- **Each dinner is scored on the pairings that were possible before it,** and so is the seating that it's compared with. The score owes nothing to the secret, or to what the aunts said then or later. Each pile has just the pairings that would give its reports.
+- **A score follows the formula above,** rounded down, against the best seating that the review found. It's from 0 to 100, is 0 for a single pile, and is never 100 if the review shows a better seating. A more even split never scores less.
+
+The proofs cover every call that finishes, and don't show that each one does. They also share a few small definitions with the code, which are only checked by examples:
+- who is at a table, in a couple, or partners on the floor
+- what a report's words allow
+- what a pencil mark says, and when it's sound or a mistake
+- when a hint may be had, and what a new or a finished game is
+- the sums of the piles and of their squares
 
 These are only tested:
-- The six parties' tables and par, that the secret is drawn fairly, that each new game gets a freshly drawn invitation number, and that the first version's saves and links keep their meaning.
-- That the search finds the most even seating. It's compared with a plain trial of every seating late in each of the six parties, and its shortcut for guests who have always sat together is compared with going without. The first dinner isn't searched, since all first seatings are alike.
-- That a hint is the one that the rules above choose. Hints are taken to the end in games of one to ten dinners at every party, and each is compared with a plain model. When a hint closes is tested on the page. Its speed is only measured by hand: under half a second in the hardest ten-dinner games that were tried. It grows with the cube of the reports, and a contrived game of 100 dinners took 17 seconds.
-- That the page gives nothing away. play.stet doesn't hand the views the secret until the dance, though they could work it out from the evening's seed. A test plays two secrets with the same reports side by side, at three parties, with the butler and without him. It compares all the text, but only some of the attributes.
-- What a press does to its own square, and the diary's warnings about pencil marks. Marks that are right get no warning. But it looks at one table at a time, so marks can be wrong without one.
-- All that the page draws and does, including dragging, the keyboard and its focus, saving, two tabs, links and fitting a phone.
+- **That no seating is more even than the review's best.** The search is compared with a plain trial of every seating, late in each of the six parties, and with itself without its shortcut. The first dinner isn't searched, since all first seatings are alike.
+- **That the right hint is chosen, and its reason is the shortest.** Hints are compared with a plain model, in games of one to ten dinners at every party. Their speed was only measured by hand: under half a second in the hardest ten-dinner games that were tried, and 17 seconds in a contrived game of 100 dinners.
+- **That the page shows nothing else of the secret.** A test plays two secrets with the same reports side by side, at three parties, with the butler and without him. It compares all the text, but only some of the attributes.
+- **Pencil marks:** what a press does to its own square, that the notebook shows just the marks that were made, and the diary's warnings. Marks that are right get no warning. But the diary looks at one table at a time, so marks can be wrong without one.
+- **The parties and the draw:** the six parties' tables and par, that the secret is drawn fairly, and that each new game gets a freshly drawn invitation number.
+- **Saves and links,** including the first version's. A save is checked as it's loaded, for a shared chair or a heart that's on only one guest.
+- **The rest of the page,** such as asking before it replaces a game, when it offers Undo shuffle, noting a hint before showing it, closing it, dragging, the keyboard, two tabs and fitting a phone.
 
-The secret comes from a seed that's in the saved game and in the link, so someone who wants to cheat can.
+The secret comes from the invitation number, which is in the saved game and in the link, so someone who wants to cheat can.
 
 ## The code
 | In site/src | What it has |
