@@ -92,3 +92,28 @@ test "the offer moves and covers no other button, and fits a phone" {
   expect 0.0 <= offer.x and offer.x + offer.width <= F64(width)
   expect not tab.overflows_horizontally(css("html"))
 }
+
+// Presses whatever is at this spot of the window.
+fn press_spot(tab: BrowserTab, x: F64, y: F64) {
+  page = tab.bounding_box(css(".page"))
+  tab.point_at(css(".page"), x - page.x, y - page.y)
+  tab.pointer_down()
+  tab.pointer_up()
+}
+
+test "a slow second press where To the dance was doesn't end the game" {
+  set_time_limit(120s)
+  (width, height) = each((360, 760), (800, 1100), (1280, 900))
+  tab = open_party()
+  tab.resize(width, height)
+  serve(tab)
+  tab.hover("To the dance")
+  box = tab.bounding_box("To the dance")
+  (x, y) = (box.x + each(0.03, 0.5, 0.97) * box.width, box.y + box.height / 2.0)
+  press_spot(tab, x, y)
+  expect tab.is_visible("Strike up the band")
+  wait(each(600ms, 3s))
+  press_spot(tab, x, y)
+  expect tab.count(css(".outcome, .gossip")) == 0 and notebook_row(tab, 0) == ".XXX........"
+  expect tab.texts(css(".heading dd")) == ["1", "6", "5,472"]
+}
