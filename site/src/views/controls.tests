@@ -1,5 +1,6 @@
-import test_tabs { BrowserTab, css, open_tab, wait }
+import test_tabs { BoundingBox, BrowserTab, css, open_tab, wait }
 import ../helpers { abandon, company_of, figure, go_to, notebook_row, open_party, serve, swap }
+import ../rules/party { Party }
 
 with test_tabs
 
@@ -116,4 +117,38 @@ test "a slow second press where To the dance was doesn't end the game" {
   press_spot(tab, x, y)
   expect tab.count(css(".outcome, .gossip")) == 0 and notebook_row(tab, 0) == ".XXX........"
   expect tab.texts(css(".heading dd")) == ["1", "6", "5,472"]
+}
+
+// The room changes its height for the dance, and the page may scroll or lose its scroll bar. So the
+// two buttons are only safely apart if they're further apart across the window than that bar is
+// wide.
+test "at any width, Strike up the band is well to one side of where To the dance was" {
+  set_time_limit(120s)
+  scroll_bar = 17.0
+  widths = [200, 240, 280, 300, 320, 360, 384, 430, 540, 640, 641, 700, 800, 1055, 1056, 1280, 2560]
+  tab = open_party(each(Party.vicarage, Party.regatta))
+  serve(tab)
+  before = boxes_at(tab, widths, "To the dance")
+  tab.click("To the dance")
+  for at, band in boxes_at(tab, widths, "Strike up the band") {
+    was = before[at]
+    expect max(was.x - (band.x + band.width), band.x - (was.x + was.width)) > scroll_bar
+  }
+}
+
+fn boxes_at(tab: BrowserTab, widths: [Int], button: Str) -> List<BoundingBox> {
+  widths.map(width => {
+    tab.resize(width, 800)
+    tab.bounding_box(button)
+  })
+}
+
+test "a second press of the key that went to the dance doesn't end the game" {
+  key = each("enter", "space")
+  tab = open_party()
+  serve(tab)
+  tab.press_in("To the dance", key)
+  wait(1s)
+  tab.press(key)
+  expect tab.is_visible("Strike up the band")
 }
