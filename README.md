@@ -15,6 +15,8 @@ A dinner can't be served if it only repeats an earlier one's companies, even und
 
 A deal is a party with its invitation number. Once a dinner has been served in a deal, any game that begins it again in this browser is **practice**. The heading and the outcome say so. It's played, judged and reviewed as usual, but changes no record in Parties. A link that only resumes a party's present game doesn't make it practice. An older save's games count as played if they've had a dinner, but it doesn't know of those that it had already dropped.
 
+**Strike up the band** dances at once, with no question. So it's always to one side of where To the dance was, and a second press there, however late, can't end the game. Back to dinner takes that side.
+
 Start over asks first if anything has been done in a game that isn't finished. A link asks then too, and also before it replaces a finished game. The line-up is kept while you go back to dinner, though going to the dance again brings together every couple that has a heart. On the floor, the butler only brings together those that he's certain of.
 
 It's written in Stet, whose pages are experimental, and it has been tried only in Chromium.
@@ -99,7 +101,7 @@ These are only tested:
 - **Pencil marks:** what a press does to its own square, that the notebook shows just the marks that were made, and the diary's warnings. Marks that are right get no warning. But the diary looks at one table at a time, so marks can be wrong without one.
 - **The parties and the draw:** the six parties' tables and par, that the secret is drawn fairly, and that each new game gets a freshly drawn invitation number.
 - **Saves and links,** including the first version's. A save is checked as it's loaded, for a shared chair or a heart that's on only one guest.
-- **The rest of the page,** such as asking before it replaces a game, when it offers Undo shuffle, noting a hint before showing it, closing it, dragging, the keyboard, two tabs and fitting a phone.
+- **The rest of the page,** such as asking before it replaces a game, that a second press on To the dance can't end one, when it offers Undo shuffle, noting a hint before showing it, closing it, dragging, the keyboard, two tabs and fitting a phone.
 
 The secret comes from the invitation number, which is in the saved game and in the link, so someone who wants to cheat can.
 

@@ -30,6 +30,7 @@ view DinnerButtons() {
     "Serve dinner {play.evening.served.size + 1}"
   </button>
   <button
+    class="doorway"
     class.primary={@is_solved}
     disabled={play.evening.served.is_empty()}
     on.click={play.line_up()}
@@ -40,11 +41,11 @@ view DinnerButtons() {
 }
 
 view DanceButtons() {
-  <button class="ghost" on.click={play.return_to_dinner()}>"Back to dinner"</button>
-  <button class="primary" on.click={play.dance()}>
+  <button class="primary band" on.click={play.dance()}>
     <Icon name={icons.music}/>
     "Strike up the band"
   </button>
+  <button class="ghost doorway" on.click={play.return_to_dinner()}>"Back to dinner"</button>
 }
 
 fn prompt() -> Text {
