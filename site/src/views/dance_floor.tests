@@ -1,7 +1,11 @@
-import test_tabs { BrowserTab, css }
+import random
+import test_tabs { BrowserTab, css, open_tab }
 import ../cast { name_of }
-import ../helpers { draw_heart, figure, notebook_row, open_party, serve_two_dinners, swap }
-import ../rules/pairing { guests }
+import ../helpers {
+  draw_heart, figure, go_to, notebook_row, open_party, serve, serve_three_dinners,
+  serve_two_dinners, swap,
+}
+import ../rules/pairing { guest_count, guests }
 
 with test_tabs
 
@@ -55,4 +59,78 @@ test "a heart that's pressed away after another heart moves nobody" {
   draw_heart(tab, "Greta and Jasper")
   tab.click("Ada and Iris")
   expect dances_with(tab, "Ada", "Iris") and dances_with(tab, "Greta", "Jasper")
+}
+
+// A third of the hearts are kept, so that later ones are drawn among others.
+test "whatever the line-up and the square, a heart that's pressed straight away leaves no trace" {
+  set_time_limit(5m)
+  var rng = random.new(each(0..3))
+  tab = open_party(:regatta)
+  serve(tab)
+  for button in ["Shuffle", "To the dance"] { tab.click(button) }
+
+  for _ in 0..20 {
+    (row, column) = (rng.below(guest_count), rng.below(guest_count))
+    squares = [css("#square-{row}-{column}"), css("#square-{column}-{row}")]
+    if tab.attribute(squares[0], "data-mark") != "blank" { continue }
+    before = (places(tab), tab.stored(:local, "season"))
+    for _ in 0..2 { tab.click(squares[rng.below(2)]) }
+
+    expect row == column or dances_with(tab, name_of(row), name_of(column))
+    if rng.below(3) == 0 { continue }
+    tab.click(squares[rng.below(2)])
+    expect (places(tab), tab.stored(:local, "season")) == before
+  }
+}
+
+test "a heart from a hint can be pressed straight away too" {
+  set_time_limit(120s)
+  tab = open_party()
+  serve_three_dinners(tab)
+  tab.click("To the dance")
+  swap(tab, "Greta", "Kit")
+  before = places(tab)
+  for _ in 0..2 {
+    for button in ["Hint", "Tell me", "Pencil it in"] { tab.click(button) }
+  }
+
+  expect dances_with(tab, "Ada", "Greta")
+  tab.click("Greta and Ada")
+  expect places(tab) == before
+}
+
+test "what doesn't change the game doesn't stop a heart from being taken back" {
+  set_time_limit(120s)
+  tab = open_floor_with_a_cross()
+  before = places(tab)
+  tab.click("Ada and Iris")
+  _ = open_party()
+  for button in ["Erase my marks", "Cancel", "Share"] { tab.click(button) }
+
+  tab.press_in("Ada and Kit", "enter")
+  swap(tab, "Kit", "Kit")
+  tab.click(figure("Dev"))
+  tab.click("Ada and Iris")
+  expect places(tab) == before
+}
+
+type Change = swaps | marks | hint | butler | dinner | other_party
+
+test "after any change to the game, in any tab and even if it's reversed, the heart moves nobody" {
+  set_time_limit(120s)
+  tab = open_floor_with_a_cross()
+  tab.click("Ada and Iris")
+  with_heart = places(tab)
+  mover = if each(false, true) { open_tab("/") } else { tab }
+  match each(Change.all) {
+    :swaps => for _ in 0..2 { swap(mover, "Basil", "Kit") }
+    :marks => for _ in 0..3 { mover.click("Basil and Kit") }
+    :hint => mover.click("Hint")
+    :butler => for button in ["Ring for the butler", "That will be all"] { mover.click(button) }
+    :dinner => for button in ["Back to dinner", "To the dance"] { mover.click(button) }
+    :other_party => for title in ["Regatta Week", "Supper at the Vicarage"] { go_to(mover, title) }
+  }
+
+  tab.click("Ada and Iris")
+  expect notebook_row(tab, 0) == ".XXX........" and places(tab) == with_heart
 }
