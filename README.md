@@ -19,6 +19,8 @@ A deal is a party with its invitation number. Once a dinner has been served in a
 
 Start over asks first if anything has been done in a game that isn't finished. A link asks then too, and also before it replaces a finished game. The line-up is kept while you go back to dinner, though going to the dance again brings together every couple that has a heart. On the floor, the butler only brings together those that he's certain of.
 
+A heart that's drawn on the floor, by hand or from a hint, brings its couple together. If the very next change to the game is pressing that heart away, on either of its squares, everyone goes back to where they stood just before it. So rubbing out a cross, which is a heart on the way, leaves the line-up as it was. **That only holds in the tab that drew the heart, until a reload.** Any other change ends it, in any tab and even if it's reversed, including a game's first hint or a visit to another party. Otherwise rubbing out a heart moves nobody, and Erase and Rub it out never do.
+
 It's written in Stet, whose pages are experimental, and it has been tried only in Chromium.
 
     stet run --watch    # serves it at http://127.0.0.1:8080
@@ -68,7 +70,8 @@ Playing:
 - **Within a game, your work stays as you left it.**
   - Only marking, erasing and taking a hint change the pencil marks. Marking a square loses no other mark, apart from a heart that one of its guests had.
   - Only a swap, a shuffle or Undo shuffle changes the planned seating.
-  - Only a swap or bringing couples together changes the line-up. Bringing a couple together parts no one but them and their partners.
+  - Only a swap, bringing couples together or taking back a heart changes the line-up. Bringing a couple together parts no one but them and their partners.
+- **Taking back a heart on the floor rubs out just that heart, and restores the line-up that was noted with it.** It does nothing to a game that differs from the one that the heart left. That the page notes the right line-up, and forgets it at the next change, is only tested.
 - **Undo shuffle changes only the planned seating,** and never replaces one that has been changed since, or another deal's. Hints don't stop it.
 - **Going back keeps the couples, and just the earlier dinners,** with their seatings and reports. The possibilities, bubbles, ink and hints then go by those dinners alone. The new game has the seating that was asked for, with no marks, line-up or butler present. It can only follow a dance, and is always practice.
 - **A move, a dance, starting over or going back is refused if the saved game isn't the one that it was meant for.** But if two tabs save within a few milliseconds, one move can be lost without a notice.

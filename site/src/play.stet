@@ -3,7 +3,7 @@ import storage
 import widgets/dialog
 import widgets/toasts
 import ./rules/dinner { Report }
-import ./rules/evening { Evening, Seed, Shuffles, seed_count }
+import ./rules/evening { Evening, FloorHeart, Seed, Shuffles, seed_count }
 import ./rules/facts { Odds }
 import ./rules/game { Game }
 import ./rules/hint { Hint, hint_for }
@@ -24,6 +24,9 @@ pub var picked: Guest? = none
 // What Undo shuffle would take back, for as long as it's on offer.
 var shuffles: Shuffles? = none
 pub live can_undo_shuffle = @shuffles is not none
+
+// The heart that this tab drew on the floor, for as long as that's the latest change to the game.
+var floor_heart: FloorHeart? = none
 
 data OpenHint { hint: Hint, given_in: Evening, is_told: Bool = false }
 
@@ -67,6 +70,7 @@ fn new_seed() -> Seed { Random.below(seed_count) }
 fn after_change() {
   put_down()
   if @shuffles is some(shuffles) and not @evening.can_undo(shuffles) { @shuffles = none }
+  if @floor_heart is some(heart) and @evening != heart.after { @floor_heart = none }
   if @open_hint is some(open) and not @evening.keeps_hint_from(open.given_in) { close_hint() }
 }
 
@@ -127,13 +131,19 @@ pub fn serve() { change(evening => evening.serve()) }
 
 pub fn cycle_mark(one: Guest, other: Guest) {
   if not @sheet.mark(one, other).can_change { return }
-  if change(evening => evening.cycle_mark(one, other)) { bring_heart_to_floor(one, other) }
+  latest = copy @floor_heart
+  if latest is some(heart) and one != other and heart.couple == Couple.of(one, other) {
+    change(evening => evening.take_back(heart))
+  } else if change(evening => evening.cycle_mark(one, other)) {
+    bring_heart_to_floor(one, other)
+  }
 }
 
 fn bring_heart_to_floor(one: Guest, other: Guest) {
-  if @stage is :lining_up(_) and one != other and @sheet.mark(one, other).is_heart {
-    bring_to_floor([Couple.of(one, other)])
-  }
+  :lining_up(before) = copy @stage else return
+  if one == other or not @sheet.mark(one, other).is_heart { return }
+  couple = Couple.of(one, other)
+  if bring_to_floor([couple]) { @floor_heart = FloorHeart { couple, before, after: @evening } }
 }
 
 pub fn erase_marks() {
@@ -171,7 +181,7 @@ pub fn toggle_butler() {
 
 pub fn line_up() { bring_to_floor(@sheet.couples()) }
 
-fn bring_to_floor(couples: [Couple]) { change(evening => evening.line_up(couples)) }
+fn bring_to_floor(couples: [Couple]) -> ignorable Bool { change(evening => evening.line_up(couples)) }
 
 pub fn return_to_dinner() { change(evening => evening.return_to_dinner()) }
 

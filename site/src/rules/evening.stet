@@ -5,6 +5,7 @@ import ./dance { Roses, are_partners, bring_together, roses_for, unites }
 import ./dinner { asks_the_same, left_by, teaches_nothing_after }
 import ./game { Game, secret_of }
 import ./hint { Advice }
+import ./jotting { Jotting }
 import ./notebook { Notebook }
 import ./pairing { Couple, Guest, Pairing, all_pairings }
 import ./party { Party }
@@ -52,9 +53,9 @@ pub type Evening {
   // Nothing but serving counts as a dinner.
   claim every method except [serve] { @served == old @served }
   // The marks, the planned seating and the line-up stay as the host left them.
-  claim every method except [cycle_mark, follow_hint, erase_marks] { @notebook == old @notebook }
+  claim every method except [cycle_mark, take_back, follow_hint, erase_marks] { @notebook == old @notebook }
   claim every method except [swap, shuffle, undo_shuffle] { @seating == old @seating }
-  claim every method except [swap, line_up] { @line_up_so_far() == old @line_up_so_far() }
+  claim every method except [swap, line_up, take_back] { @line_up_so_far() == old @line_up_so_far() }
 
 pub Evening is Json
 
@@ -239,6 +240,26 @@ spec fn are_separate(couples: [Couple]) -> Bool {
 
 spec fn are_strangers(one: Couple, other: Couple) -> Bool {
   not one.has(other.first) and not one.has(other.second)
+}
+
+// A heart that was drawn on the floor: the line-up before it, and the evening once it had brought
+// its couple together.
+pub data FloorHeart { couple: Couple, before: Seating, after: Evening }
+
+// Rubs out the heart and puts everyone back, if nothing has changed since it was drawn.
+pub fn Evening.take_back(edit self, heart: FloorHeart) {
+  spec goes_back = old self == heart.after and old @stage is :lining_up(_)
+  claim if goes_back { @stage == :lining_up(heart.before) } else { identical(self, old self) }
+
+  // That heart is the only mark that changes.
+  spec drawn = Jotting { one: heart.couple.first, other: heart.couple.second, is_heart: true }
+  claim every mark: Jotting {
+    @notebook.has(mark) == (old @notebook.has(mark) and not (goes_back and mark == drawn))
+  }
+
+  if self != heart.after or @stage is not :lining_up(_) { return }
+  @notebook.rub_out(Jotting.of(heart.couple.first, heart.couple.second, true))
+  @stage = :lining_up(heart.before)
 }
 
 pub fn Evening.return_to_dinner(edit self) {
