@@ -1,5 +1,7 @@
 import test_tabs { BrowserTab, css, open_blank_tab, open_tab, wait }
-import ./helpers { abandon, dance, draw_heart, go_to, mark_vicarage_couples, open_party, serve }
+import ./helpers {
+  abandon, dance, draw_heart, go_to, mark_vicarage_couples, open_party, serve, serve_two_dinners,
+}
 
 with test_tabs
 
@@ -146,4 +148,30 @@ test "an older save keeps its records, and its games count as played" {
   serve(tab)
   win(tab)
   expect is_practice(tab) and records(tab) == ("Par 6 · Best 2", 3)
+}
+
+const warning = "costs no dinners or roses, but this game then can’t set an Unaided record."
+const no_cost = "Help costs nothing in practice."
+
+// The note that shows beside a button, and that a screen reader hears with it.
+fn note_for(tab: BrowserTab, button: Str) -> Text {
+  id = tab.attribute(button, "aria-describedby") else return ""
+  tab.texts(css("#{id}")).join(" ")
+}
+
+test "the butler says that he costs the Unaided record, and in practice neither note does" {
+  set_time_limit(120s)
+  tab = open_party()
+  expect note_for(tab, "Ring for the butler").contains(warning)
+  for button in ["Ring for the butler", "That will be all"] { tab.click(button) }
+
+  serve_two_dinners(tab)
+  dance(tab)
+  wait(1s)
+  expect tab.is_visible("It took 2 dinners, 4 under par, with the butler’s help.")
+  expect records(tab) == ("Par 6 · Best 2", 3)
+  tab.click("Try again from here, dinner 2")
+  expect note_for(tab, "Hint") == no_cost
+  expect note_for(tab, "Ring for the butler")
+    == "Stuck? Hobbs can work out all that follows from the reports so far. {no_cost}"
 }
