@@ -175,3 +175,36 @@ test "the butler says that he costs the Unaided record, and in practice neither 
   expect note_for(tab, "Ring for the butler")
     == "Stuck? Hobbs can work out all that follows from the reports so far. {no_cost}"
 }
+
+fn wins_unaided(tab: BrowserTab) -> Bool {
+  if tab.is_visible("To the dance") { tab.click("To the dance") }
+  tab.click("Strike up the band")
+  expect tab.is_visible("Every couple danced together!")
+  records(tab).0.contains("Unaided")
+}
+
+// It finds the buttons on the page, and their costs by playing, so a new kind of help is covered.
+test "a button in the notebook warns of the Unaided record just when pressing it would cost that" {
+  set_time_limit(120s)
+  tab = open_party()
+  if each(false, true) {
+    lose_and_play_again(tab)
+    tab.visit(link)
+  }
+
+  serve_two_dinners(tab)
+  if each(false, true) { tab.click("To the dance") }
+  buttons = tab.texts(css(".notebook button:not(.square, .icon)"))
+  notes = buttons.map(button => note_for(tab, button))
+  saved = tab.stored(:local, "season")
+  has_record_to_lose = wins_unaided(tab)
+  expect buttons.size >= 2
+  for at, button in buttons {
+    helped = open_blank_tab(browser: button)
+    helped.store(:local, "season", saved)
+    helped.visit("/")
+    helped.click(button)
+    expect notes[at].contains("Unaided") == (has_record_to_lose and not wins_unaided(helped))
+    expect notes[at].contains(no_cost) == not has_record_to_lose
+  }
+}
