@@ -42,6 +42,8 @@ A hint closes when the marks, the dinners or the game change in any tab, when th
 
 Hints cost no dinners or roses, but a game in which any has been shown can't set an Unaided record. Its outcome says "with hints", unless the butler was called too. Older saves have had no hints.
 
+The butler costs the same. The notes beside Hint and Ring for the butler say so, and a screen reader hears each with its button. In a practice game, both say instead that help costs nothing.
+
 ## Going back to a dinner
 After a win or a loss, every dinner in the review has **Try again from here**, which seats the guests as they were at it. A more even seating has **Try this seating**, which seats them at the tables that it shows. Neither asks first.
 
@@ -102,6 +104,7 @@ These are only tested:
 - **That the right hint is chosen, and its reason is the shortest.** Hints are compared with a plain model, in games of one to ten dinners at every party. Their speed was only measured by hand: under half a second in the hardest ten-dinner games that were tried, and 17 seconds in a contrived game of 100 dinners.
 - **That the page shows nothing else of the secret.** A test plays two secrets with the same reports side by side, at three parties, with the butler and without him. It compares all the text, but only some of the attributes.
 - **Pencil marks:** what a press does to its own square, that the notebook shows just the marks that were made, and the diary's warnings. Marks that are right get no warning. But the diary looks at one table at a time, so marks can be wrong without one.
+- **That help which would cost a record says so first.** A test presses each kind, wins, and compares the records with its note.
 - **The parties and the draw:** the six parties' tables and par, that the secret is drawn fairly, and that each new game gets a freshly drawn invitation number.
 - **Saves and links,** including the first version's. A save is checked as it's loaded, for a shared chair or a heart that's on only one guest.
 - **The rest of the page,** such as asking before it replaces a game, that a second press on To the dance can't end one, when it offers Undo shuffle, noting a hint before showing it, closing it, dragging, the keyboard, two tabs and fitting a phone.

@@ -174,6 +174,9 @@ test "the butler says that he costs the Unaided record, and in practice neither 
   expect note_for(tab, "Hint") == no_cost
   expect note_for(tab, "Ring for the butler")
     == "Stuck? Hobbs can work out all that follows from the reports so far. {no_cost}"
+
+  tab.click("Ring for the butler")
+  expect note_for(tab, "That will be all").ends_with(no_cost)
 }
 
 fn wins_unaided(tab: BrowserTab) -> Bool {

@@ -50,11 +50,14 @@ view Eraser() {
   </button>
 }
 
+fn cost_of(help: Str) -> Text {
+  if play.is_practice { return "Help costs nothing in practice." }
+  "{help} costs no dinners or roses, but this game then can’t set an Unaided record."
+}
+
 view HintOffer() {
   <div class="offer">
-    <p id="hint-cost">
-      "A hint costs no dinners or roses, but this game then can’t set an Unaided record."
-    </p>
+    <p id="hint-cost">{cost_of("A hint")}</p>
     <button
       id="ask-hint"
       class="small"
@@ -75,14 +78,16 @@ view HintOffer() {
 
 view ButlerBell() {
   <div class="offer butler">
-    <p>
+    <p id="butler-note">
       if play.has_butler {
         "Hobbs has inked in what’s certain. His numbers are the chances out of 100."
       } else {
         "Stuck? Hobbs can work out all that follows from the reports so far."
       }
+      // Once he has come, it's too late for a warning.
+      if play.is_practice or not play.has_butler { " {cost_of("He")}" }
     </p>
-    <button class="small" on.click={play.toggle_butler()}>
+    <button class="small" aria-describedby="butler-note" on.click={play.toggle_butler()}>
       <Icon name={icons.concierge_bell}/>
       if play.has_butler { "That will be all" } else { "Ring for the butler" }
     </button>
