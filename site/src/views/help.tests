@@ -1,5 +1,6 @@
 import test_tabs { css }
 import ../helpers { company_of, notebook_row, open_party, serve }
+import ../rules/party { Party }
 
 with test_tabs
 
@@ -15,4 +16,26 @@ test "Odile's table isn't crossed out though it has no couples, and How to play 
     css("dialog dd"),
     "A table is crossed out when its aunt says “No couples”. Odile never says so, even when she has none.",
   )
+}
+
+// At the Riviera, invitation 7 gives Odile a table with no couples.
+test "at every party, a table is crossed out just when its aunt says what How to play quotes" {
+  set_time_limit(120s)
+  party = each(Party.all)
+  tab = open_party(party, seed: each(1, 7))
+  tab.click("How to play")
+  help = tab.texts(css("dialog dd")).join(" ")
+  rule = help.cut_text("crossed out when its aunt says “").1 else ""
+  tab.press("escape")
+  serve(tab)
+  for at, said in tab.texts(css(".bubble .report")) {
+    circle = party.tables()[at].circle
+    (from, to) = (circle.first_chair, circle.first_chair + circle.size)
+    for row in from..to {
+      for column in from..row {
+        mark = tab.attribute(css("#square-{row}-{column}"), "data-mark")
+        expect mark == if rule.starts_with("{said}”") { "ink_cross" } else { "blank" }
+      }
+    }
+  }
 }
