@@ -34,7 +34,7 @@ pub view HelpDialog(on.close) {
       </dd>
       <dt>"The notebook"</dt>
       <dd>
-        "Press a square once for a cross, and again for a heart. The green diagonal is for guests with no sweetheart. A table with no couples is crossed out for you."
+        "Press a square once for a cross, and again for a heart. The green diagonal is for guests with no sweetheart. A table is crossed out when its aunt says “No couples”. Odile never says so, even when she has none."
       </dd>
       <dt>"The diary"</dt>
       <dd>
