@@ -1,4 +1,4 @@
-import test_tabs { css, open_blank_tab, open_tab, wait }
+import test_tabs { BrowserTab, css, open_blank_tab, open_tab, wait }
 import ../helpers { company_of, figure, swap }
 
 with test_tabs
@@ -85,4 +85,48 @@ test "a guest is drawn at the table that they've been moved to" {
   for (name, third) in [("Hugo", 0.0), ("Kit", 1.0), ("Ada", 2.0)] {
     expect ((tab.bounding_box(figure(name)).x - room.x) / room.width * 3.0).floor() == third
   }
+}
+
+fn picked(tab: BrowserTab) -> List<Text> { tab.texts(css(".guest[aria-pressed=true]")) }
+
+// Presses the mouse at the first of these offsets from the middle of a target, moves it through the
+// rest, and lets go.
+fn press_along(tab: BrowserTab, target: Str, offsets: [(F64, F64)]) {
+  (box, page) = (tab.bounding_box(target), tab.bounding_box(css(".page")))
+  (x, y) = (box.x + box.width / 2.0 - page.x, box.y + box.height / 2.0 - page.y)
+  for at, offset in offsets {
+    tab.point_at(css(".page"), x + offset.0, y + offset.1)
+    if at == 0 { tab.pointer_down() }
+  }
+
+  tab.pointer_up()
+}
+
+test "a click that slips a few pixels still picks or swaps" {
+  set_time_limit(120s)
+  tab = open_tab("/")
+  tab.resize(1280, 900)
+  has_picked = each(true, false)
+  if has_picked { tab.click(figure("Ada")) }
+  press_along(tab, figure("Kit"), [(0.0, 0.0), (each(6.0, 20.0), 0.0)])
+  if has_picked {
+    expect company_of(tab, "Maud") == "BCDK" and picked(tab) == []
+  } else {
+    expect company_of(tab, "Maud") == "ABCD" and picked(tab) == ["Kit"]
+  }
+}
+
+test "a drag that leaves its guest puts down whoever was picked, even if it comes back" {
+  tab = open_tab("/")
+  tab.click(figure("Ada"))
+  if each(true, false) {
+    tab.drag(figure("Kit"), figure("Edith"))
+    expect company_of(tab, "Prudence") == "FGHK" and company_of(tab, "Winifred") == "EIJL"
+    expect picked(tab) == []
+  } else {
+    press_along(tab, figure("Kit"), [(0.0, 0.0), (-150.0, -60.0), (0.0, 0.0)])
+    expect company_of(tab, "Winifred") == "IJKL" and picked(tab) == ["Kit"]
+  }
+
+  expect company_of(tab, "Maud") == "ABCD"
 }
