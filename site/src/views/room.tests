@@ -1,5 +1,9 @@
-import test_tabs { BrowserTab, css, open_blank_tab, open_tab, wait }
-import ../helpers { company_of, figure, swap }
+import random
+import test_tabs { BrowserTab, becomes_true, css, open_blank_tab, open_tab, wait }
+import ../cast { name_of }
+import ../helpers { company_of, figure, serve, swap }
+import ../rules/pairing { guest_count }
+import ../rules/party { Party }
 
 with test_tabs
 
@@ -129,4 +133,51 @@ test "a drag that leaves its guest puts down whoever was picked, even if it come
   }
 
   expect company_of(tab, "Maud") == "ABCD"
+}
+
+test "a mouse that wobbles anywhere on a face or a card does just what a still click does" {
+  set_time_limit(120s)
+  (party, width) = each((Party.vicarage, 1280), (Party.regatta, 700), (Party.masquerade, 390))
+  is_on_floor = each(false, true)
+  link = "/?party={party.name}&invitation=1"
+  (shaky, steady) = (open_tab(link), open_tab(link, browser: "steady"))
+  for tab in [shaky, steady] {
+    tab.resize(width, 1200)
+
+    // Otherwise a guest could still be on the way to their place when they're measured.
+    tab.set_reduced_motion(true)
+    serve(tab)
+    if is_on_floor { tab.click("To the dance") }
+  }
+
+  var rng = random.new(width)
+  for _ in 0..12 {
+    name = name_of(rng.below(guest_count))
+    part = css(".guest[aria-label={name}] .{["rim", "place-card"][rng.below(2)]}")
+    box = shaky.bounding_box(part)
+    var path = List<(F64, F64)>()
+    for _ in 0..4 {
+      path.push(((rng.float() - 0.5) * 0.6 * box.width, (rng.float() - 0.5) * 0.6 * box.height))
+    }
+
+    wait(1s)
+    press_along(shaky, part, path)
+    steady.click(figure(name))
+    expect picked(shaky) == picked(steady)
+    expect shaky.stored(:local, "season") == steady.stored(:local, "season")
+  }
+}
+
+test "a finger that moves at once scrolls the page, and neither picks nor swaps" {
+  tab = open_blank_tab()
+  tab.add_touch_screen()
+  tab.resize(390, 800)
+  tab.visit("/")
+  tab.tap(figure("Ada"))
+  top = tab.bounding_box(css("#room")).y
+  tab.finger_down(figure("Kit"), 20.0, 20.0)
+  tab.finger_move(figure("Kit"), 20.0, -130.0)
+  tab.finger_up()
+  expect becomes_true(2s, () => tab.bounding_box(css("#room")).y < top)
+  expect company_of(tab, "Maud") == "ABCD" and picked(tab) == ["Ada"]
 }
