@@ -9,6 +9,8 @@ A logic puzzle for the browser. Twelve guests include several secret couples. Yo
 
 Games and records are kept in the browser, and its tabs share them. A move that's meant for a game which another tab has since changed is refused, with a notice. A save that can't be read gives way to a new season, also with a notice. Share copies a link that gives a friend the same couples.
 
+A mouse press that never leaves the guest on whom it began is one click on them, however it wobbles. Once it leaves their face and card it's a drag, which puts down whoever was picked.
+
 After a shuffle, **Undo shuffle** brings every guest back to their chair from before it, or from before the first of several in a row, and changes nothing else. The offer ends once it's used, or with a swap, a dinner, going to the dance or a change of game, in any tab. It outlasts marks, hints and the butler. It's only made in the tab that shuffled, so a reload or another tab's shuffle ends it too.
 
 A dinner can't be served if it only repeats an earlier one's companies, even under other aunts, unless Odile's company is different. The prompt names the latest such dinner, until only one pairing is left. An older save that has such a repeat keeps it.
@@ -107,7 +109,7 @@ These are only tested:
 - **That help which would cost a record says so first.** A test presses each kind, wins, and compares the records with its note.
 - **The parties and the draw:** the six parties' tables and par, that the secret is drawn fairly, and that each new game gets a freshly drawn invitation number.
 - **Saves and links,** including the first version's. A save is checked as it's loaded, for a shared chair or a heart that's on only one guest.
-- **The rest of the page,** such as asking before it replaces a game, that a second press on To the dance can't end one, when it offers Undo shuffle, noting a hint before showing it, closing it, dragging, the keyboard, two tabs and fitting a phone.
+- **The rest of the page,** such as asking before it replaces a game, that a second press on To the dance can't end one, when it offers Undo shuffle, noting a hint before showing it, closing it, telling a click from a drag, dragging, the keyboard, two tabs and fitting a phone.
 
 The secret comes from the invitation number, which is in the saved game and in the link, so someone who wants to cheat can.
 

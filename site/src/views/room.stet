@@ -39,13 +39,27 @@ pub view Room() {
   // The guest who is being dragged, and where to.
   var carried: (Guest, Point)? = none
 
+  // A mouse press is a click, and carries nobody, until it leaves the guest on whom it began.
+  var clicking: Guest? = none
+
   live target = if @carried is some((_, point)) { spot_under(@spots, point) } else { none }
   live drag = dragging.drag<Guest>(
-    on.lift: carry(value),
+    on.lift: if @clicking is none { carry(value) },
     on.follow: follow(),
     on.drop: drop(),
     on.cancel: @carried = none,
   )
+
+  fn press(guest: Guest, pointer: PointerEvent) {
+    if play.is_over or not @drag.begin(guest, pointer.handle) { return }
+    @clicking = if pointer.touch or pointer.pen { none } else { guest }
+  }
+
+  fn leave(guest: Guest) {
+    if @clicking != guest { return }
+    @clicking = none
+    if @drag.is_lifted { carry(guest) }
+  }
 
   fn carry(guest: Guest) {
     box = page.rect("#room") else return
@@ -89,7 +103,8 @@ pub view Room() {
           spot={@spots[guest]}
           class.lifted={@carried?.0 == guest}
           class.target={@target == guest}
-          on.pointerdown={if not play.is_over { @drag.begin(guest, event.handle) }}
+          on.pointerdown={press(guest, event)}
+          on.pointerleave={leave(guest)}
         />
       }
       if @carried is some((guest, point)) { <Ghost guest={guest} at={point}/> }

@@ -1,7 +1,7 @@
 import random
 import test_tabs { BrowserTab, becomes_true, css, open_blank_tab, open_tab, wait }
 import ../cast { name_of }
-import ../helpers { company_of, figure, serve, swap }
+import ../helpers { company_of, figure, open_party, serve, swap }
 import ../rules/pairing { guest_count }
 import ../rules/party { Party }
 
@@ -135,12 +135,20 @@ test "a drag that leaves its guest puts down whoever was picked, even if it come
   expect company_of(tab, "Maud") == "ABCD"
 }
 
+test "a press that slips and then leaves its guest is a drag" {
+  tab = open_tab("/")
+  tab.click(figure("Ada"))
+  (from, to) = (tab.bounding_box(figure("Kit")), tab.bounding_box(figure("Edith")))
+  press_along(tab, figure("Kit"), [(0.0, 0.0), (-10.0, 0.0), (to.x - from.x, to.y - from.y)])
+  expect company_of(tab, "Prudence") == "FGHK" and picked(tab) == []
+}
+
 test "a mouse that wobbles anywhere on a face or a card does just what a still click does" {
   set_time_limit(120s)
   (party, width) = each((Party.vicarage, 1280), (Party.regatta, 700), (Party.masquerade, 390))
   is_on_floor = each(false, true)
-  link = "/?party={party.name}&invitation=1"
-  (shaky, steady) = (open_tab(link), open_tab(link, browser: "steady"))
+  (shaky, steady) = (open_party(party), open_tab("/", browser: "steady"))
+  steady.store(:local, "season", shaky.stored(:local, "season"))
   for tab in [shaky, steady] {
     tab.resize(width, 1200)
 
