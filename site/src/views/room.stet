@@ -1,4 +1,5 @@
 // The picture of the room, in which the guests are moved about.
+import browser
 import page
 import extra/sortable/dragging
 import ../floor_plan { Point, dance_plan, dining_plan, spot_under }
@@ -44,7 +45,7 @@ pub view Room() {
 
   live target = if @carried is some((_, point)) { spot_under(@spots, point) } else { none }
   live drag = dragging.drag<Guest>(
-    on.lift: if @clicking is none { carry(value) },
+    on.lift: carry(value),
     on.follow: follow(),
     on.drop: drop(),
     on.cancel: @carried = none,
@@ -55,13 +56,14 @@ pub view Room() {
     @clicking = if pointer.touch or pointer.pen { none } else { guest }
   }
 
-  fn leave(guest: Guest) {
-    if @clicking != guest { return }
-    @clicking = none
-    if @drag.is_lifted { carry(guest) }
+  fn is_pointer_on(guest: Guest) -> Bool {
+    under = document.element_from_point(@drag.pointer.x, @drag.pointer.y) else return false
+    under.closest("#guest-{guest}") is not none
   }
 
   fn carry(guest: Guest) {
+    if @clicking == guest and is_pointer_on(guest) { return }
+    @clicking = none
     box = page.rect("#room") else return
     scale = @plan.width() / box.width
     @carried =
@@ -70,7 +72,7 @@ pub view Room() {
   }
 
   fn follow() {
-    if @carried is some((guest, _)) { carry(guest) }
+    if (@carried?.0 else @clicking) is some(guest) { carry(guest) }
   }
 
   fn give_up() {
@@ -101,10 +103,10 @@ pub view Room() {
         <Figure
           guest={guest}
           spot={@spots[guest]}
+          id="guest-{guest}"
           class.lifted={@carried?.0 == guest}
           class.target={@target == guest}
           on.pointerdown={press(guest, event)}
-          on.pointerleave={leave(guest)}
         />
       }
       if @carried is some((guest, point)) { <Ghost guest={guest} at={point}/> }
