@@ -72,7 +72,7 @@ Playing:
 - **No move changes the couples or an earlier report.** Only serving adds a dinner, which has the seating as planned. Nothing changes after the dance. Starting over and going back aren't moves, since they replace the game with another.
 - **A dinner is refused just when one earlier dinner had the same companies,** under whichever aunts, and Odile, if she's there, had the same company as now. Such a dinner could have taught nothing, whoever the couples are.
 - **Within a game, your work stays as you left it.**
-  - Only marking, erasing and taking a hint change the pencil marks. Marking a square loses no other mark, apart from a heart that one of its guests had.
+  - Only marking, taking back a heart, erasing and taking a hint change the pencil marks. Marking a square loses no other mark, apart from a heart that one of its guests had.
   - Only a swap, a shuffle or Undo shuffle changes the planned seating.
   - Only a swap, bringing couples together or taking back a heart changes the line-up. Bringing a couple together parts no one but them and their partners.
 - **Taking back a heart on the floor rubs out just that heart, and restores the line-up that was noted with it.** It does nothing to a game that differs from the one that the heart left. That the page notes the right line-up, and forgets it at the next change, is only tested.

@@ -143,7 +143,9 @@ fn bring_heart_to_floor(one: Guest, other: Guest) {
   :lining_up(before) = copy @stage else return
   if one == other or not @sheet.mark(one, other).is_heart { return }
   couple = Couple.of(one, other)
-  if bring_to_floor([couple]) { @floor_heart = FloorHeart { couple, before, after: @evening } }
+  if bring_to_floor([couple]) {
+    @floor_heart = FloorHeart { couple, before, after: @evening }
+  }
 }
 
 pub fn erase_marks() {
@@ -181,7 +183,9 @@ pub fn toggle_butler() {
 
 pub fn line_up() { bring_to_floor(@sheet.couples()) }
 
-fn bring_to_floor(couples: [Couple]) -> ignorable Bool { change(evening => evening.line_up(couples)) }
+fn bring_to_floor(couples: [Couple]) -> ignorable Bool {
+  change(evening => evening.line_up(couples))
+}
 
 pub fn return_to_dinner() { change(evening => evening.return_to_dinner()) }
 

@@ -53,9 +53,13 @@ pub type Evening {
   // Nothing but serving counts as a dinner.
   claim every method except [serve] { @served == old @served }
   // The marks, the planned seating and the line-up stay as the host left them.
-  claim every method except [cycle_mark, take_back, follow_hint, erase_marks] { @notebook == old @notebook }
+  claim every method except [cycle_mark, take_back, follow_hint, erase_marks] {
+    @notebook == old @notebook
+  }
   claim every method except [swap, shuffle, undo_shuffle] { @seating == old @seating }
-  claim every method except [swap, line_up, take_back] { @line_up_so_far() == old @line_up_so_far() }
+  claim every method except [swap, line_up, take_back] {
+    @line_up_so_far() == old @line_up_so_far()
+  }
 
 pub Evening is Json
 
