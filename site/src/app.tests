@@ -1,6 +1,9 @@
 import test_tabs { BrowserTab, css, open_tab, wait }
 import ./cast { name_of }
-import ./helpers { dance, draw_heart, figure, open_party, serve, serve_two_dinners, swap }
+import ./helpers {
+  bubbles, dance, dances_with, dinners_in_diary, draw_heart, figure, open_party, scores, serve,
+  serve_two_dinners, standing, swap,
+}
 import ./rules/game { secret_of }
 import ./rules/pairing { guests }
 import ./rules/party { Party }
@@ -10,19 +13,19 @@ with test_tabs
 
 test "the aunts report on a dinner, and the possibilities shrink" {
   tab = open_party()
-  expect tab.texts(css(".heading dd")) == ["0", "6", "13,860"]
+  expect standing(tab) == ["0", "6", "13,860"]
   expect tab.count(css(".bubble")) == 0
   tab.click("Serve dinner 1")
-  expect tab.texts(css(".bubble .report")) == ["No couples", "No couples", "No couples"]
+  expect bubbles(tab) == ["No couples", "No couples", "No couples"]
 
   // game.tests works this number out.
-  expect tab.texts(css(".heading dd")) == ["1", "6", "5,472"]
+  expect standing(tab) == ["1", "6", "5,472"]
 }
 
 test "the diary has each dinner, newest first, and outlasts a reload" {
   tab = open_party()
   serve_two_dinners(tab)
-  expect tab.texts(css(".bubble .report")) == ["2 couples", "1 couple", "No couples"]
+  expect bubbles(tab) == ["2 couples", "1 couple", "No couples"]
   tab.reload()
   expect tab.texts(css(".diary .ordinal")) == ["2", "1"]
   expect tab.texts(css(".diary .entry")) == [
@@ -45,7 +48,7 @@ test "a report only stays over a table while its guests are the same" {
 test "the same dinner can't be served twice, even with the chairs changed round" {
   tab = open_party()
   tab.double_click("Serve dinner 1")
-  expect tab.count(css(".diary .ordinal")) == 1
+  expect dinners_in_diary(tab) == 1
   swap(tab, "Ada", "Basil")
   expect tab.is_disabled("Serve dinner 2")
   swap(tab, "Ada", "Edith")
@@ -59,7 +62,7 @@ test "Odile gives no number, in the room or in the diary" {
   serve(tab)
   swap(tab, "Clara", "Hugo")
   serve(tab)
-  expect tab.texts(css(".bubble .report")) == ["1 couple", "Even", "1 couple"]
+  expect bubbles(tab) == ["1 couple", "Even", "1 couple"]
   expect tab.texts(css(".coy .said")) == ["Even", "Odd"]
 }
 
@@ -83,7 +86,7 @@ test "every party fits a small phone, at dinner and in the review" {
   expect not tab.overflows_horizontally(css("html"))
   dance(tab)
   wait(1s)
-  expect tab.count(css(".score")) == 1 and not tab.overflows_horizontally(css("html"))
+  expect scores(tab).size == 1 and not tab.overflows_horizontally(css("html"))
 }
 
 test "the page survives a visitor who presses things at random" {
@@ -182,8 +185,7 @@ test "until the dance, the page is the same for two secrets that give the same r
   in_both(tab, twin, couple.first, it => draw_heart(it, couple_names(couple)))
   if not has_butler { in_both(tab, twin, couple.first, it => it.click("Hint")) }
   in_both(tab, twin, couple.first, it => it.click("To the dance"))
-  expect tab.attribute(figure(name_of(couple.first)), "aria-description")
-    == "Dancing with {name_of(couple.second)}"
+  expect dances_with(tab, name_of(couple.first), name_of(couple.second))
 
   for it in [tab, twin] { it.click("Strike up the band") }
 

@@ -1,7 +1,7 @@
 import test_tabs { BrowserTab, css, open_tab, wait }
 import ./helpers {
-  company_of, dance, figure, mark_vicarage_couples, notebook_row, open_party, serve,
-  serve_three_dinners, swap,
+  bubbles, company_of, dance, figure, hint_lines, mark_vicarage_couples, notebook_row, open_party,
+  scores, serve, serve_three_dinners, standing, swap,
 }
 import ./rules/pairing { guests }
 
@@ -28,11 +28,6 @@ fn try_seating_of(tab: BrowserTab, dinner: Int) {
   tab.click(css(".assessment:nth-child({dinner}) summary"))
   tab.click("Try this seating, dinner {dinner}")
 }
-
-// The dinners, the par and the pairings that are possible.
-fn standing(tab: BrowserTab) -> List<Text> { tab.texts(css(".heading dd")) }
-
-fn bubbles(tab: BrowserTab) -> List<Text> { tab.texts(css(".bubble .report")) }
 
 test "every dinner can be tried again, and so can each more even seating" {
   set_time_limit(120s)
@@ -73,7 +68,7 @@ test "a more even seating can be served, and leads to another dance and review" 
   // The line-up that won is gone.
   finish(tab)
   expect tab.is_visible("The aunts are disappointed.")
-  expect tab.texts(css(".score")) == ["100", "100"]
+  expect scores(tab) == ["100", "100"]
 }
 
 test "going back to the first dinner leaves nothing known" {
@@ -101,8 +96,7 @@ test "going back sends the butler away, in every tab and after a reload" {
   }
 
   tab.click("Hint")
-  expect tab.texts(css(".hint [role=status] > p, .hint [role=status] li"))
-    == ["Look at Ada.", "Dinner 2 Maud: 2 couples Ada Clara Greta Hugo"]
+  expect hint_lines(tab) == ["Look at Ada.", "Dinner 2 Maud: 2 couples Ada Clara Greta Hugo"]
   serve(tab)
   expect bubbles(tab) == ["No couples", "No couples", "No couples"]
   expect standing(tab) == ["3", "6", "3"]

@@ -1,4 +1,4 @@
-// Steps and questions that the page tests share.
+// What the page tests share: first the steps that they take, and then the questions that they ask.
 import test_tabs { BrowserTab, css, open_tab }
 import ./cast { name_of }
 import ./rules/pairing { guests }
@@ -18,35 +18,9 @@ pub fn swap(tab: BrowserTab, one: Str, other: Str) {
   tab.click(figure(other))
 }
 
-// The initials of the guests at an aunt's table.
-pub fn company_of(tab: BrowserTab, aunt: Str) -> Text {
-  guests
-    .filter(
-      guest => tab.attribute(figure(name_of(guest)), "aria-description") == "At Aunt {aunt}’s table"
-    )
-    .map(guest => name_of(guest)[..1])
-    .join("")
-}
-
 pub fn draw_heart(tab: BrowserTab, square: Str) {
   tab.click(square)
   tab.click(square)
-}
-
-// One guest's row of the notebook. Ink is in capitals: X or H. Pencil is x or h, a guest who is
-// spoken for is a dash, and a blank is a dot.
-pub fn notebook_row(tab: BrowserTab, row: Int) -> Text {
-  guests
-    .map(column => match tab.attribute(css("#square-{row}-{column}"), "data-mark") else "" {
-      "ink_cross" => "X"
-      "ink_heart" => "H"
-      "pencil_cross" => "x"
-      "pencil_heart" => "h"
-      "spoken_for" => "-"
-      "blank" => "."
-      else => "?"
-    })
-    .join("")
 }
 
 // At the vicarage, this brings Ada, Clara, Greta and Hugo to Maud, and Edith and Leela to Prudence.
@@ -84,4 +58,68 @@ pub fn go_to(tab: BrowserTab, title: Str) {
 pub fn abandon(tab: BrowserTab) {
   tab.click("Start over")
   tab.click(css("dialog button", text: "Start over"))
+}
+
+// The dinners, the par and the pairings that are possible.
+pub fn standing(tab: BrowserTab) -> List<Text> { tab.texts(css(".heading dd")) }
+
+pub fn bubbles(tab: BrowserTab) -> List<Text> { tab.texts(css(".bubble .report")) }
+
+pub fn picked(tab: BrowserTab) -> List<Text> { tab.texts(css(".guest[aria-pressed=true]")) }
+
+fn whereabouts(tab: BrowserTab, name: Str) -> Text? {
+  tab.attribute(figure(name), "aria-description")
+}
+
+// The initials of the guests at an aunt's table.
+pub fn company_of(tab: BrowserTab, aunt: Str) -> Text {
+  guests
+    .filter(guest => whereabouts(tab, name_of(guest)) == "At Aunt {aunt}’s table")
+    .map(guest => name_of(guest)[..1])
+    .join("")
+}
+
+pub fn dances_with(tab: BrowserTab, one: Str, other: Str) -> Bool {
+  whereabouts(tab, one) == "Dancing with {other}"
+}
+
+// The line of advice below the room.
+pub fn prompt_in(tab: BrowserTab) -> Text {
+  [line] = tab.texts(css(".prompt")) else panic("there should be one prompt")
+  line
+}
+
+pub fn dinners_in_diary(tab: BrowserTab) -> Int { tab.count(css(".diary .ordinal")) }
+
+// One guest's row of the notebook. Ink is in capitals: X or H. Pencil is x or h, a guest who is
+// spoken for is a dash, and a blank is a dot.
+pub fn notebook_row(tab: BrowserTab, row: Int) -> Text {
+  guests
+    .map(column => match tab.attribute(css("#square-{row}-{column}"), "data-mark") else "" {
+      "ink_cross" => "X"
+      "ink_heart" => "H"
+      "pencil_cross" => "x"
+      "pencil_heart" => "h"
+      "spoken_for" => "-"
+      "blank" => "."
+      else => "?"
+    })
+    .join("")
+}
+
+// Each of the hint's sentences and reports, in order.
+pub fn hint_lines(tab: BrowserTab) -> List<Text> {
+  tab.texts(css(".hint [role=status] > p, .hint [role=status] li"))
+}
+
+pub fn outcome_lines(tab: BrowserTab) -> List<Text> { tab.texts(css(".outcome p")) }
+
+pub fn scores(tab: BrowserTab) -> List<Text> { tab.texts(css(".score")) }
+
+// What Parties says of one party, and how many roses it shows in all.
+pub fn records(tab: BrowserTab, party: Party = :vicarage) -> (Text, Int) {
+  tab.click("Parties")
+  shown = (tab.texts(css(".progress"))[Int(party)], tab.count(css(".party .won")))
+  tab.press("escape")
+  shown
 }

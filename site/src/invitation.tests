@@ -1,5 +1,5 @@
 import test_tabs { BrowserTab, css, open_tab }
-import ./helpers { abandon, dance, go_to, open_party, serve }
+import ./helpers { abandon, dance, dinners_in_diary, go_to, open_party, serve }
 
 with test_tabs
 
@@ -18,13 +18,13 @@ test "an invitation asks before it replaces a game, and resumes one that it bega
   tab = open_party()
   serve(tab)
   tab.visit("/?party=vicarage&invitation=1")
-  expect tab.count(css("dialog")) == 0 and tab.count(css(".diary .ordinal")) == 1
+  expect tab.count(css("dialog")) == 0 and dinners_in_diary(tab) == 1
   tab.visit("/?party=vicarage&invitation=2")
   tab.click("Cancel")
-  expect tab.count(css(".diary .ordinal")) == 1
+  expect dinners_in_diary(tab) == 1
   tab.visit("/?party=vicarage&invitation=2")
   tab.click("Accept")
-  expect tab.count(css(".diary .ordinal")) == 0
+  expect dinners_in_diary(tab) == 0
 }
 
 test "an invitation asks before it replaces pencil marks, or a finished game and its review" {

@@ -1,6 +1,7 @@
 import test_tabs { BrowserTab, css, open_blank_tab, open_tab, wait }
 import ./helpers {
-  abandon, dance, draw_heart, go_to, mark_vicarage_couples, open_party, serve, serve_two_dinners,
+  abandon, dance, dinners_in_diary, draw_heart, go_to, mark_vicarage_couples, open_party, records,
+  scores, serve, serve_two_dinners,
 }
 
 with test_tabs
@@ -23,14 +24,6 @@ fn win(tab: BrowserTab) {
   expect tab.is_visible("Every couple danced together!")
 }
 
-// What Parties says of the vicarage, and how many roses it shows.
-fn records(tab: BrowserTab) -> (Text, Int) {
-  tab.click("Parties")
-  shown = (tab.texts(css(".progress"))[0], tab.count(css(".party .won")))
-  tab.press("escape")
-  shown
-}
-
 test "a deal whose answer has been read is practice, and sets no record" {
   set_time_limit(120s)
   tab = open_tab(link)
@@ -44,7 +37,7 @@ test "a deal whose answer has been read is practice, and sets no record" {
   win(tab)
   wait(1s)
   expect tab.is_visible(no_record)
-  expect tab.count(css(".outcome .won")) == 3 and tab.texts(css(".score")) == ["100"]
+  expect tab.count(css(".outcome .won")) == 3 and scores(tab) == ["100"]
   expect records(tab) == ("Par 6", 0)
 
   friend = open_tab(link, browser: "friend")
@@ -97,7 +90,7 @@ test "a deal that had no dinner isn't practice, and nor is a game that its link 
   expect not is_practice(tab)
   serve(tab)
   tab.visit(link)
-  expect tab.count(css(".diary .ordinal")) == 1 and not is_practice(tab)
+  expect dinners_in_diary(tab) == 1 and not is_practice(tab)
   win(tab)
   tab.visit(link)
   expect not is_practice(tab) and not tab.is_visible(no_record)

@@ -1,5 +1,7 @@
 import test_tabs { BrowserTab, css, open_blank_tab, wait }
-import ./helpers { dance, open_party, serve, swap }
+import ./helpers {
+  bubbles, dance, dinners_in_diary, open_party, prompt_in, scores, serve, standing, swap,
+}
 
 with test_tabs
 
@@ -13,8 +15,8 @@ fn exchange(tab: BrowserTab, company: [Text], other: [Text]) {
 
 fn expect_repeat_of(tab: BrowserTab, dinner: Int) {
   expect tab.is_disabled(css("button", showing: "Serve dinner"))
-  expect tab.texts(css(".prompt"))
-    == ["The aunts reported on these tables at dinner {dinner}. Swap guests for the next."]
+  expect prompt_in(tab)
+    == "The aunts reported on these tables at dinner {dinner}. Swap guests for the next."
 }
 
 test "the same companies under other aunts can't be served" {
@@ -24,9 +26,9 @@ test "the same companies under other aunts can't be served" {
   expect_repeat_of(tab, 1)
   expect tab.texts(css(".aunt:has(.bubble) .name")) == ["Aunt Winifred"]
   swap(tab, "Ada", "Iris")
-  expect tab.texts(css(".prompt")) == ["Pick two guests to swap them, or serve dinner."]
+  expect prompt_in(tab) == "Pick two guests to swap them, or serve dinner."
   tab.click("Serve dinner 2")
-  expect tab.count(css(".diary .ordinal")) == 2
+  expect dinners_in_diary(tab) == 2
 }
 
 test "the prompt names the dinner that had these tables" {
@@ -43,12 +45,12 @@ test "the prompt names the dinner that had these tables" {
 test "an exchange of tables is served if it changes Odile's company" {
   tab = open_party(:riviera, 7)
   serve(tab)
-  expect tab.texts(css(".bubble .report")) == ["No couples", "Even", "No couples"]
-  expect tab.texts(css(".heading dd")) == ["1", "6", "1,800"]
+  expect bubbles(tab) == ["No couples", "Even", "No couples"]
+  expect standing(tab) == ["1", "6", "1,800"]
   exchange(tab, first_four, middle_four)
   serve(tab)
-  expect tab.texts(css(".bubble .report")) == ["No couples", "Even", "No couples"]
-  expect tab.texts(css(".heading dd")) == ["2", "6", "1,728"]
+  expect bubbles(tab) == ["No couples", "Even", "No couples"]
+  expect standing(tab) == ["2", "6", "1,728"]
 }
 
 test "an exchange of tables is refused if Odile keeps her company" {
@@ -72,7 +74,7 @@ test "a saved game keeps a repeat that it was served, and the prompt names the l
   dance(tab)
   wait(2s)
   expect tab.texts(css(".narrowing")) == ["13,860 → 1,920 possible", "1,920 → 1,920 possible"]
-  expect tab.texts(css(".score")) == ["100", "0"]
+  expect scores(tab) == ["100", "0"]
 }
 
 test "going back keeps an older save's repeat, but doesn't serve one again" {
@@ -86,7 +88,7 @@ test "going back keeps an older save's repeat, but doesn't serve one again" {
     dance(tab)
     wait(2s)
     tab.click("Try again from here, dinner {dinner}")
-    expect tab.texts(css(".heading dd")) == ["{dinner - 1}", "6", "1,920"]
+    expect standing(tab) == ["{dinner - 1}", "6", "1,920"]
   }
 
   expect_repeat_of(tab, 1)

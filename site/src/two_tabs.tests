@@ -1,6 +1,7 @@
 import test_tabs { BrowserTab, css, open_tab, wait }
 import ./helpers {
-  dance, mark_vicarage_couples, notebook_row, open_party, serve, serve_two_dinners, swap,
+  dance, dinners_in_diary, mark_vicarage_couples, notebook_row, open_party, serve,
+  serve_two_dinners, standing, swap,
 }
 
 with test_tabs
@@ -36,7 +37,7 @@ test "a tab that's behind doesn't serve dinner at a party that it isn't showing"
   // Now it has caught up.
   expect tab.texts(css("h2")) == ["The Hunt Ball Party 5 of 6"]
   serve(tab)
-  expect tab.count(css(".diary .ordinal")) == 1
+  expect dinners_in_diary(tab) == 1
 }
 
 test "a tab that's behind doesn't dance with a line-up that it isn't showing" {
@@ -53,7 +54,7 @@ test "a tab that's behind doesn't start over on dinners that it hasn't heard of"
   saved = behind_the_back_of(tab, serve_two_dinners)
   tab.click("Start over")
   expect tab.stored(:local, "season") == saved
-  expect tab.texts(css(".heading dd")) == ["2", "6", "10"]
+  expect standing(tab) == ["2", "6", "10"]
 }
 
 test "sharing from a tab that's behind doesn't undo the other tab's dinners" {
@@ -122,5 +123,5 @@ test "a tab that can't save isn't taken to be behind" {
   tab = open_party()
   tab.set_storage_full(true)
   serve_two_dinners(tab)
-  expect tab.texts(css(".heading dd")) == ["2", "6", "10"]
+  expect standing(tab) == ["2", "6", "10"]
 }

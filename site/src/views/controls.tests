@@ -1,5 +1,8 @@
 import test_tabs { BoundingBox, BrowserTab, css, open_tab, wait }
-import ../helpers { abandon, company_of, figure, go_to, notebook_row, open_party, serve, swap }
+import ../helpers {
+  abandon, company_of, dances_with, dinners_in_diary, go_to, notebook_row, open_party, serve,
+  standing, swap,
+}
 import ../rules/party { Party }
 
 with test_tabs
@@ -71,10 +74,10 @@ test "the offer outlasts whatever moves nobody, and leaves the dinners, marks an
   swap(mover, "Ada", "Ada")
   go_to(mover, "Supper at the Vicarage")
   tab.click(undo)
-  expect company_of(tab, "Maud") == "ABCD" and tab.count(css(".diary .ordinal")) == 1
+  expect company_of(tab, "Maud") == "ABCD" and dinners_in_diary(tab) == 1
   expect notebook_row(tab, 0) == ".XXX......x." and tab.is_visible("That will be all")
   tab.click("To the dance")
-  expect tab.attribute(figure("Ada"), "aria-description") == "Dancing with Greta"
+  expect dances_with(tab, "Ada", "Greta")
 }
 
 test "the offer moves and covers no other button, and fits a phone" {
@@ -116,7 +119,7 @@ test "a slow second press where To the dance was doesn't end the game" {
   wait(each(600ms, 3s))
   press_spot(tab, x, y)
   expect tab.count(css(".outcome, .gossip")) == 0 and notebook_row(tab, 0) == ".XXX........"
-  expect tab.texts(css(".heading dd")) == ["1", "6", "5,472"]
+  expect standing(tab) == ["1", "6", "5,472"]
 }
 
 // The room changes its height for the dance, and the page may scroll or lose its scroll bar. So the

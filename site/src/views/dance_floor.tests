@@ -2,16 +2,12 @@ import random
 import test_tabs { BrowserTab, css, open_tab }
 import ../cast { name_of }
 import ../helpers {
-  draw_heart, figure, go_to, notebook_row, open_party, serve, serve_three_dinners,
-  serve_two_dinners, swap,
+  dances_with, draw_heart, figure, go_to, notebook_row, open_party, records, serve,
+  serve_three_dinners, serve_two_dinners, swap,
 }
 import ../rules/pairing { guest_count, guests }
 
 with test_tabs
-
-fn dances_with(tab: BrowserTab, one: Str, other: Str) -> Bool {
-  tab.attribute(figure(one), "aria-description") == "Dancing with {other}"
-}
 
 // Where each guest stands.
 fn places(tab: BrowserTab) -> List<Text> {
@@ -39,8 +35,7 @@ test "rubbing out a cross on the floor leaves a winning line-up as it was" {
   expect notebook_row(tab, 0) == ".XXX........" and places(tab) == before
   tab.click("Strike up the band")
   expect tab.is_visible("It took 2 dinners, 4 under par, without the butler.")
-  tab.click("Parties")
-  expect tab.texts(css(".progress"))[0] == "Par 6 · Best 2 · Unaided 2"
+  expect records(tab) == ("Par 6 · Best 2 · Unaided 2", 3)
 }
 
 test "a heart that's pressed away after a swap moves nobody" {

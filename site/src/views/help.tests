@@ -1,5 +1,5 @@
 import test_tabs { css }
-import ../helpers { company_of, notebook_row, open_party, serve }
+import ../helpers { bubbles, company_of, notebook_row, open_party, serve }
 import ../rules/party { Party }
 
 with test_tabs
@@ -7,7 +7,7 @@ with test_tabs
 test "Odile's table isn't crossed out though it has no couples, and How to play says why" {
   tab = open_party(:riviera, seed: 7)
   serve(tab)
-  expect tab.texts(css(".bubble .report")) == ["No couples", "Even", "No couples"]
+  expect bubbles(tab) == ["No couples", "Even", "No couples"]
   expect company_of(tab, "Odile") == "EFGH"
   expect [4, 5, 6, 7].map(row => "{notebook_row(tab, row)[4..8]}")
     == ["X...", ".X..", "..X.", "...X"]
@@ -28,7 +28,7 @@ test "at every party, a table is crossed out just when its aunt says what How to
   rule = help.cut_text("crossed out when its aunt says “").1 else ""
   tab.press("escape")
   serve(tab)
-  for at, said in tab.texts(css(".bubble .report")) {
+  for at, said in bubbles(tab) {
     circle = party.tables()[at].circle
     (from, to) = (circle.first_chair, circle.first_chair + circle.size)
     for row in from..to {

@@ -1,8 +1,8 @@
 import json
 import test_tabs { BrowserTab, css, open_blank_tab, open_tab, wait }
 import ../helpers {
-  abandon, dance, draw_heart, figure, go_to, mark_vicarage_couples, notebook_row, open_party, serve,
-  serve_three_dinners, serve_two_dinners, swap,
+  abandon, dance, dances_with, draw_heart, go_to, hint_lines, mark_vicarage_couples, notebook_row,
+  open_party, records, serve, serve_three_dinners, serve_two_dinners, swap,
 }
 import ../rules/dinner { reports_for }
 import ../rules/evening { Evening }
@@ -18,11 +18,6 @@ const enough = "Your notebook is enough."
 const only_guesses = "The outlined marks are only guesses."
 const maud_at_two = "Dinner 2 Maud: 2 couples Ada Clara Greta Hugo"
 const prudence_at_two = "Dinner 2 Prudence: 1 couple Basil Dev Edith Leela"
-
-// Each of the hint's sentences and reports, in order.
-fn hint_lines(tab: BrowserTab) -> List<Text> {
-  tab.texts(css(".hint [role=status] > p, .hint [role=status] li"))
-}
 
 fn ask(tab: BrowserTab) -> List<Text> {
   tab.click("Hint")
@@ -135,8 +130,7 @@ test "hints complete the notebook, and cost nothing but the Unaided record" {
   expect tab.is_visible("It took 3 dinners, 3 under par, with hints.")
   expect tab.attribute(css(".outcome .bouquet"), "aria-label") == "3 of 3 roses"
   expect not tab.is_visible("Hint") and hint_lines(tab) == []
-  tab.click("Parties")
-  expect tab.texts(css(".progress"))[0] == "Par 6 · Best 3"
+  expect records(tab) == ("Par 6 · Best 3", 3)
 }
 
 test "a hint is remembered after erasing and a reload" {
@@ -223,9 +217,9 @@ test "on the floor, a heart that's pencilled in brings its couple together" {
   tab.click("To the dance")
   swap(tab, "Greta", "Kit")
   _ = take_step(tab)
-  expect tab.attribute(figure("Ada"), "aria-description") == "Dancing with Kit"
+  expect dances_with(tab, "Ada", "Kit")
   _ = take_step(tab)
-  expect tab.attribute(figure("Ada"), "aria-description") == "Dancing with Greta"
+  expect dances_with(tab, "Ada", "Greta")
 }
 
 test "even a hint that says nothing counts, in every tab, and only for its own game" {

@@ -1,16 +1,12 @@
 import test_tabs { BoundingBox, BrowserTab, css, role, wait }
 import ../helpers {
-  company_of, dance, draw_heart, figure, mark_vicarage_couples, notebook_row, open_party, serve,
-  serve_two_dinners, swap,
+  company_of, dance, dances_with, draw_heart, mark_vicarage_couples, notebook_row, open_party,
+  outcome_lines, serve, serve_two_dinners, swap,
 }
 import ../rules/game { secret_of }
 import ../rules/party { Party }
 
 with test_tabs
-
-fn whereabouts(tab: BrowserTab, name: Str) -> Text? {
-  tab.attribute(figure(name), "aria-description")
-}
 
 test "the marked couples are lined up, and win if they're right" {
   tab = open_party()
@@ -20,7 +16,7 @@ test "the marked couples are lined up, and win if they're right" {
   expect tab.is_visible("Every couple danced together!")
 
   // notebook.tests lists the ten pairings that were left.
-  expect tab.texts(css(".outcome p")) == [
+  expect outcome_lines(tab) == [
     "It took 2 dinners, 4 under par, without the butler.",
     "It was a gamble: your line-up suited 1 of the 10 pairings still possible.",
   ]
@@ -38,7 +34,7 @@ test "a wrong line-up shows who was parted, and can't be mended afterward" {
   tab.click("Strike up the band")
   swap(tab, "Greta", "Clara")
   tab.reload()
-  expect tab.texts(css(".outcome p")) == [
+  expect outcome_lines(tab) == [
     "You parted Ada and Greta; Clara and Hugo.",
     "The reports had already ruled that line-up out.",
   ]
@@ -62,7 +58,7 @@ test "a third dinner settles it, and the butler lines the couples up" {
   tab.click("Ring for the butler")
   tab.click("That will be all")
   tab.click("Strike up the band")
-  expect tab.texts(css(".outcome p"))
+  expect outcome_lines(tab)
     == ["It took 3 dinners, 3 under par, with the butler’s help.", "You left nothing to chance."]
 }
 
@@ -72,7 +68,7 @@ test "the floor gives nothing away before the music, and the player can go back 
   serve(tab)
   tab.click("To the dance")
   swap(tab, "Basil", "Greta")
-  expect whereabouts(tab, "Ada") == "Dancing with Greta"
+  expect dances_with(tab, "Ada", "Greta")
   expect tab.count(css(".waltzing, .spotlight.lit, .gossip, .longing")) == 0
   tab.click("Back to dinner")
   expect company_of(tab, "Maud") == "ABCD"
@@ -88,7 +84,7 @@ test "a line-up that's made by hand is still there after another dinner" {
   serve(tab)
   tab.reload()
   tab.click("To the dance")
-  expect whereabouts(tab, "Ada") == "Dancing with Greta"
+  expect dances_with(tab, "Ada", "Greta")
 }
 
 test "the butler doesn't go back to a pencilled couple that the host has since parted" {
@@ -98,7 +94,7 @@ test "the butler doesn't go back to a pencilled couple that the host has since p
   tab.click("To the dance")
   swap(tab, "Kit", "Greta")
   tab.click("Ring for the butler")
-  expect whereabouts(tab, "Ada") == "Dancing with Greta"
+  expect dances_with(tab, "Ada", "Greta")
 }
 
 test "a heart that's drawn on the dance floor brings its couple together" {
@@ -106,7 +102,7 @@ test "a heart that's drawn on the dance floor brings its couple together" {
   serve(tab)
   tab.click("To the dance")
   draw_heart(tab, "Ada and Kit")
-  expect whereabouts(tab, "Kit") == "Dancing with Ada"
+  expect dances_with(tab, "Kit", "Ada")
 }
 
 test "a double click on the way to the dance doesn't start it" {
@@ -127,7 +123,7 @@ test "a host who goes over par gets fewer roses" {
 
   mark_vicarage_couples(tab)
   dance(tab)
-  expect tab.texts(css(".outcome p"))[0] == "It took 7 dinners, 1 over par, without the butler."
+  expect outcome_lines(tab)[0] == "It took 7 dinners, 1 over par, without the butler."
   expect tab.count(css(".outcome .won")) == 2
 }
 

@@ -1,8 +1,9 @@
 import json
 import test_tabs { css, open_blank_tab, open_tab }
 import ../helpers {
-  company_of, dance, draw_heart, figure, go_to, mark_vicarage_couples, notebook_row, open_party,
-  serve, serve_two_dinners, swap,
+  company_of, dance, dinners_in_diary, draw_heart, figure, go_to, mark_vicarage_couples,
+  notebook_row, open_party, outcome_lines, picked, records, serve, serve_two_dinners, standing,
+  swap,
 }
 import ../rules/game { secret_of }
 import ../rules/season { Season }
@@ -16,11 +17,11 @@ test "a party that's left half played is found as it was" {
   tab.click("Ada and Kit")
   tab.click(figure("Ada"))
   go_to(tab, "Regatta Week")
-  expect tab.texts(css(".heading dd")) == ["0", "7", "51,975"]
+  expect standing(tab) == ["0", "7", "51,975"]
   expect tab.count(css(".aunt")) == 4 and company_of(tab, "Tabitha") == "JKL"
-  expect tab.count(css(".guest[aria-pressed=true]")) == 0
+  expect picked(tab) == []
   go_to(tab, "Supper at the Vicarage")
-  expect tab.texts(css(".heading dd")) == ["1", "6", "5,472"]
+  expect standing(tab) == ["1", "6", "5,472"]
   expect notebook_row(tab, 0) == ".XXX......x."
 }
 
@@ -32,10 +33,8 @@ test "a win is recorded, and leads to the next party" {
   tab.click("Next party")
   expect tab.texts(css("h2")) == ["The Harvest Home Party 2 of 6"]
   serve(tab)
-  tab.click("Parties")
-  expect tab.texts(css(".progress"))[..3]
-    == ["Par 6 · Best 2 · Unaided 2", "Par 6 · Under way", "Par 7"]
-  expect tab.count(css(".party .won")) == 3
+  expect records(tab) == ("Par 6 · Best 2 · Unaided 2", 3)
+  expect records(tab, :harvest).0 == "Par 6 · Under way" and records(tab, :regatta).0 == "Par 7"
 }
 
 test "a win is no unaided record if the butler was called, even for a moment" {
@@ -45,8 +44,7 @@ test "a win is no unaided record if the butler was called, even for a moment" {
   serve_two_dinners(tab)
   mark_vicarage_couples(tab)
   dance(tab)
-  tab.click("Parties")
-  expect tab.texts(css(".progress"))[0] == "Par 6 · Best 2"
+  expect records(tab) == ("Par 6 · Best 2", 3)
 }
 
 test "a tab that hasn't heard of a lost dance can't dance again and win" {
@@ -69,9 +67,8 @@ test "a loss isn't recorded, and the party can be played again" {
   dance(tab)
   expect not tab.is_visible("Next party")
   tab.click("Play again")
-  expect tab.texts(css(".heading dd")) == ["0", "6", "13,860"]
-  tab.click("Parties")
-  expect tab.texts(css(".progress"))[0] == "Par 6"
+  expect standing(tab) == ["0", "6", "13,860"]
+  expect records(tab) == ("Par 6", 0)
 }
 
 test "starting over asks first, once a dinner has been served" {
@@ -79,10 +76,10 @@ test "starting over asks first, once a dinner has been served" {
   serve(tab)
   tab.click("Start over")
   tab.click("Cancel")
-  expect tab.count(css(".diary .ordinal")) == 1
+  expect dinners_in_diary(tab) == 1
   tab.click("Start over")
   tab.click(css("dialog button", text: "Start over"))
-  expect tab.count(css(".diary .ordinal")) == 0
+  expect dinners_in_diary(tab) == 0
 }
 
 test "starting over asks before the first dinner too, if anything would be lost" {
@@ -104,7 +101,7 @@ test "two tabs play one game between them" {
   serve(first)
   swap(second, "Basil", "Greta")
   serve(second)
-  expect company_of(first, "Maud") == "CDGK" and first.count(css(".diary .ordinal")) == 2
+  expect company_of(first, "Maud") == "CDGK" and dinners_in_diary(first) == 2
 }
 
 test "a damaged save gives way to a new season" {
@@ -135,14 +132,12 @@ test "a season that the first version saved has the same reports and records" {
   tab = open_blank_tab()
   tab.store(:local, "season", first_save)
   tab.visit("/")
-  expect tab.texts(css(".heading dd")) == ["1", "6", "216"]
+  expect standing(tab) == ["1", "6", "216"]
   expect tab.texts(css(".diary .said")) == ["1 couple", "2 couples", "1 couple"]
   expect tab.is_visible("Strike up the band") and notebook_row(tab, 0) == "X.........x."
   go_to(tab, "Supper at the Vicarage")
-  expect tab.texts(css(".outcome p"))[0]
-    == "It took 2 dinners, 4 under par, with the butler’s help."
-  tab.click("Parties")
-  expect tab.texts(css(".progress"))[..2] == ["Par 6 · Best 2", "Par 6 · Under way"]
+  expect outcome_lines(tab)[0] == "It took 2 dinners, 4 under par, with the butler’s help."
+  expect records(tab) == ("Par 6 · Best 2", 3) and records(tab, :harvest).0 == "Par 6 · Under way"
 }
 
 test "a game that the first version saved has had no hints" {

@@ -1,5 +1,5 @@
 import test_tabs { BrowserTab, css, role, wait }
-import ../helpers { dance, open_party, serve, serve_two_dinners, swap }
+import ../helpers { dance, open_party, scores, serve, serve_two_dinners, swap }
 
 with test_tabs
 
@@ -55,7 +55,7 @@ test "the first dinner gets full marks, and one that could teach nothing gets no
   swap(tab, "Ada", "Kit")
   serve(tab)
   finish(tab)
-  scores = tab.texts(css(".score"))
+  scores = scores(tab)
   expect scores[0] == "100" and scores[3] == "0"
   expect tab.texts(css(".grade"))[3] == "It was already settled"
   expect tab.count(css(".assessment:is(:first-child, :last-child) details")) == 0

@@ -1,7 +1,7 @@
 import random
 import test_tabs { BrowserTab, becomes_true, css, open_blank_tab, open_tab, wait }
 import ../cast { name_of }
-import ../helpers { company_of, figure, open_party, serve, swap }
+import ../helpers { company_of, figure, open_party, picked, serve, swap }
 import ../rules/pairing { guest_count }
 import ../rules/party { Party }
 
@@ -19,9 +19,9 @@ test "two guests change places when one is picked and then the other" {
 test "a guest who was picked by mistake can be put down" {
   tab = open_tab("/")
   tab.click(figure("Ada"))
-  expect tab.texts(css(".guest[aria-pressed=true]")) == ["Ada"]
+  expect picked(tab) == ["Ada"]
   tab.click(figure("Ada"))
-  expect tab.count(css(".guest[aria-pressed=true]")) == 0
+  expect picked(tab) == []
   tab.click(figure("Ada"))
   tab.press("escape")
   tab.click(figure("Kit"))
@@ -40,7 +40,7 @@ test "a shuffle moves the guests, and forgets who was picked" {
   tab.click(figure("Ada"))
   tab.click("Shuffle")
   expect company_of(tab, "Maud") != "ABCD" and company_of(tab, "Maud").size == 4
-  expect tab.count(css(".guest[aria-pressed=true]")) == 0
+  expect picked(tab) == []
 }
 
 test "a guest who is dragged onto another changes places with them" {
@@ -48,7 +48,7 @@ test "a guest who is dragged onto another changes places with them" {
   tab.click(figure("Dev"))
   tab.drag(figure("Ada"), figure("Kit"))
   expect company_of(tab, "Maud") == "BCDK"
-  expect tab.count(css(".ghost-figure, .guest[aria-pressed=true]")) == 0
+  expect tab.count(css(".ghost-figure")) == 0 and picked(tab) == []
 }
 
 test "a drag that ends on nobody, or is given up, moves nobody" {
@@ -61,7 +61,7 @@ test "a drag that ends on nobody, or is given up, moves nobody" {
   tab.press("escape")
   tab.pointer_up()
   expect company_of(tab, "Maud") == "ABCD"
-  expect tab.count(css(".ghost-figure, .guest[aria-pressed=true]")) == 0
+  expect tab.count(css(".ghost-figure")) == 0 and picked(tab) == []
 }
 
 test "on a phone, guests are swapped by tapping, or dragged after a rest" {
@@ -90,8 +90,6 @@ test "a guest is drawn at the table that they've been moved to" {
     expect ((tab.bounding_box(figure(name)).x - room.x) / room.width * 3.0).floor() == third
   }
 }
-
-fn picked(tab: BrowserTab) -> List<Text> { tab.texts(css(".guest[aria-pressed=true]")) }
 
 // Presses the mouse at the first of these offsets from the middle of a target, moves it through the
 // rest, and lets go.
