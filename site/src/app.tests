@@ -1,7 +1,7 @@
 import test_tabs { BrowserTab, css, open_tab, wait }
 import ./cast { name_of }
 import ./helpers {
-  bubbles, dance, dances_with, dinners_in_diary, draw_heart, figure, open_party, scores, serve,
+  bubbles, dances_with, dinners_in_diary, draw_heart, figure, finish, open_party, scores, serve,
   serve_two_dinners, standing, swap,
 }
 import ./rules/game { secret_of }
@@ -84,8 +84,7 @@ test "every party fits a small phone, at dinner and in the review" {
   tab.resize(340, 700)
   serve(tab)
   expect not tab.overflows_horizontally(css("html"))
-  dance(tab)
-  wait(1s)
+  finish(tab)
   expect scores(tab).size == 1 and not tab.overflows_horizontally(css("html"))
 }
 

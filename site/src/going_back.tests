@@ -1,16 +1,11 @@
 import test_tabs { BrowserTab, css, open_tab, wait }
 import ./helpers {
-  bubbles, company_of, dance, figure, hint_lines, mark_vicarage_couples, notebook_row, open_party,
-  scores, serve, serve_three_dinners, standing, swap,
+  ask, bubbles, company_of, dance, figure, finish, mark_vicarage_couples, notebook_row, open_party,
+  scores, serve, serve_three_dinners, standing, swap, take_step,
 }
 import ./rules/pairing { guests }
 
 with test_tabs
-
-fn finish(tab: BrowserTab) {
-  dance(tab)
-  wait(1s)
-}
 
 fn win_in_three() -> BrowserTab {
   tab = open_party()
@@ -95,8 +90,7 @@ test "going back sends the butler away, in every tab and after a reload" {
     expect it.is_visible("Ring for the butler") and notebook_row(it, 0) == ".XXX........"
   }
 
-  tab.click("Hint")
-  expect hint_lines(tab) == ["Look at Ada.", "Dinner 2 Maud: 2 couples Ada Clara Greta Hugo"]
+  expect ask(tab) == ["Look at Ada.", "Dinner 2 Maud: 2 couples Ada Clara Greta Hugo"]
   serve(tab)
   expect bubbles(tab) == ["No couples", "No couples", "No couples"]
   expect standing(tab) == ["3", "6", "3"]
@@ -109,8 +103,7 @@ test "a hint from before going back is remembered, but its marks aren't" {
   set_time_limit(120s)
   tab = open_party()
   serve_three_dinners(tab)
-  for button in ["Hint", "Tell me", "Pencil it in"] { tab.click(button) }
-
+  _ = take_step(tab)
   expect notebook_row(tab, 0) != ".XXX........"
   finish(tab)
   try_again_from(tab, 2)

@@ -1,5 +1,5 @@
 // What the page tests share: first the steps that they take, and then the questions that they ask.
-import test_tabs { BrowserTab, css, open_tab }
+import test_tabs { BoundingBox, BrowserTab, css, open_blank_tab, open_tab, wait }
 import ./cast { name_of }
 import ./rules/pairing { guests }
 import ./rules/party { Party }
@@ -7,6 +7,23 @@ import ./rules/party { Party }
 // At the vicarage, seed 1 hides Ada with Greta, Clara with Hugo, and Edith with Leela.
 pub fn open_party(party: Party = :vicarage, seed: Int = 1) -> BrowserTab {
   open_tab("/?party={party.name}&invitation={seed}")
+}
+
+// The first version of the page wrote this. It has a win at the vicarage's invitation 1, and one
+// dinner of the Harvest Home's 639468.
+pub const first_save: Str = embed "old_saves/first_save.json"
+
+// Writes the save as another tab would. A tab that doesn't hear of it is like one that was frozen.
+pub fn overwrite_save(tab: BrowserTab, saved: Str?, is_heard: Bool = true) {
+  tab.store(:local, "season", saved, is_heard: is_heard)
+}
+
+// Opens the page in a browser that has this save.
+pub fn open_save(saved: Str?, address: Str = "/", browser: Str = "tab") -> BrowserTab {
+  tab = open_blank_tab(browser: browser)
+  overwrite_save(tab, saved)
+  tab.visit(address)
+  tab
 }
 
 pub fn serve(tab: BrowserTab) { tab.click(css("button", showing: "Serve dinner")) }
@@ -18,9 +35,43 @@ pub fn swap(tab: BrowserTab, one: Str, other: Str) {
   tab.click(figure(other))
 }
 
+// Presses the mouse at the first of these offsets from the middle of a box, whatever is there now,
+// moves it through the rest, and lets go.
+pub fn press_along(tab: BrowserTab, box: BoundingBox, offsets: [(F64, F64)]) {
+  page = tab.bounding_box(css(".page"))
+  (x, y) = (box.x + box.width / 2.0 - page.x, box.y + box.height / 2.0 - page.y)
+  for at, offset in offsets {
+    tab.point_at(css(".page"), x + offset.0, y + offset.1)
+    if at == 0 { tab.pointer_down() }
+  }
+
+  tab.pointer_up()
+}
+
 pub fn draw_heart(tab: BrowserTab, square: Str) {
   tab.click(square)
   tab.click(square)
+}
+
+pub fn erase_marks(tab: BrowserTab) {
+  tab.click("Erase my marks")
+  tab.click("Erase")
+}
+
+// Asks for a hint, and returns all that it says.
+pub fn ask(tab: BrowserTab) -> List<Text> {
+  tab.click("Hint")
+  hint_lines(tab)
+}
+
+// Asks for a hint that's a step, and pencils it in. Returns all that it said.
+pub fn take_step(tab: BrowserTab) -> List<Text> {
+  tab.click("Hint")
+  tab.click("Tell me")
+  said = hint_lines(tab)
+  tab.click("Pencil it in")
+  expect hint_lines(tab) == []
+  said
 }
 
 // At the vicarage, this brings Ada, Clara, Greta and Hugo to Maud, and Edith and Leela to Prudence.
@@ -49,6 +100,12 @@ pub fn dance(tab: BrowserTab) {
   tab.click("Strike up the band")
 }
 
+// Dances, and waits for the review.
+pub fn finish(tab: BrowserTab) {
+  dance(tab)
+  wait(1s)
+}
+
 pub fn go_to(tab: BrowserTab, title: Str) {
   tab.click("Parties")
   tab.click(css(".party", showing: title))
@@ -59,6 +116,8 @@ pub fn abandon(tab: BrowserTab) {
   tab.click("Start over")
   tab.click(css("dialog button", text: "Start over"))
 }
+
+pub fn save_in(tab: BrowserTab) -> Text? { tab.stored(:local, "season") }
 
 // The dinners, the par and the pairings that are possible.
 pub fn standing(tab: BrowserTab) -> List<Text> { tab.texts(css(".heading dd")) }

@@ -1,5 +1,5 @@
 import test_tabs { BrowserTab, css, open_tab }
-import ./helpers { abandon, dance, dinners_in_diary, go_to, open_party, serve }
+import ./helpers { abandon, dance, dinners_in_diary, go_to, open_party, save_in, serve }
 
 with test_tabs
 
@@ -10,7 +10,7 @@ test "a copied link gives a friend the same couples" {
   link = tab.copied() else panic("nothing was copied")
   friend = open_tab("/?{link.cut('?').1 else ""}", browser: "friend")
   serve(friend)
-  expect friend.stored(:local, "season") == tab.stored(:local, "season")
+  expect save_in(friend) == save_in(tab)
   expect friend.address() == "/"
 }
 
@@ -36,10 +36,10 @@ test "an invitation asks before it replaces pencil marks, or a finished game and
     dance(tab)
   }
 
-  saved = tab.stored(:local, "season")
+  saved = save_in(tab)
   tab.visit("/?party=vicarage&invitation=2")
   tab.click("Cancel")
-  expect tab.stored(:local, "season") == saved
+  expect save_in(tab) == saved
 }
 
 test "a broken invitation is explained, and changes nothing" {

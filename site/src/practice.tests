@@ -1,7 +1,7 @@
-import test_tabs { BrowserTab, css, open_blank_tab, open_tab, wait }
+import test_tabs { BrowserTab, css, open_tab, wait }
 import ./helpers {
-  abandon, dance, dinners_in_diary, draw_heart, go_to, mark_vicarage_couples, open_party, records,
-  scores, serve, serve_two_dinners,
+  abandon, dance, dinners_in_diary, draw_heart, finish, first_save, go_to, mark_vicarage_couples,
+  open_party, open_save, overwrite_save, records, save_in, scores, serve, serve_two_dinners,
 }
 
 with test_tabs
@@ -116,19 +116,14 @@ test "a tab that hasn't heard that its deal was played and begun again sets no r
     tab.click("To the dance")
   }
 
-  stale.store(:local, "season", other.stored(:local, "season"), is_heard: false)
+  overwrite_save(stale, save_in(other), is_heard: false)
   stale.click("Strike up the band")
   expect stale.is_visible(no_record) and records(stale) == ("Par 6", 0)
 }
 
-// It has a win at the vicarage's invitation 1, and one dinner of the Harvest Home's 639468.
-const first_save: Str = embed "views/first_save.json"
-
 test "an older save keeps its records, and its games count as played" {
   set_time_limit(120s)
-  tab = open_blank_tab()
-  tab.store(:local, "season", first_save)
-  tab.visit("/")
+  tab = open_save(first_save)
   expect not is_practice(tab)
   abandon(tab)
   tab.visit("/?party=harvest&invitation=639468")
@@ -159,8 +154,7 @@ test "the butler says that he costs the Unaided record, and in practice neither 
   for button in ["Ring for the butler", "That will be all"] { tab.click(button) }
 
   serve_two_dinners(tab)
-  dance(tab)
-  wait(1s)
+  finish(tab)
   expect tab.is_visible("It took 2 dinners, 4 under par, with the butler’s help.")
   expect records(tab) == ("Par 6 · Best 2", 3)
   tab.click("Try again from here, dinner 2")
@@ -192,13 +186,11 @@ test "a button in the notebook warns of the Unaided record just when pressing it
   if each(false, true) { tab.click("To the dance") }
   buttons = tab.texts(css(".notebook button:not(.square, .icon)"))
   notes = buttons.map(button => note_for(tab, button))
-  saved = tab.stored(:local, "season")
+  saved = save_in(tab)
   has_record_to_lose = wins_unaided(tab)
   expect buttons.size >= 2
   for at, button in buttons {
-    helped = open_blank_tab(browser: button)
-    helped.store(:local, "season", saved)
-    helped.visit("/")
+    helped = open_save(saved, browser: button)
     helped.click(button)
     expect notes[at].contains("Unaided") == (has_record_to_lose and not wins_unaided(helped))
     expect notes[at].contains(no_cost) == not has_record_to_lose

@@ -1,6 +1,7 @@
-import test_tabs { BrowserTab, css, open_blank_tab, wait }
+import test_tabs { BrowserTab, css }
 import ./helpers {
-  bubbles, dance, dinners_in_diary, open_party, prompt_in, scores, serve, standing, swap,
+  bubbles, dinners_in_diary, finish, open_party, open_save, prompt_in, scores, serve, standing,
+  swap,
 }
 
 with test_tabs
@@ -61,32 +62,26 @@ test "an exchange of tables is refused if Odile keeps her company" {
 }
 
 // An earlier version served this second dinner, which only exchanges Maud's and Prudence's guests.
-const save_with_a_repeat: Str = embed "save_with_a_repeat.json"
+const save_with_a_repeat: Str = embed "old_saves/save_with_a_repeat.json"
 
 test "a saved game keeps a repeat that it was served, and the prompt names the latest" {
   set_time_limit(120s)
-  tab = open_blank_tab()
-  tab.store(:local, "season", save_with_a_repeat)
-  tab.visit("/")
+  tab = open_save(save_with_a_repeat)
   expect tab.texts(css(".diary .said"))
     == ["No couples", "1 couple", "No couples", "1 couple", "No couples", "No couples"]
   expect_repeat_of(tab, 2)
-  dance(tab)
-  wait(2s)
+  finish(tab)
   expect tab.texts(css(".narrowing")) == ["13,860 → 1,920 possible", "1,920 → 1,920 possible"]
   expect scores(tab) == ["100", "0"]
 }
 
 test "going back keeps an older save's repeat, but doesn't serve one again" {
   set_time_limit(120s)
-  tab = open_blank_tab()
-  tab.store(:local, "season", save_with_a_repeat)
-  tab.visit("/")
+  tab = open_save(save_with_a_repeat)
   tab.click("Shuffle")
   serve(tab)
   for dinner in [3, 2] {
-    dance(tab)
-    wait(2s)
+    finish(tab)
     tab.click("Try again from here, dinner {dinner}")
     expect standing(tab) == ["{dinner - 1}", "6", "1,920"]
   }

@@ -1,18 +1,17 @@
-import test_tabs { BrowserTab, css, open_tab, wait }
+import test_tabs { BrowserTab, css, wait }
 import ./helpers {
-  dance, dinners_in_diary, mark_vicarage_couples, notebook_row, open_party, serve,
-  serve_two_dinners, standing, swap,
+  dance, dinners_in_diary, finish, mark_vicarage_couples, notebook_row, open_party, open_save,
+  overwrite_save, save_in, serve, serve_two_dinners, standing, swap,
 }
 
 with test_tabs
 
 // Saves what `steps` do in another tab, as if this one were frozen and missed it. Returns the save.
 fn behind_the_back_of(tab: BrowserTab, steps: fn(BrowserTab)) -> Text? {
-  other = open_tab("/", browser: "other")
-  other.store(:local, "season", tab.stored(:local, "season"))
+  other = open_save(save_in(tab), browser: "other")
   steps(other)
-  saved = other.stored(:local, "season")
-  tab.store(:local, "season", saved, is_heard: false)
+  saved = save_in(other)
+  overwrite_save(tab, saved, is_heard: false)
   saved
 }
 
@@ -31,7 +30,7 @@ test "a tab that's behind doesn't serve dinner at a party that it isn't showing"
   tab = open_party()
   saved = behind_the_back_of(tab, other => other.visit("/?party=hunt&invitation=1"))
   serve(tab)
-  expect tab.stored(:local, "season") == saved
+  expect save_in(tab) == saved
   expect tab.is_visible("That wasn’t done, since the game had moved on in another tab.")
 
   // Now it has caught up.
@@ -46,14 +45,14 @@ test "a tab that's behind doesn't dance with a line-up that it isn't showing" {
   tab.click("To the dance")
   saved = behind_the_back_of(tab, other => swap(other, "Ada", "Kit"))
   tab.click("Strike up the band")
-  expect tab.stored(:local, "season") == saved
+  expect save_in(tab) == saved
 }
 
 test "a tab that's behind doesn't start over on dinners that it hasn't heard of" {
   tab = open_party()
   saved = behind_the_back_of(tab, serve_two_dinners)
   tab.click("Start over")
-  expect tab.stored(:local, "season") == saved
+  expect save_in(tab) == saved
   expect standing(tab) == ["2", "6", "10"]
 }
 
@@ -61,7 +60,7 @@ test "sharing from a tab that's behind doesn't undo the other tab's dinners" {
   tab = open_party()
   saved = behind_the_back_of(tab, serve_two_dinners)
   tab.click("Share")
-  expect tab.stored(:local, "season") == saved
+  expect save_in(tab) == saved
 }
 
 test "a tab that's behind doesn't undo a shuffle over the other tab's swap" {
@@ -69,7 +68,7 @@ test "a tab that's behind doesn't undo a shuffle over the other tab's swap" {
   tab.click("Shuffle")
   saved = behind_the_back_of(tab, other => swap(other, "Ada", "Kit"))
   tab.click(each("Undo shuffle", "Shuffle", "Share"))
-  expect tab.stored(:local, "season") == saved and not tab.is_visible("Undo shuffle")
+  expect save_in(tab) == saved and not tab.is_visible("Undo shuffle")
 }
 
 test "a tab that's behind neither gives a hint nor follows one" {
@@ -82,7 +81,7 @@ test "a tab that's behind neither gives a hint nor follows one" {
 
   saved = behind_the_back_of(tab, other => other.click("Basil and Edith"))
   tab.click(if is_open { "Pencil it in" } else { "Hint" })
-  expect tab.stored(:local, "season") == saved and not tab.is_visible("Look at Ada.")
+  expect save_in(tab) == saved and not tab.is_visible("Look at Ada.")
   tab.click("Hint")
   expect tab.is_visible("Look at Ada.")
 }
@@ -94,7 +93,7 @@ test "a tab that's behind doesn't dance unaided after a hint that it hasn't hear
   tab.click("To the dance")
   saved = behind_the_back_of(tab, other => other.click("Hint"))
   tab.click("Strike up the band")
-  expect tab.stored(:local, "season") == saved
+  expect save_in(tab) == saved
   tab.click("Strike up the band")
   expect tab.is_visible("It took 1 dinner, 5 under par, with hints.")
 }
@@ -103,8 +102,7 @@ test "a tab that's behind doesn't go back into a game that the other tab has lef
   set_time_limit(120s)
   tab = open_party()
   serve(tab)
-  dance(tab)
-  wait(1s)
+  finish(tab)
   plays_again = each(false, true)
   saved = behind_the_back_of(tab, other => {
     wait(1s)
@@ -115,7 +113,7 @@ test "a tab that's behind doesn't go back into a game that the other tab has lef
   })
 
   tab.click("Try again from here, dinner 1")
-  expect tab.stored(:local, "season") == saved
+  expect save_in(tab) == saved
   expect tab.is_visible("That wasn’t done, since the game had moved on in another tab.")
 }
 

@@ -1,7 +1,7 @@
 import test_tabs { BoundingBox, BrowserTab, css, open_tab, wait }
 import ../helpers {
-  abandon, company_of, dances_with, dinners_in_diary, go_to, notebook_row, open_party, serve,
-  standing, swap,
+  abandon, company_of, dances_with, dinners_in_diary, go_to, notebook_row, open_party, press_along,
+  save_in, serve, standing, swap,
 }
 import ../rules/party { Party }
 
@@ -12,24 +12,24 @@ const undo = "Undo shuffle"
 test "Undo shuffle brings back the chairs from before several shuffles, once" {
   tab = open_party()
   swap(tab, "Basil", "Greta")
-  planned = tab.stored(:local, "season")
+  planned = save_in(tab)
   expect not tab.is_visible(undo)
   for _ in 0..2 { tab.click("Shuffle") }
 
   expect company_of(tab, "Maud") != "ACDG"
   tab.click(undo)
   expect company_of(tab, "Maud") == "ACDG" and not tab.is_visible(undo)
-  expect tab.stored(:local, "season") == planned
+  expect save_in(tab) == planned
 }
 
 test "a shuffle that follows a swap is undone only as far as that swap" {
   tab = open_party()
   tab.click("Shuffle")
   swap(tab, "Basil", "Greta")
-  planned = tab.stored(:local, "season")
+  planned = save_in(tab)
   tab.click("Shuffle")
   tab.click(undo)
-  expect tab.stored(:local, "season") == planned
+  expect save_in(tab) == planned
 }
 
 type Ending = swap | dinner | dance | other_party | fresh_start
@@ -97,14 +97,6 @@ test "the offer moves and covers no other button, and fits a phone" {
   expect not tab.overflows_horizontally(css("html"))
 }
 
-// Presses whatever is at this spot of the window.
-fn press_spot(tab: BrowserTab, x: F64, y: F64) {
-  page = tab.bounding_box(css(".page"))
-  tab.point_at(css(".page"), x - page.x, y - page.y)
-  tab.pointer_down()
-  tab.pointer_up()
-}
-
 test "a slow second press where To the dance was doesn't end the game" {
   set_time_limit(120s)
   (width, height) = each((360, 760), (800, 1100), (1280, 900))
@@ -113,11 +105,11 @@ test "a slow second press where To the dance was doesn't end the game" {
   serve(tab)
   tab.hover("To the dance")
   box = tab.bounding_box("To the dance")
-  (x, y) = (box.x + each(0.03, 0.5, 0.97) * box.width, box.y + box.height / 2.0)
-  press_spot(tab, x, y)
+  spot = (each(-0.47, 0.0, 0.47) * box.width, 0.0)
+  press_along(tab, box, [spot])
   expect tab.is_visible("Strike up the band")
   wait(each(600ms, 3s))
-  press_spot(tab, x, y)
+  press_along(tab, box, [spot])
   expect tab.count(css(".outcome, .gossip")) == 0 and notebook_row(tab, 0) == ".XXX........"
   expect standing(tab) == ["1", "6", "5,472"]
 }

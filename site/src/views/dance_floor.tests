@@ -2,8 +2,8 @@ import random
 import test_tabs { BrowserTab, css, open_tab }
 import ../cast { name_of }
 import ../helpers {
-  dances_with, draw_heart, figure, go_to, notebook_row, open_party, records, serve,
-  serve_three_dinners, serve_two_dinners, swap,
+  dances_with, draw_heart, figure, go_to, notebook_row, open_party, records, save_in, serve,
+  serve_three_dinners, serve_two_dinners, swap, take_step,
 }
 import ../rules/pairing { guest_count, guests }
 
@@ -68,13 +68,13 @@ test "whatever the line-up and the square, a heart that's pressed straight away 
     (row, column) = (rng.below(guest_count), rng.below(guest_count))
     squares = [css("#square-{row}-{column}"), css("#square-{column}-{row}")]
     if tab.attribute(squares[0], "data-mark") != "blank" { continue }
-    before = (places(tab), tab.stored(:local, "season"))
+    before = (places(tab), save_in(tab))
     for _ in 0..2 { tab.click(squares[rng.below(2)]) }
 
     expect row == column or dances_with(tab, name_of(row), name_of(column))
     if rng.below(3) == 0 { continue }
     tab.click(squares[rng.below(2)])
-    expect (places(tab), tab.stored(:local, "season")) == before
+    expect (places(tab), save_in(tab)) == before
   }
 }
 
@@ -85,9 +85,7 @@ test "a heart from a hint can be pressed straight away too" {
   tab.click("To the dance")
   swap(tab, "Greta", "Kit")
   before = places(tab)
-  for _ in 0..2 {
-    for button in ["Hint", "Tell me", "Pencil it in"] { tab.click(button) }
-  }
+  for _ in 0..2 { _ = take_step(tab) }
 
   expect dances_with(tab, "Ada", "Greta")
   tab.click("Greta and Ada")

@@ -1,8 +1,9 @@
 import json
-import test_tabs { BrowserTab, css, open_blank_tab, open_tab, wait }
+import test_tabs { BrowserTab, css, open_tab, wait }
 import ../helpers {
-  abandon, dance, dances_with, draw_heart, go_to, hint_lines, mark_vicarage_couples, notebook_row,
-  open_party, records, serve, serve_three_dinners, serve_two_dinners, swap,
+  abandon, ask, dance, dances_with, draw_heart, erase_marks, go_to, hint_lines,
+  mark_vicarage_couples, notebook_row, open_party, open_save, records, serve, serve_three_dinners,
+  serve_two_dinners, swap, take_step,
 }
 import ../rules/dinner { reports_for }
 import ../rules/evening { Evening }
@@ -18,21 +19,6 @@ const enough = "Your notebook is enough."
 const only_guesses = "The outlined marks are only guesses."
 const maud_at_two = "Dinner 2 Maud: 2 couples Ada Clara Greta Hugo"
 const prudence_at_two = "Dinner 2 Prudence: 1 couple Basil Dev Edith Leela"
-
-fn ask(tab: BrowserTab) -> List<Text> {
-  tab.click("Hint")
-  hint_lines(tab)
-}
-
-// Returns all that the step said.
-fn take_step(tab: BrowserTab) -> List<Text> {
-  tab.click("Hint")
-  tab.click("Tell me")
-  said = hint_lines(tab)
-  tab.click("Pencil it in")
-  expect hint_lines(tab) == []
-  said
-}
 
 test "there's no hint before a dinner, or while the butler is present" {
   tab = open_party()
@@ -141,8 +127,7 @@ test "a hint is remembered after erasing and a reload" {
   expect said.size == 3
     and said[..2] == ["Your cross for Ada and Greta can’t be right.", maud_at_two]
   expect said[2].starts_with("Dinner 3 Maud") or said[2].starts_with("Dinner 3 Prudence")
-  tab.click("Erase my marks")
-  tab.click("Erase")
+  erase_marks(tab)
   expect hint_lines(tab) == []
   tab.reload()
   mark_vicarage_couples(tab)
@@ -277,10 +262,7 @@ fn hard_game(party: Party) -> BrowserTab {
     if not reports_for(party.tables(), evening.seating, secret).has(:exactly(0)) { evening.serve() }
   }
 
-  tab = open_blank_tab()
-  tab.store(:local, "season", json.encode(Season(evening)))
-  tab.visit("/")
-  tab
+  open_save(json.encode(Season(evening)))
 }
 
 test "a hint after ten dinners fits a phone, and its buttons are in view in a low window" {

@@ -1,5 +1,8 @@
 import test_tabs { css, wait }
-import ../helpers { dance, draw_heart, notebook_row, open_party, serve, serve_two_dinners, swap }
+import ../helpers {
+  dance, draw_heart, erase_marks, notebook_row, open_party, serve, serve_three_dinners,
+  serve_two_dinners, swap,
+}
 import ../rules/party { Party }
 
 with test_tabs
@@ -51,10 +54,7 @@ test "the diary says which reports the marks explain, and which they contradict"
 test "a host who has drawn no hearts isn't told that theirs explain a report" {
   set_time_limit(120s)
   tab = open_party()
-  serve_two_dinners(tab)
-  swap(tab, "Clara", "Basil")
-  swap(tab, "Hugo", "Dev")
-  serve(tab)
+  serve_three_dinners(tab)
 
   // These are the two ways that hearts get into the notebook in ink.
   if each(false, true) { tab.click("Ring for the butler") } else { dance(tab) }
@@ -101,8 +101,7 @@ test "marks are only erased after a question" {
   tab.click("Cancel")
   tab.reload()
   expect notebook_row(tab, 0) == "..x........."
-  tab.click("Erase my marks")
-  tab.click("Erase")
+  erase_marks(tab)
   expect notebook_row(tab, 0) == "............"
 }
 

@@ -1,7 +1,7 @@
 import test_tabs { BoundingBox, BrowserTab, css, role, wait }
 import ../helpers {
-  company_of, dance, dances_with, draw_heart, mark_vicarage_couples, notebook_row, open_party,
-  outcome_lines, serve, serve_two_dinners, swap,
+  company_of, dance, dances_with, draw_heart, finish, mark_vicarage_couples, notebook_row,
+  open_party, outcome_lines, serve, serve_three_dinners, serve_two_dinners, swap,
 }
 import ../rules/game { secret_of }
 import ../rules/party { Party }
@@ -49,10 +49,7 @@ test "a wrong line-up shows who was parted, and can't be mended afterward" {
 
 test "a third dinner settles it, and the butler lines the couples up" {
   tab = open_party()
-  serve_two_dinners(tab)
-  swap(tab, "Clara", "Basil")
-  swap(tab, "Hugo", "Dev")
-  serve(tab)
+  serve_three_dinners(tab)
   expect tab.is_visible("Only one pairing fits the reports now. Find it, and go to the dance.")
   tab.click("To the dance")
   tab.click("Ring for the butler")
@@ -148,8 +145,7 @@ test "a parted couple's line doesn't run through the words Wrong partner" {
   set_time_limit(120s)
   tab = open_party()
   serve(tab)
-  dance(tab)
-  wait(1s)
+  finish(tab)
   expect_clear_words(tab, css("#room text", text: "Wrong partner"))
 }
 

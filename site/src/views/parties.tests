@@ -1,9 +1,9 @@
 import json
-import test_tabs { css, open_blank_tab, open_tab }
+import test_tabs { css, open_tab }
 import ../helpers {
-  company_of, dance, dinners_in_diary, draw_heart, figure, go_to, mark_vicarage_couples,
-  notebook_row, open_party, outcome_lines, picked, records, serve, serve_two_dinners, standing,
-  swap,
+  company_of, dance, dinners_in_diary, draw_heart, erase_marks, figure, first_save, go_to,
+  mark_vicarage_couples, notebook_row, open_party, open_save, outcome_lines, overwrite_save, picked,
+  records, save_in, serve, serve_two_dinners, standing, swap,
 }
 import ../rules/game { secret_of }
 import ../rules/season { Season }
@@ -55,10 +55,10 @@ test "a tab that hasn't heard of a lost dance can't dance again and win" {
   mark_vicarage_couples(stale)
   stale.click("To the dance")
   dance(other)
-  stale.store(:local, "season", other.stored(:local, "season"), is_heard: false)
+  overwrite_save(stale, save_in(other), is_heard: false)
   stale.click("Strike up the band")
   expect stale.is_visible("The aunts are disappointed.")
-  expect stale.stored(:local, "season") == other.stored(:local, "season")
+  expect save_in(stale) == save_in(other)
 }
 
 test "a loss isn't recorded, and the party can be played again" {
@@ -87,10 +87,10 @@ test "starting over asks before the first dinner too, if anything would be lost"
   tab.click("Start over")
   expect tab.count(css("dialog")) == 0
   if each(false, true) { tab.click("Ada and Kit") } else { swap(tab, "Ada", "Kit") }
-  saved = tab.stored(:local, "season")
+  saved = save_in(tab)
   tab.click("Start over")
   tab.click("Cancel")
-  expect tab.stored(:local, "season") == saved
+  expect save_in(tab) == saved
 }
 
 test "two tabs play one game between them" {
@@ -106,16 +106,14 @@ test "two tabs play one game between them" {
 
 test "a damaged save gives way to a new season" {
   tab = open_party(:harvest)
-  tab.store(:local, "season", (tab.stored(:local, "season") else "").replace("[0,1,", "[1,1,"))
+  overwrite_save(tab, (save_in(tab) else "").replace("[0,1,", "[1,1,"))
   tab.reload()
   expect tab.texts(css("h2")) == ["Supper at the Vicarage Party 1 of 6"]
 }
 
 test "a player whose save can't be read is told so, and its text is kept" {
-  tab = open_blank_tab()
   damaged = each(first_save[..200], first_save.replace("harvest", "wake"))
-  tab.store(:local, "season", damaged)
-  tab.visit(each("/", "/?party=hunt&invitation=1"))
+  tab = open_save(damaged, address: each("/", "/?party=hunt&invitation=1"))
   notice = "Your saved games couldn’t be read, so this is a new season."
   expect tab.is_visible(notice)
   serve(tab)
@@ -124,14 +122,10 @@ test "a player whose save can't be read is told so, and its text is kept" {
   expect not tab.is_visible(notice)
 }
 
-// The first version of the page wrote this. Only seeds and seatings are saved, so a change to the
-// rules could alter the reports of a game that's under way.
-const first_save: Str = embed "first_save.json"
-
+// Only seeds and seatings are saved, so a change to the rules could alter the reports of a game
+// that's under way.
 test "a season that the first version saved has the same reports and records" {
-  tab = open_blank_tab()
-  tab.store(:local, "season", first_save)
-  tab.visit("/")
+  tab = open_save(first_save)
   expect standing(tab) == ["1", "6", "216"]
   expect tab.texts(css(".diary .said")) == ["1 couple", "2 couples", "1 couple"]
   expect tab.is_visible("Strike up the band") and notebook_row(tab, 0) == "X.........x."
@@ -141,11 +135,8 @@ test "a season that the first version saved has the same reports and records" {
 }
 
 test "a game that the first version saved has had no hints" {
-  tab = open_blank_tab()
-  tab.store(:local, "season", first_save)
-  tab.visit("/")
-  tab.click("Erase my marks")
-  tab.click("Erase")
+  tab = open_save(first_save)
+  erase_marks(tab)
   season = json.decode<Season>(first_save)
   for couple in secret_of(:harvest, season.current.seed).couples {
     draw_heart(tab, couple_names(couple))

@@ -1,12 +1,9 @@
-import test_tabs { BrowserTab, css, role, wait }
-import ../helpers { dance, open_party, scores, serve, serve_two_dinners, swap }
+import test_tabs { css, role, wait }
+import ../helpers {
+  finish, open_party, scores, serve, serve_three_dinners, serve_two_dinners, swap,
+}
 
 with test_tabs
-
-fn finish(tab: BrowserTab) {
-  dance(tab)
-  wait(1s)
-}
 
 // Ten pairings are left after the second dinner. Two ways to pair Ada, Clara, Greta and Hugo go
 // with five for the third couple (notebook.tests).
@@ -46,12 +43,9 @@ test "a dinner is scored by its piles" {
 test "the first dinner gets full marks, and one that could teach nothing gets none" {
   set_time_limit(120s)
   tab = open_party()
-  serve_two_dinners(tab)
+  serve_three_dinners(tab)
 
   // The third dinner leaves one pairing, so the fourth is wasted.
-  swap(tab, "Clara", "Basil")
-  swap(tab, "Hugo", "Dev")
-  serve(tab)
   swap(tab, "Ada", "Kit")
   serve(tab)
   finish(tab)

@@ -1,7 +1,9 @@
 import random
-import test_tabs { BrowserTab, becomes_true, css, open_blank_tab, open_tab, wait }
+import test_tabs { becomes_true, css, open_blank_tab, open_tab, wait }
 import ../cast { name_of }
-import ../helpers { company_of, figure, open_party, picked, serve, swap }
+import ../helpers {
+  company_of, figure, open_party, open_save, picked, press_along, save_in, serve, swap,
+}
 import ../rules/pairing { guest_count }
 import ../rules/party { Party }
 
@@ -91,26 +93,13 @@ test "a guest is drawn at the table that they've been moved to" {
   }
 }
 
-// Presses the mouse at the first of these offsets from the middle of a target, moves it through the
-// rest, and lets go.
-fn press_along(tab: BrowserTab, target: Str, offsets: [(F64, F64)]) {
-  (box, page) = (tab.bounding_box(target), tab.bounding_box(css(".page")))
-  (x, y) = (box.x + box.width / 2.0 - page.x, box.y + box.height / 2.0 - page.y)
-  for at, offset in offsets {
-    tab.point_at(css(".page"), x + offset.0, y + offset.1)
-    if at == 0 { tab.pointer_down() }
-  }
-
-  tab.pointer_up()
-}
-
 test "a click that slips a few pixels still picks or swaps" {
   set_time_limit(120s)
   tab = open_tab("/")
   tab.resize(1280, 900)
   has_picked = each(true, false)
   if has_picked { tab.click(figure("Ada")) }
-  press_along(tab, figure("Kit"), [(0.0, 0.0), (each(6.0, 20.0), 0.0)])
+  press_along(tab, tab.bounding_box(figure("Kit")), [(0.0, 0.0), (each(6.0, 20.0), 0.0)])
   if has_picked {
     expect company_of(tab, "Maud") == "BCDK" and picked(tab) == []
   } else {
@@ -126,7 +115,7 @@ test "a drag that leaves its guest puts down whoever was picked, even if it come
     expect company_of(tab, "Prudence") == "FGHK" and company_of(tab, "Winifred") == "EIJL"
     expect picked(tab) == []
   } else {
-    press_along(tab, figure("Kit"), [(0.0, 0.0), (-150.0, -60.0), (0.0, 0.0)])
+    press_along(tab, tab.bounding_box(figure("Kit")), [(0.0, 0.0), (-150.0, -60.0), (0.0, 0.0)])
     expect company_of(tab, "Winifred") == "IJKL" and picked(tab) == ["Kit"]
   }
 
@@ -137,7 +126,7 @@ test "a press that slips and then leaves its guest is a drag" {
   tab = open_tab("/")
   tab.click(figure("Ada"))
   (from, to) = (tab.bounding_box(figure("Kit")), tab.bounding_box(figure("Edith")))
-  press_along(tab, figure("Kit"), [(0.0, 0.0), (-10.0, 0.0), (to.x - from.x, to.y - from.y)])
+  press_along(tab, from, [(0.0, 0.0), (-10.0, 0.0), (to.x - from.x, to.y - from.y)])
   expect company_of(tab, "Prudence") == "FGHK" and picked(tab) == []
 }
 
@@ -145,8 +134,8 @@ test "a mouse that wobbles anywhere on a face or a card does just what a still c
   set_time_limit(120s)
   (party, width) = each((Party.vicarage, 1280), (Party.regatta, 700), (Party.masquerade, 390))
   is_on_floor = each(false, true)
-  (shaky, steady) = (open_party(party), open_tab("/", browser: "steady"))
-  steady.store(:local, "season", shaky.stored(:local, "season"))
+  shaky = open_party(party)
+  steady = open_save(save_in(shaky), browser: "steady")
   for tab in [shaky, steady] {
     tab.resize(width, 1200)
 
@@ -167,10 +156,10 @@ test "a mouse that wobbles anywhere on a face or a card does just what a still c
     }
 
     wait(1s)
-    press_along(shaky, part, path)
+    press_along(shaky, shaky.bounding_box(part), path)
     steady.click(figure(name))
     expect picked(shaky) == picked(steady)
-    expect shaky.stored(:local, "season") == steady.stored(:local, "season")
+    expect save_in(shaky) == save_in(steady)
   }
 }
 
