@@ -1,129 +1,97 @@
-import random
-import test_tabs { BrowserTab, css, open_tab }
-import ../cast { name_of }
+// The line-up on the floor, and the words that are drawn there. Hearts are in floor_hearts.tests.
+import test_tabs { BoundingBox, BrowserTab, css, wait }
 import ../helpers {
-  dances_with, draw_heart, figure, go_to, notebook_row, open_party, records, save_in, serve,
-  serve_three_dinners, serve_two_dinners, swap, take_step,
+  company_of, dance, dances_with, draw_heart, finish, open_party, outcome_lines, serve,
+  serve_three_dinners, swap,
 }
-import ../rules/pairing { guest_count, guests }
+import ../rules/game { secret_of }
+import ../rules/party { Party }
+import ../words { couple_names }
 
 with test_tabs
 
-// Where each guest stands.
-fn places(tab: BrowserTab) -> List<Text> {
-  guests.map(guest => tab.attribute(figure(name_of(guest)), "style") else panic("it has no place"))
-}
-
-// The line-up would win, and one more press makes a heart for Ada and Iris.
-fn open_floor_with_a_cross() -> BrowserTab {
+test "the floor gives nothing away before the music, and the player can go back to dinner" {
   tab = open_party()
-  serve_two_dinners(tab)
-  tab.click("Ada and Iris")
-  tab.click("To the dance")
-  tab
-}
-
-test "rubbing out a cross on the floor leaves a winning line-up as it was" {
-  set_time_limit(120s)
-  tab = open_floor_with_a_cross()
-  before = places(tab)
-  expect dances_with(tab, "Ada", "Greta") and dances_with(tab, "Iris", "Jasper")
-  tab.click("Ada and Iris")
-  expect notebook_row(tab, 0) == "-XXX----h---" and places(tab) != before
-  expect dances_with(tab, "Ada", "Iris") and dances_with(tab, "Greta", "Jasper")
-  tab.click(each("Ada and Iris", "Iris and Ada"))
-  expect notebook_row(tab, 0) == ".XXX........" and places(tab) == before
-  tab.click("Strike up the band")
-  expect tab.is_visible("It took 2 dinners, 4 under par, without the butler.")
-  expect records(tab) == ("Par 6 · Best 2 · Unaided 2", 3)
-}
-
-test "a heart that's pressed away after a swap moves nobody" {
-  tab = open_floor_with_a_cross()
-  tab.click("Ada and Iris")
-  swap(tab, "Basil", "Kit")
-  tab.click("Ada and Iris")
-  for (one, other) in [("Ada", "Iris"), ("Greta", "Jasper"), ("Basil", "Felix"), ("Dev", "Kit")] {
-    expect dances_with(tab, one, other)
-  }
-}
-
-test "a heart that's pressed away after another heart moves nobody" {
-  tab = open_floor_with_a_cross()
-  tab.click("Ada and Iris")
-  draw_heart(tab, "Greta and Jasper")
-  tab.click("Ada and Iris")
-  expect dances_with(tab, "Ada", "Iris") and dances_with(tab, "Greta", "Jasper")
-}
-
-// A third of the hearts are kept, so that later ones are drawn among others.
-test "whatever the line-up and the square, a heart that's pressed straight away leaves no trace" {
-  set_time_limit(5m)
-  var rng = random.new(each(0..3))
-  tab = open_party(:regatta)
+  expect tab.is_disabled("To the dance")
   serve(tab)
-  for button in ["Shuffle", "To the dance"] { tab.click(button) }
-
-  for _ in 0..20 {
-    (row, column) = (rng.below(guest_count), rng.below(guest_count))
-    squares = [css("#square-{row}-{column}"), css("#square-{column}-{row}")]
-    if tab.attribute(squares[0], "data-mark") != "blank" { continue }
-    before = (places(tab), save_in(tab))
-    for _ in 0..2 { tab.click(squares[rng.below(2)]) }
-
-    expect row == column or dances_with(tab, name_of(row), name_of(column))
-    if rng.below(3) == 0 { continue }
-    tab.click(squares[rng.below(2)])
-    expect (places(tab), save_in(tab)) == before
-  }
+  tab.click("To the dance")
+  swap(tab, "Basil", "Greta")
+  expect dances_with(tab, "Ada", "Greta")
+  expect tab.count(css(".waltzing, .spotlight.lit, .gossip, .longing")) == 0
+  tab.click("Back to dinner")
+  expect company_of(tab, "Maud") == "ABCD"
 }
 
-test "a heart from a hint can be pressed straight away too" {
-  set_time_limit(120s)
+test "a line-up that's made by hand is still there after another dinner" {
+  tab = open_party()
+  serve(tab)
+  tab.click("To the dance")
+  swap(tab, "Basil", "Greta")
+  tab.click("Back to dinner")
+  swap(tab, "Ada", "Kit")
+  serve(tab)
+  tab.reload()
+  tab.click("To the dance")
+  expect dances_with(tab, "Ada", "Greta")
+}
+
+test "a third dinner settles it, and the butler lines the couples up" {
   tab = open_party()
   serve_three_dinners(tab)
+  expect tab.is_visible("Only one pairing fits the reports now. Find it, and go to the dance.")
   tab.click("To the dance")
-  swap(tab, "Greta", "Kit")
-  before = places(tab)
-  for _ in 0..2 { _ = take_step(tab) }
+  tab.click("Ring for the butler")
+  tab.click("That will be all")
+  tab.click("Strike up the band")
+  expect outcome_lines(tab)
+    == ["It took 3 dinners, 3 under par, with the butler’s help.", "You left nothing to chance."]
+}
 
+test "the butler doesn't go back to a pencilled couple that the host has since parted" {
+  tab = open_party()
+  serve(tab)
+  draw_heart(tab, "Ada and Kit")
+  tab.click("To the dance")
+  swap(tab, "Kit", "Greta")
+  tab.click("Ring for the butler")
   expect dances_with(tab, "Ada", "Greta")
-  tab.click("Greta and Ada")
-  expect places(tab) == before
 }
 
-test "what doesn't change the game doesn't stop a heart from being taken back" {
-  set_time_limit(120s)
-  tab = open_floor_with_a_cross()
-  before = places(tab)
-  tab.click("Ada and Iris")
-  _ = open_party()
-  for button in ["Erase my marks", "Cancel", "Share"] { tab.click(button) }
-
-  tab.press_in("Ada and Kit", "enter")
-  swap(tab, "Kit", "Kit")
-  tab.click(figure("Dev"))
-  tab.click("Ada and Iris")
-  expect places(tab) == before
+fn encloses(outer: BoundingBox, inner: BoundingBox) -> Bool {
+  outer.x <= inner.x
+    and inner.x + inner.width <= outer.x + outer.width
+    and outer.y <= inner.y
+    and inner.y + inner.height <= outer.y + outer.height
 }
 
-type Change = swaps | marks | hint | butler | dinner | other_party
-
-test "after any change to the game, in any tab and even if it's reversed, the heart moves nobody" {
-  set_time_limit(120s)
-  tab = open_floor_with_a_cross()
-  tab.click("Ada and Iris")
-  with_heart = places(tab)
-  mover = if each(false, true) { open_tab("/") } else { tab }
-  match each(Change.all) {
-    :swaps => for _ in 0..2 { swap(mover, "Basil", "Kit") }
-    :marks => for _ in 0..3 { mover.click("Basil and Kit") }
-    :hint => mover.click("Hint")
-    :butler => for button in ["Ring for the butler", "That will be all"] { mover.click(button) }
-    :dinner => for button in ["Back to dinner", "To the dance"] { mover.click(button) }
-    :other_party => for title in ["Regatta Week", "Supper at the Vicarage"] { go_to(mover, title) }
+// Words are clear if no dotted line comes near, or they're on a card that's drawn over all the
+// lines.
+fn expect_clear_words(tab: BrowserTab, words: Str) {
+  lines = tab.bounding_boxes(css(".longing"))
+  cards = tab.bounding_boxes(css(".longing ~ g:not(:has(~ .longing)) rect:has(+ text)"))
+  for box in tab.bounding_boxes(words) {
+    expect not lines.any(line => line.overlaps(box)) or cards.any(card => encloses(card, box))
   }
+}
 
-  tab.click("Ada and Iris")
-  expect notebook_row(tab, 0) == ".XXX........" and places(tab) == with_heart
+test "a parted couple's line doesn't run through the words Wrong partner" {
+  set_time_limit(120s)
+  tab = open_party()
+  serve(tab)
+  finish(tab)
+  expect_clear_words(tab, css("#room text", text: "Wrong partner"))
+}
+
+test "no words on the floor are crossed by a line, whoever is parted, and on a phone too" {
+  set_time_limit(120s)
+  party = each(Party.harvest, Party.regatta, Party.hunt)
+  tab = open_party(party)
+  serve(tab)
+  draw_heart(tab, couple_names(secret_of(party, 1).couples[0]))
+  dance(tab)
+  for width in [1280, 340] {
+    tab.resize(width, 800)
+    wait(1s)
+    expect_clear_words(tab, css("#room text:not(.guest text)"))
+  }
 }

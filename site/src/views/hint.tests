@@ -1,9 +1,9 @@
 import json
 import test_tabs { BrowserTab, css, open_tab, wait }
 import ../helpers {
-  abandon, ask, dance, dances_with, draw_heart, erase_marks, go_to, hint_lines,
-  mark_vicarage_couples, notebook_row, open_party, open_save, records, serve, serve_three_dinners,
-  serve_two_dinners, swap, take_step,
+  abandon, ask, dance, draw_heart, erase_marks, go_to, hint_lines, mark_vicarage_couples,
+  notebook_row, open_party, open_save, records, serve, serve_three_dinners, serve_two_dinners, swap,
+  take_step,
 }
 import ../rules/dinner { reports_for }
 import ../rules/evening { Evening }
@@ -194,17 +194,6 @@ test "a hint stays as it is through swaps, shuffles, the floor and another hint,
 
   swap(mover, "Ada", "Kit")
   expect hint_lines(tab) == ["Look at Ada.", maud_at_two, "Ada’s sweetheart is Greta or Hugo."]
-}
-
-test "on the floor, a heart that's pencilled in brings its couple together" {
-  tab = open_party()
-  serve_three_dinners(tab)
-  tab.click("To the dance")
-  swap(tab, "Greta", "Kit")
-  _ = take_step(tab)
-  expect dances_with(tab, "Ada", "Kit")
-  _ = take_step(tab)
-  expect dances_with(tab, "Ada", "Greta")
 }
 
 test "even a hint that says nothing counts, in every tab, and only for its own game" {

@@ -37,14 +37,6 @@ test "guests can be moved with the keyboard" {
   expect company_of(tab, "Maud") == "BCDH"
 }
 
-test "a shuffle moves the guests, and forgets who was picked" {
-  tab = open_tab("/")
-  tab.click(figure("Ada"))
-  tab.click("Shuffle")
-  expect company_of(tab, "Maud") != "ABCD" and company_of(tab, "Maud").size == 4
-  expect picked(tab) == []
-}
-
 test "a guest who is dragged onto another changes places with them" {
   tab = open_tab("/")
   tab.click(figure("Dev"))
