@@ -1,8 +1,9 @@
+// Serving dinners and reading the reports, and then what has to hold of the whole page.
 import test_tabs { BrowserTab, css, open_tab, wait }
 import ./cast { name_of }
 import ./helpers {
-  bubbles, dances_with, dinners_in_diary, draw_heart, figure, finish, open_party, scores, serve,
-  serve_two_dinners, standing, swap,
+  bubbles, dances_with, draw_heart, figure, finish, open_party, scores, serve, serve_two_dinners,
+  standing, swap,
 }
 import ./rules/game { secret_of }
 import ./rules/pairing { guests }
@@ -45,16 +46,6 @@ test "a report only stays over a table while its guests are the same" {
   expect tab.texts(css(".aunt:has(.bubble) .name")) == ["Aunt Winifred"]
 }
 
-test "the same dinner can't be served twice, even with the chairs changed round" {
-  tab = open_party()
-  tab.double_click("Serve dinner 1")
-  expect dinners_in_diary(tab) == 1
-  swap(tab, "Ada", "Basil")
-  expect tab.is_disabled("Serve dinner 2")
-  swap(tab, "Ada", "Edith")
-  expect not tab.is_disabled("Serve dinner 2")
-}
-
 test "Odile gives no number, in the room or in the diary" {
   tab = open_party(:riviera)
 
@@ -64,17 +55,6 @@ test "Odile gives no number, in the room or in the diary" {
   serve(tab)
   expect bubbles(tab) == ["1 couple", "Even", "1 couple"]
   expect tab.texts(css(".coy .said")) == ["Even", "Odd"]
-}
-
-test "the steps show until the first dinner, and can be looked up afterward" {
-  tab = open_party()
-  expect tab.is_visible("Hear the aunts")
-  serve(tab)
-  expect not tab.is_visible("Hear the aunts")
-  tab.click("How to play")
-  expect tab.is_visible("Hear the aunts")
-  tab.press("escape")
-  expect not tab.is_visible("Hear the aunts")
 }
 
 test "every party fits a small phone, at dinner and in the review" {
@@ -95,14 +75,6 @@ test "the page survives a visitor who presses things at random" {
   if each(false, true) { tab.click("To the dance") }
   tab.run_random_steps(60)
   expect tab.count(css(".guest")) == 12
-}
-
-test "a guest who is picked is lit up in the diary and the notebook" {
-  tab = open_party()
-  serve_two_dinners(tab)
-  tab.click(figure("Kit"))
-  expect tab.texts(css(".diner.picked")) == ["Kit", "Kit"]
-  expect tab.texts(css("tr.picked th")) == ["Kit"]
 }
 
 // A tooltip shows for the keyboard only if its element can take the focus.

@@ -1,7 +1,7 @@
 import test_tabs { BrowserTab, css, open_tab, wait }
 import ./helpers {
-  ask, bubbles, company_of, dance, figure, finish, mark_vicarage_couples, notebook_row, open_party,
-  scores, serve, serve_three_dinners, standing, swap, take_step,
+  ask, bubbles, company_of, dance, figure, finish, mark_vicarage_couples, maud_at_two, notebook_row,
+  open_party, scores, serve, serve_three_dinners, standing, swap, take_step,
 }
 import ./rules/pairing { guests }
 
@@ -90,7 +90,7 @@ test "going back sends the butler away, in every tab and after a reload" {
     expect it.is_visible("Ring for the butler") and notebook_row(it, 0) == ".XXX........"
   }
 
-  expect ask(tab) == ["Look at Ada.", "Dinner 2 Maud: 2 couples Ada Clara Greta Hugo"]
+  expect ask(tab) == ["Look at Ada.", maud_at_two]
   serve(tab)
   expect bubbles(tab) == ["No couples", "No couples", "No couples"]
   expect standing(tab) == ["3", "6", "3"]

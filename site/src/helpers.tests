@@ -83,6 +83,9 @@ pub fn serve_two_dinners(tab: BrowserTab) {
   serve(tab)
 }
 
+// How a hint shows what Maud said at the second of those.
+pub const maud_at_two = "Dinner 2 Maud: 2 couples Ada Clara Greta Hugo"
+
 // These leave one pairing at the vicarage.
 pub fn serve_three_dinners(tab: BrowserTab) {
   serve_two_dinners(tab)
@@ -104,6 +107,15 @@ pub fn dance(tab: BrowserTab) {
 pub fn finish(tab: BrowserTab) {
   dance(tab)
   wait(1s)
+}
+
+pub const no_record = "This was practice, so it sets no record."
+
+pub fn lose_and_play_again(tab: BrowserTab) {
+  serve(tab)
+  dance(tab)
+  expect tab.is_visible("The aunts are disappointed.") and not tab.is_visible(no_record)
+  tab.click("Play again")
 }
 
 pub fn go_to(tab: BrowserTab, title: Str) {

@@ -1,22 +1,15 @@
+// Which games are practice, and that they set no record.
 import test_tabs { BrowserTab, css, open_tab, wait }
 import ./helpers {
-  abandon, dance, dinners_in_diary, draw_heart, finish, first_save, go_to, mark_vicarage_couples,
-  open_party, open_save, overwrite_save, records, save_in, scores, serve, serve_two_dinners,
+  abandon, dance, dinners_in_diary, draw_heart, first_save, go_to, lose_and_play_again,
+  mark_vicarage_couples, no_record, open_save, overwrite_save, records, save_in, scores, serve,
 }
 
 with test_tabs
 
 const link = "/?party=vicarage&invitation=1"
-const no_record = "This was practice, so it sets no record."
 
 fn is_practice(tab: BrowserTab) -> Bool { tab.has_text(css(".heading h2"), "Practice") }
-
-fn lose_and_play_again(tab: BrowserTab) {
-  serve(tab)
-  dance(tab)
-  expect tab.is_visible("The aunts are disappointed.") and not tab.is_visible(no_record)
-  tab.click("Play again")
-}
 
 fn win(tab: BrowserTab) {
   mark_vicarage_couples(tab)
@@ -136,63 +129,4 @@ test "an older save keeps its records, and its games count as played" {
   serve(tab)
   win(tab)
   expect is_practice(tab) and records(tab) == ("Par 6 · Best 2", 3)
-}
-
-const warning = "costs no dinners or roses, but this game then can’t set an Unaided record."
-const no_cost = "Help costs nothing in practice."
-
-// The note that shows beside a button, and that a screen reader hears with it.
-fn note_for(tab: BrowserTab, button: Str) -> Text {
-  id = tab.attribute(button, "aria-describedby") else return ""
-  tab.texts(css("#{id}")).join(" ")
-}
-
-test "the butler says that he costs the Unaided record, and in practice neither note does" {
-  set_time_limit(120s)
-  tab = open_party()
-  expect note_for(tab, "Ring for the butler").contains(warning)
-  for button in ["Ring for the butler", "That will be all"] { tab.click(button) }
-
-  serve_two_dinners(tab)
-  finish(tab)
-  expect tab.is_visible("It took 2 dinners, 4 under par, with the butler’s help.")
-  expect records(tab) == ("Par 6 · Best 2", 3)
-  tab.click("Try again from here, dinner 2")
-  expect note_for(tab, "Hint") == no_cost
-  expect note_for(tab, "Ring for the butler")
-    == "Stuck? Hobbs can work out all that follows from the reports so far. {no_cost}"
-
-  tab.click("Ring for the butler")
-  expect note_for(tab, "That will be all").ends_with(no_cost)
-}
-
-fn wins_unaided(tab: BrowserTab) -> Bool {
-  if tab.is_visible("To the dance") { tab.click("To the dance") }
-  tab.click("Strike up the band")
-  expect tab.is_visible("Every couple danced together!")
-  records(tab).0.contains("Unaided")
-}
-
-// It finds the buttons on the page, and their costs by playing, so a new kind of help is covered.
-test "a button in the notebook warns of the Unaided record just when pressing it would cost that" {
-  set_time_limit(120s)
-  tab = open_party()
-  if each(false, true) {
-    lose_and_play_again(tab)
-    tab.visit(link)
-  }
-
-  serve_two_dinners(tab)
-  if each(false, true) { tab.click("To the dance") }
-  buttons = tab.texts(css(".notebook button:not(.square, .icon)"))
-  notes = buttons.map(button => note_for(tab, button))
-  saved = save_in(tab)
-  has_record_to_lose = wins_unaided(tab)
-  expect buttons.size >= 2
-  for at, button in buttons {
-    helped = open_save(saved, browser: button)
-    helped.click(button)
-    expect notes[at].contains("Unaided") == (has_record_to_lose and not wins_unaided(helped))
-    expect notes[at].contains(no_cost) == not has_record_to_lose
-  }
 }

@@ -20,6 +20,16 @@ fn expect_repeat_of(tab: BrowserTab, dinner: Int) {
     == "The aunts reported on these tables at dinner {dinner}. Swap guests for the next."
 }
 
+test "the same dinner can't be served twice, even with the chairs changed round" {
+  tab = open_party()
+  tab.double_click("Serve dinner 1")
+  expect dinners_in_diary(tab) == 1
+  swap(tab, "Ada", "Basil")
+  expect tab.is_disabled("Serve dinner 2")
+  swap(tab, "Ada", "Edith")
+  expect not tab.is_disabled("Serve dinner 2")
+}
+
 test "the same companies under other aunts can't be served" {
   tab = open_party()
   serve(tab)

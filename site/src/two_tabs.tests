@@ -1,7 +1,8 @@
-import test_tabs { BrowserTab, css, wait }
+// Two tabs that share a game, and one that has missed the other's moves.
+import test_tabs { BrowserTab, css, open_tab, wait }
 import ./helpers {
-  dance, dinners_in_diary, finish, mark_vicarage_couples, notebook_row, open_party, open_save,
-  overwrite_save, save_in, serve, serve_two_dinners, standing, swap,
+  company_of, dance, dinners_in_diary, figure, finish, mark_vicarage_couples, notebook_row,
+  open_party, open_save, overwrite_save, save_in, serve, serve_two_dinners, standing, swap,
 }
 
 with test_tabs
@@ -13,6 +14,17 @@ fn behind_the_back_of(tab: BrowserTab, steps: fn(BrowserTab)) -> Text? {
   saved = save_in(other)
   overwrite_save(tab, saved, is_heard: false)
   saved
+}
+
+test "two tabs play one game between them" {
+  first = open_party()
+  second = open_tab("/")
+  second.click(figure("Dev"))
+  swap(first, "Ada", "Kit")
+  serve(first)
+  swap(second, "Basil", "Greta")
+  serve(second)
+  expect company_of(first, "Maud") == "CDGK" and dinners_in_diary(first) == 2
 }
 
 test "the eraser spares a party that another tab went to while it was asking" {
@@ -46,6 +58,20 @@ test "a tab that's behind doesn't dance with a line-up that it isn't showing" {
   saved = behind_the_back_of(tab, other => swap(other, "Ada", "Kit"))
   tab.click("Strike up the band")
   expect save_in(tab) == saved
+}
+
+test "a tab that hasn't heard of a lost dance can't dance again and win" {
+  stale = open_party()
+  other = open_tab("/?party=vicarage&invitation=1", browser: "other")
+  for tab in [stale, other] { serve(tab) }
+
+  mark_vicarage_couples(stale)
+  stale.click("To the dance")
+  dance(other)
+  overwrite_save(stale, save_in(other), is_heard: false)
+  stale.click("Strike up the band")
+  expect stale.is_visible("The aunts are disappointed.")
+  expect save_in(stale) == save_in(other)
 }
 
 test "a tab that's behind doesn't start over on dinners that it hasn't heard of" {

@@ -6,8 +6,9 @@ import ./party { Party }
 import ./seating { Seating }
 import ./sheet { Sheet }
 
-// The model is written from the ticket's words. In it a set of reports has a bit for each, and a
-// world is a pairing: whom it gives each guest, and which reports rule it out.
+// The model is written from the rules under "Hints" in README.md, and not from the code that it
+// checks. In it a set of reports has a bit for each, and a world is a pairing: whom it gives each
+// guest, and which reports rule it out.
 data World { matches: List<Guest>, ruled_out_by: Int }
 
 fn worlds_of(game: Game) -> List<World> {

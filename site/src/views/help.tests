@@ -4,6 +4,23 @@ import ../rules/party { Party }
 
 with test_tabs
 
+test "the steps show until the first dinner, and can be looked up afterward" {
+  tab = open_party()
+  expect tab.is_visible("Hear the aunts")
+  serve(tab)
+  expect not tab.is_visible("Hear the aunts")
+  tab.click("How to play")
+  expect tab.is_visible("Hear the aunts")
+  tab.press("escape")
+  expect not tab.is_visible("Hear the aunts")
+}
+
+test "How to play explains hints and practice" {
+  tab = open_party()
+  tab.click("How to play")
+  expect ["Hints", "Practice"].all(topic => tab.texts(css("dialog dt")).has(topic))
+}
+
 test "Odile's table isn't crossed out though it has no couples, and How to play says why" {
   tab = open_party(:riviera, seed: 7)
   serve(tab)

@@ -1,23 +1,21 @@
+// Asking for hints and following them. What they cost is in cost_of_help.tests.
 import json
 import test_tabs { BrowserTab, css, open_tab, wait }
 import ../helpers {
-  abandon, ask, dance, draw_heart, erase_marks, go_to, hint_lines, mark_vicarage_couples,
-  notebook_row, open_party, open_save, records, serve, serve_three_dinners, serve_two_dinners, swap,
-  take_step,
+  abandon, ask, dance, draw_heart, go_to, hint_lines, maud_at_two, notebook_row, open_party,
+  open_save, records, serve, serve_three_dinners, serve_two_dinners, swap, take_step,
 }
 import ../rules/dinner { reports_for }
 import ../rules/evening { Evening }
 import ../rules/game { secret_of }
 import ../rules/party { Party }
 import ../rules/season { Season }
-import ../words { couple_names }
 
 with test_tabs
 
 const nothing_more = "Nothing more follows from these reports."
 const enough = "Your notebook is enough."
 const only_guesses = "The outlined marks are only guesses."
-const maud_at_two = "Dinner 2 Maud: 2 couples Ada Clara Greta Hugo"
 const prudence_at_two = "Dinner 2 Prudence: 1 couple Basil Dev Edith Leela"
 
 test "there's no hint before a dinner, or while the butler is present" {
@@ -119,22 +117,6 @@ test "hints complete the notebook, and cost nothing but the Unaided record" {
   expect records(tab) == ("Par 6 · Best 3", 3)
 }
 
-test "a hint is remembered after erasing and a reload" {
-  tab = open_party()
-  serve_three_dinners(tab)
-  tab.click("Ada and Greta")
-  said = ask(tab)
-  expect said.size == 3
-    and said[..2] == ["Your cross for Ada and Greta can’t be right.", maud_at_two]
-  expect said[2].starts_with("Dinner 3 Maud") or said[2].starts_with("Dinner 3 Prudence")
-  erase_marks(tab)
-  expect hint_lines(tab) == []
-  tab.reload()
-  mark_vicarage_couples(tab)
-  dance(tab)
-  expect tab.is_visible("It took 3 dinners, 3 under par, with hints.")
-}
-
 test "hints leave the offer to undo a shuffle, and a mark in another tab closes one" {
   tab = open_party()
   serve_two_dinners(tab)
@@ -196,29 +178,6 @@ test "a hint stays as it is through swaps, shuffles, the floor and another hint,
   expect hint_lines(tab) == ["Look at Ada.", maud_at_two, "Ada’s sweetheart is Greta or Hugo."]
 }
 
-test "even a hint that says nothing counts, in every tab, and only for its own game" {
-  set_time_limit(120s)
-  tab = open_party()
-  serve(tab)
-  other = open_tab("/")
-  expect ask(other) == [nothing_more] and hint_lines(tab) == []
-  rings = each(false, true)
-  mark_vicarage_couples(tab)
-  if rings { tab.click("Ring for the butler") }
-  dance(tab)
-  expect tab.is_visible(
-    "It took 1 dinner, 5 under par, {if rings { "with the butler’s help" } else { "with hints" }}."
-  )
-
-  tab.visit("/?party=vicarage&invitation=2")
-  tab.click("Accept")
-  serve(tab)
-  for couple in secret_of(:vicarage, 2).couples { draw_heart(tab, couple_names(couple)) }
-
-  dance(tab)
-  expect tab.is_visible("It took 1 dinner, 5 under par, without the butler.")
-}
-
 test "hints can be taken and closed with the keyboard alone" {
   tab = open_party()
   serve_two_dinners(tab)
@@ -269,13 +228,4 @@ test "a hint after ten dinners fits a phone, and its buttons are in view in a lo
     tab.click(button)
     wait(1s)
   }
-}
-
-test "the cost is given beside the button, and How to play explains hints and practice" {
-  tab = open_party()
-  expect tab.attribute("Hint", "aria-describedby") == "hint-cost"
-  expect tab.texts(css("#hint-cost"))
-    == ["A hint costs no dinners or roses, but this game then can’t set an Unaided record."]
-  tab.click("How to play")
-  expect ["Hints", "Practice"].all(topic => tab.texts(css("dialog dt")).has(topic))
 }

@@ -2,7 +2,8 @@ import random
 import test_tabs { becomes_true, css, open_blank_tab, open_tab, wait }
 import ../cast { name_of }
 import ../helpers {
-  company_of, figure, open_party, open_save, picked, press_along, save_in, serve, swap,
+  company_of, figure, open_party, open_save, picked, press_along, save_in, serve, serve_two_dinners,
+  swap,
 }
 import ../rules/pairing { guest_count }
 import ../rules/party { Party }
@@ -28,6 +29,14 @@ test "a guest who was picked by mistake can be put down" {
   tab.press("escape")
   tab.click(figure("Kit"))
   expect company_of(tab, "Maud") == "ABCD"
+}
+
+test "a guest who is picked is lit up in the diary and the notebook" {
+  tab = open_party()
+  serve_two_dinners(tab)
+  tab.click(figure("Kit"))
+  expect tab.texts(css(".diner.picked")) == ["Kit", "Kit"]
+  expect tab.texts(css("tr.picked th")) == ["Kit"]
 }
 
 test "guests can be moved with the keyboard" {
