@@ -3,8 +3,8 @@ import random
 import test_tabs { BrowserTab, css, open_tab }
 import ./cast { name_of }
 import ./helpers {
-  dances_with, draw_heart, figure, go_to, notebook_row, open_party, records, save_in, serve,
-  serve_three_dinners, serve_two_dinners, swap, take_step,
+  ask, dances_with, draw_heart, erase_marks, figure, go_to, notebook_row, open_party, records,
+  save_in, serve, serve_three_dinners, serve_two_dinners, swap, take_step,
 }
 import ./rules/pairing { guest_count, guests }
 
@@ -146,4 +146,38 @@ test "after any change to the game, in any tab and even if it's reversed, the he
 
   tab.click("Ada and Iris")
   expect notebook_row(tab, 0) == ".XXX........" and places(tab) == with_heart
+}
+
+type Removal = after_a_reload | in_another_tab | by_erasing
+
+test "a heart that goes after a reload, in another tab or by erasing moves nobody" {
+  set_time_limit(120s)
+  tab = open_party()
+  serve_two_dinners(tab)
+  tab.click("To the dance")
+  draw_heart(tab, "Ada and Iris")
+  match each(Removal.all) {
+    :after_a_reload => {
+      tab.reload()
+      tab.click("Ada and Iris")
+    }
+    :in_another_tab => open_tab("/").click("Ada and Iris")
+    :by_erasing => erase_marks(tab)
+  }
+
+  expect notebook_row(tab, 0) == ".XXX........"
+  expect dances_with(tab, "Ada", "Iris") and dances_with(tab, "Greta", "Jasper")
+}
+
+test "a game's second hint doesn't stop a heart from being taken back, but Rub it out moves nobody" {
+  set_time_limit(120s)
+  tab = open_party()
+  serve_two_dinners(tab)
+  for button in ["To the dance", "Hint", "Close the hint"] { tab.click(button) }
+
+  draw_heart(tab, "Ada and Iris")
+  expect ask(tab)[0] == "Your heart for Ada and Iris can’t be right."
+  (button, partner) = each(("Rub it out", "Iris"), ("Ada and Iris", "Greta"))
+  tab.click(button)
+  expect notebook_row(tab, 0) == ".XXX........" and dances_with(tab, "Ada", partner)
 }

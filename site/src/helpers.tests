@@ -94,6 +94,14 @@ pub fn serve_three_dinners(tab: BrowserTab) {
   serve(tab)
 }
 
+// Swaps Ada with each of these guests in turn, and serves after each swap.
+pub fn serve_moving_ada(tab: BrowserTab, others: [Str]) {
+  for other in others {
+    swap(tab, "Ada", other)
+    serve(tab)
+  }
+}
+
 pub fn mark_vicarage_couples(tab: BrowserTab) {
   for couple in ["Ada and Greta", "Clara and Hugo", "Edith and Leela"] { draw_heart(tab, couple) }
 }

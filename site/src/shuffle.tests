@@ -1,8 +1,8 @@
 // Shuffle, and the offer to undo it.
-import test_tabs { css, open_tab, wait }
+import test_tabs { BrowserTab, css, open_tab, wait }
 import ./helpers {
-  abandon, company_of, dances_with, dinners_in_diary, figure, go_to, notebook_row, open_party,
-  picked, save_in, serve, swap,
+  abandon, company_of, dances_with, dinners_in_diary, figure, go_to, hint_lines, notebook_row,
+  open_party, picked, save_in, serve, serve_two_dinners, swap,
 }
 
 with test_tabs
@@ -86,6 +86,37 @@ test "the offer outlasts whatever moves nobody, and leaves the dinners, marks an
   expect notebook_row(tab, 0) == ".XXX......x." and tab.is_visible("That will be all")
   tab.click("To the dance")
   expect dances_with(tab, "Ada", "Greta")
+}
+
+fn companies(tab: BrowserTab) -> List<Text> {
+  ["Maud", "Prudence", "Winifred"].map(aunt => company_of(tab, aunt))
+}
+
+test "the offer and a hint are only in the tab that made them, until a reload" {
+  set_time_limit(120s)
+  tab = open_party()
+  serve_two_dinners(tab)
+  planned = companies(tab)
+  for button in ["Shuffle", "Hint"] { tab.click(button) }
+
+  shuffled = companies(tab)
+  expect shuffled != planned and tab.is_visible(undo) and tab.is_visible("Look at Ada.")
+  second = open_tab("/")
+  expect companies(second) == shuffled and not second.is_visible(undo) and hint_lines(second) == []
+  tab.reload()
+  expect companies(tab) == shuffled and not tab.is_visible(undo) and hint_lines(tab) == []
+}
+
+test "another tab's shuffle takes the offer over, and is undone only as far as this tab's" {
+  first = open_party()
+  second = open_tab("/")
+  first.click("Shuffle")
+  shuffled = save_in(first)
+  second.click("Shuffle")
+  expect save_in(first) != shuffled and second.is_visible(undo) and not first.is_visible(undo)
+  second.click(undo)
+  expect save_in(first) == shuffled and companies(first) == companies(second)
+  expect not first.is_visible(undo) and not second.is_visible(undo)
 }
 
 test "the offer moves and covers no other button, and fits a phone" {

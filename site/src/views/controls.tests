@@ -1,9 +1,32 @@
 // The prompt and the buttons below the room, such as pressing To the dance twice.
 import test_tabs { BoundingBox, BrowserTab, css, wait }
-import ../helpers { notebook_row, open_party, press_along, serve, standing }
+import ../helpers {
+  draw_heart, figure, mark_vicarage_couples, notebook_row, open_party, press_along, prompt_in,
+  serve, serve_two_dinners, standing,
+}
 import ../rules/party { Party }
 
 with test_tabs
+
+test "the prompt names the guest who is picked" {
+  tab = open_party()
+  tab.click(figure("Ada"))
+  expect prompt_in(tab) == "Who should change places with Ada?"
+  tab.click(figure("Ada"))
+  expect prompt_in(tab)
+    == "Any seating will do to begin. Serve dinner, and hear what the aunts saw."
+}
+
+test "To the dance is highlighted just when as many couples are marked as the party has" {
+  tab = open_party()
+  highlighted = css(".controls button.primary")
+  serve_two_dinners(tab)
+  expect tab.texts(highlighted) == ["Serve dinner 3"]
+  mark_vicarage_couples(tab)
+  expect tab.texts(highlighted) == ["To the dance"]
+  draw_heart(tab, "Basil and Iris")
+  expect tab.texts(highlighted) == ["Serve dinner 3"]
+}
 
 test "a double click on the way to the dance doesn't start it" {
   tab = open_party()

@@ -1,8 +1,8 @@
 // What the outcome says of a dance, and its roses.
 import test_tabs { css, role }
 import ../helpers {
-  dance, mark_vicarage_couples, notebook_row, open_party, outcome_lines, serve, serve_two_dinners,
-  swap,
+  bubbles, dance, draw_heart, mark_vicarage_couples, notebook_row, open_party, outcome_lines, serve,
+  serve_moving_ada, serve_two_dinners, swap,
 }
 
 with test_tabs
@@ -46,6 +46,23 @@ test "a wrong line-up shows who was parted, and can't be mended afterward" {
   expect tab.count(css(`.longing[d^="M108 105Q"][d$=" 408 105"]`)) == 1
 }
 
+test "a host who is level with par gets three roses, and one who is three over gets one" {
+  set_time_limit(120s)
+  tab = open_party()
+  serve_two_dinners(tab)
+  serve_moving_ada(tab, ["Felix", "Basil", "Iris", "Dev"])
+  is_over_par = each(false, true)
+  if is_over_par { serve_moving_ada(tab, ["Jasper", "Edith", "Kit"]) }
+  mark_vicarage_couples(tab)
+  dance(tab)
+  expect (outcome_lines(tab)[0], tab.count(css(".outcome .won")))
+    == if is_over_par {
+      ("It took 9 dinners, 3 over par, without the butler.", 1)
+    } else {
+      ("It took 6 dinners, level with par, without the butler.", 3)
+    }
+}
+
 test "a host who goes over par gets fewer roses" {
   set_time_limit(120s)
   tab = open_party()
@@ -59,4 +76,24 @@ test "a host who goes over par gets fewer roses" {
   dance(tab)
   expect outcome_lines(tab)[0] == "It took 7 dinners, 1 over par, without the butler."
   expect tab.count(css(".outcome .won")) == 2
+}
+
+test "a lucky win at the last party can be played again, and leads to no other" {
+  set_time_limit(120s)
+  tab = open_party(:masquerade)
+  serve(tab)
+  expect bubbles(tab) == ["1 couple", "Even", "No couples"]
+  expect tab.texts(css(".bubble .remark"))
+    == ["I shan’t say who.", "Which may be none.", "Quite proper."]
+  for couple in [
+    "Ada and Clara", "Basil and Kit", "Edith and Hugo", "Felix and Iris", "Greta and Jasper",
+  ] {
+    draw_heart(tab, couple)
+  }
+
+  dance(tab)
+  expect tab.is_visible("Every couple danced together!")
+  expect outcome_lines(tab)[1]
+    == "It was a gamble: your line-up suited 3 of the 4,320 pairings still possible."
+  expect tab.texts(css(".outcome button")) == ["Play again"]
 }

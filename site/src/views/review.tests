@@ -1,6 +1,7 @@
 import test_tabs { css, role, wait }
 import ../helpers {
-  finish, open_party, scores, serve, serve_three_dinners, serve_two_dinners, swap,
+  finish, mark_vicarage_couples, open_party, scores, serve, serve_moving_ada, serve_three_dinners,
+  serve_two_dinners, swap,
 }
 
 with test_tabs
@@ -53,6 +54,20 @@ test "the first dinner gets full marks, and one that could teach nothing gets no
   expect scores[0] == "100" and scores[3] == "0"
   expect tab.texts(css(".grade"))[3] == "It was already settled"
   expect tab.count(css(".assessment:is(:first-child, :last-child) details")) == 0
+}
+
+test "each score has a grade in words" {
+  set_time_limit(120s)
+  tab = open_party()
+  serve_two_dinners(tab)
+  serve_moving_ada(tab, ["Felix", "Basil", "Iris", "Dev"])
+  mark_vicarage_couples(tab)
+  finish(tab)
+  expect scores(tab) == ["100", "68", "0", "26", "0", "30"]
+  expect tab.texts(css(".grade")) == [
+    "Any first seating is as good", "Respectable", "A foregone conclusion", "Mere small talk",
+    "A foregone conclusion", "Rather lopsided",
+  ]
 }
 
 test "the keyboard can find out what each pile is, as the pointer can" {
