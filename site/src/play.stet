@@ -3,7 +3,7 @@ import storage
 import widgets/dialog
 import widgets/toasts
 import ./rules/dinner { Report }
-import ./rules/evening { Evening, FloorHeart, Seed, Shuffles, seed_count }
+import ./rules/evening { Evening, Seed, seed_count }
 import ./rules/facts { Odds }
 import ./rules/game { Game }
 import ./rules/hint { Hint, hint_for }
@@ -12,6 +12,7 @@ import ./rules/party { Party }
 import ./rules/season { Season }
 import ./rules/seating { Seating }
 import ./rules/sheet { Sheet }
+import ./rules/tab_memory { FloorHeart, OpenHint, Shuffles }
 
 var first_seed = new_seed()
 
@@ -21,17 +22,12 @@ live saved =
 // The guest who has been picked, and is waiting for someone to change places with.
 pub var picked: Guest? = none
 
-// What Undo shuffle would take back, for as long as it's on offer.
+// What this tab remembers. Each of these is none unless it holds in the present evening.
 var shuffles: Shuffles? = none
-pub live can_undo_shuffle = @shuffles is not none
-
-// The heart that this tab drew on the floor, for as long as that's the latest change to the game.
 var floor_heart: FloorHeart? = none
-
-data OpenHint { hint: Hint, given_in: Evening, is_told: Bool = false }
-
-// The hint that this tab is showing.
 var open_hint: OpenHint? = none
+
+pub live can_undo_shuffle = @shuffles is not none
 pub live hint: Hint? = @open_hint?.hint
 pub live is_hint_told = @open_hint?.is_told == true
 
@@ -65,13 +61,13 @@ pub live sheet = Sheet.during(@game, @notebook, @odds, @is_over)
 
 fn new_seed() -> Seed { Random.below(seed_count) }
 
-// An offer or a hint that has ended is forgotten, so that it doesn't come back when the change that
-// ended it is reversed.
+// Follows every change, from any tab. What has lapsed is forgotten, so that it doesn't come back
+// when the change that ended it is reversed.
 fn after_change() {
   put_down()
-  if @shuffles is some(shuffles) and not @evening.can_undo(shuffles) { @shuffles = none }
-  if @floor_heart is some(heart) and @evening != heart.after { @floor_heart = none }
-  if @open_hint is some(open) and not @evening.keeps_hint_from(open.given_in) { close_hint() }
+  if @shuffles is some(kept) and not kept.holds_in(@evening) { @shuffles = none }
+  if @floor_heart is some(kept) and not kept.holds_in(@evening) { @floor_heart = none }
+  if @open_hint is some(kept) and not kept.holds_in(@evening) { @open_hint = none }
 }
 
 // Returns false if the season refuses the change, because another tab got there first.
@@ -132,7 +128,7 @@ pub fn serve() { change(evening => evening.serve()) }
 pub fn cycle_mark(one: Guest, other: Guest) {
   if not @sheet.mark(one, other).can_change { return }
   latest = copy @floor_heart
-  if latest is some(heart) and one != other and heart.couple == Couple.of(one, other) {
+  if latest is some(heart) and heart.is_at(one, other) {
     change(evening => evening.take_back(heart))
   } else if change(evening => evening.cycle_mark(one, other)) {
     bring_heart_to_floor(one, other)
@@ -160,7 +156,7 @@ pub fn ask_for_hint() {
   if @open_hint is not none or not @evening.can_have_hint() { return }
   found = hint_for(@game, @notebook)
   if change(evening => evening.note_hint()) {
-    @open_hint = OpenHint { hint: found, given_in: @evening }
+    @open_hint = OpenHint { hint: found, after: @evening }
   }
 }
 

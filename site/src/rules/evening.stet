@@ -10,6 +10,7 @@ import ./notebook { Notebook }
 import ./pairing { Couple, Guest, Pairing, all_pairings }
 import ./party { Party }
 import ./seating { Seating }
+import ./tab_memory { FloorHeart, Shuffles }
 
 pub const seed_count = 1_000_000
 
@@ -69,6 +70,10 @@ pub fn Evening.new(party: Party, seed: Seed) -> Evening {
 
 pub fn Evening.is_over(self) -> Bool { @stage is :danced(_) }
 
+pub fn Evening.is_same_but_for_marks_and_help(self, other: Evening) -> Bool {
+  self == Evening { ..other, notebook: @notebook, butler: @butler, has_had_hint: @has_had_hint }
+}
+
 spec fn Evening.line_up_so_far(self) -> Seating? {
   match @stage {
     :dining => @waiting_line_up
@@ -100,22 +105,8 @@ pub fn Evening.shuffle(edit self, seed: Seed) {
   @seating = Seating.shuffled(edit rng)
 }
 
-// One or more shuffles in a row: the seating before the first, and the evening after the last.
-pub data Shuffles { before: Seating, after: Evening }
-
-// Shuffles can be undone while only the marks and the help have changed since.
-pub fn Evening.can_undo(self, shuffles: Shuffles) -> Bool {
-  @stage == :dining
-    and self == Evening {
-      ..shuffles.after,
-      notebook: @notebook,
-      butler: @butler,
-      has_had_hint: @has_had_hint,
-    }
-}
-
 pub fn Evening.undo_shuffle(edit self, shuffles: Shuffles) {
-  claim @seating == if old @can_undo(shuffles) { shuffles.before } else { old @seating }
+  claim @seating == if shuffles.holds_in(old self) { shuffles.before } else { old @seating }
 
   // It never changes a dinner, a mark or the line-up.
   claim identical(self, Evening { ..old self, seating: @seating })
@@ -126,7 +117,7 @@ pub fn Evening.undo_shuffle(edit self, shuffles: Shuffles) {
     @seating == old @seating
   }
 
-  if @can_undo(shuffles) { @seating = shuffles.before }
+  if shuffles.holds_in(self) { @seating = shuffles.before }
 }
 
 // The index of the latest dinner that the planned seating would repeat.
@@ -176,7 +167,7 @@ pub fn Evening.cycle_mark(edit self, one: Guest, other: Guest) {
 }
 
 pub fn Evening.follow_hint(edit self, advice: Advice) {
-  claim every shuffles: Shuffles { @can_undo(shuffles) == old @can_undo(shuffles) }
+  claim every shuffles: Shuffles { shuffles.holds_in(self) == shuffles.holds_in(old self) }
 
   if not @is_over() { advice.follow(edit @notebook) }
 }
@@ -200,18 +191,9 @@ pub fn Evening.can_have_hint(self) -> Bool {
 pub fn Evening.note_hint(edit self) {
   claim @has_had_hint == old (@has_had_hint or @can_have_hint())
   claim identical(self, Evening { ..old self, has_had_hint: @has_had_hint })
-  claim every shuffles: Shuffles { @can_undo(shuffles) == old @can_undo(shuffles) }
+  claim every shuffles: Shuffles { shuffles.holds_in(self) == shuffles.holds_in(old self) }
 
   if @can_have_hint() { @has_had_hint = true }
-}
-
-// Whether a hint that was given in the `earlier` evening can go on showing.
-pub fn Evening.keeps_hint_from(self, earlier: Evening) -> Bool {
-  @can_have_hint()
-    and @has_had_hint
-    and (@party, @seed) == (earlier.party, earlier.seed)
-    and @served == earlier.served
-    and @notebook == earlier.notebook
 }
 
 // Takes the guests to the dance floor, with the couples that the player believes in side by side.
@@ -246,10 +228,6 @@ spec fn are_strangers(one: Couple, other: Couple) -> Bool {
   not one.has(other.first) and not one.has(other.second)
 }
 
-// A heart that was drawn on the floor: the line-up before it, and the evening once it had brought
-// its couple together.
-pub data FloorHeart { couple: Couple, before: Seating, after: Evening }
-
 // Rubs out the heart and puts everyone back, if nothing has changed since it was drawn.
 pub fn Evening.take_back(edit self, heart: FloorHeart) {
   spec goes_back = old self == heart.after and old @stage is :lining_up(_)
@@ -261,7 +239,7 @@ pub fn Evening.take_back(edit self, heart: FloorHeart) {
     @notebook.has(mark) == (old @notebook.has(mark) and not (goes_back and mark == drawn))
   }
 
-  if self != heart.after or @stage is not :lining_up(_) { return }
+  if not heart.holds_in(self) { return }
   @notebook.rub_out(Jotting.of(heart.couple.first, heart.couple.second, true))
   @stage = :lining_up(heart.before)
 }

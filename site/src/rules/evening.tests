@@ -58,16 +58,6 @@ test "a hint can be had from the first dinner until the dance, while the butler 
   expect not evening.can_have_hint()
 }
 
-test "a shuffle can still be undone after a hint" {
-  var evening = Evening(:vicarage, 1)
-  evening.serve()
-  evening.shuffle(5)
-  shuffles = Shuffles { before: Seating.in_order(), after: evening }
-  evening.note_hint()
-  evening.undo_shuffle(shuffles)
-  expect evening.seating == Seating.in_order() and evening.has_had_hint
-}
-
 test "going back to a dinner is like playing up to it again, apart from the help that was had" {
   (kept, has_help) = (each(0..3), each(false, true))
   var played = Evening(:hunt, 5), again = Evening(:hunt, 5)
