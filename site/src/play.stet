@@ -125,21 +125,30 @@ pub fn undo_shuffle() {
 
 pub fn serve() { change(evening => evening.serve()) }
 
-pub fn cycle_mark(one: Guest, other: Guest) {
-  if not @sheet.mark(one, other).can_change { return }
-  latest = copy @floor_heart
-  if latest is some(heart) and heart.is_at(one, other) {
-    change(evening => evening.take_back(heart))
-  } else if change(evening => evening.cycle_mark(one, other)) {
-    bring_heart_to_floor(one, other)
+// A press on a square of the notebook either takes back the heart that was just drawn there on the
+// floor, or gives the square its next mark.
+pub fn press_square(row: Guest, column: Guest) {
+  if not @sheet.mark(row, column).can_change { return }
+  if @floor_heart is some(heart) and heart.is_at(row, column) {
+    take_back(heart)
+  } else {
+    cycle_mark(row, column)
   }
 }
 
-fn bring_heart_to_floor(one: Guest, other: Guest) {
+fn take_back(take heart: FloorHeart) { change(evening => evening.take_back(heart)) }
+
+fn cycle_mark(one: Guest, other: Guest) {
+  if not change(evening => evening.cycle_mark(one, other)) { return }
+  if @sheet.mark(one, other).is_heart { unite_if_on_floor(one, other) }
+}
+
+// Brings a new heart's couple together, and remembers where everyone stood. A ring moves nobody.
+fn unite_if_on_floor(one: Guest, other: Guest) {
   :lining_up(before) = copy @stage else return
-  if one == other or not @sheet.mark(one, other).is_heart { return }
+  if one == other { return }
   couple = Couple.of(one, other)
-  if bring_to_floor([couple]) {
+  if change(evening => evening.line_up([couple])) {
     @floor_heart = FloorHeart { couple, before, after: @evening }
   }
 }
@@ -169,18 +178,20 @@ pub fn close_hint() { @open_hint = none }
 pub fn follow_hint() {
   advice = copy @hint?.advice else return
   if not change(evening => evening.follow_hint(advice)) { return }
-  if advice is :step(guest, choices) and choices is [only] { bring_heart_to_floor(guest, only) }
+  if advice is :step(guest, choices) and choices is [only] { unite_if_on_floor(guest, only) }
 }
 
 pub fn toggle_butler() {
   if not change(evening => evening.toggle_butler()) { return }
-  if @stage is :lining_up(_) and @has_butler { bring_to_floor(@sheet.certain_couples()) }
+  if @stage is :lining_up(_) and @has_butler {
+    certain = @sheet.certain_couples()
+    change(evening => evening.line_up(certain))
+  }
 }
 
-pub fn line_up() { bring_to_floor(@sheet.couples()) }
-
-fn bring_to_floor(couples: [Couple]) -> ignorable Bool {
-  change(evening => evening.line_up(couples))
+pub fn go_to_the_dance() {
+  marked = @sheet.couples()
+  change(evening => evening.line_up(marked))
 }
 
 pub fn return_to_dinner() { change(evening => evening.return_to_dinner()) }

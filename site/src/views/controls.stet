@@ -33,7 +33,7 @@ view DinnerButtons() {
     class="doorway"
     class.primary={@is_solved}
     disabled={play.evening.served.is_empty()}
-    on.click={play.line_up()}
+    on.click={play.go_to_the_dance()}
   >
     <Icon name={icons.music}/>
     "To the dance"

@@ -86,7 +86,7 @@ view Square(row: Guest, column: Guest, ...button) {
     aria-label={question(row, column)}
     aria-description="{answer(row, column)}{if @is_guess { ", but it’s only a guess" } else { "" }}"
     aria-disabled={not @mark.can_change}
-    on.click={play.cycle_mark(row, column)}
+    on.click={play.press_square(row, column)}
     ...
   >
     <svg viewBox="-13 -13 26 26" aria-hidden="true">
