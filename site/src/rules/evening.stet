@@ -1,4 +1,5 @@
-// What the player has done at one party. This is what's saved, and the rest is worked out from it.
+// What the player has done at one party, and the moves that change it. This is what's saved, and
+// the rest is worked out from it.
 import json { Json }
 import random
 import ./dance { Roses, are_partners, bring_together, roses_for, unites }
@@ -11,6 +12,8 @@ import ./pairing { Couple, Guest, Pairing, all_pairings }
 import ./party { Party }
 import ./seating { Seating }
 import ./tab_memory { FloorHeart, Shuffles }
+
+part evening/judging, evening/repeats, evening/trying_again
 
 pub const seed_count = 1_000_000
 
@@ -70,6 +73,18 @@ pub fn Evening.new(party: Party, seed: Seed) -> Evening {
 
 pub fn Evening.is_over(self) -> Bool { @stage is :danced(_) }
 
+// Whether starting over would throw away any of the player's work.
+pub fn Evening.is_under_way(self) -> Bool {
+  // Any other evening is finished, or is just as its link would begin it again.
+  claim result != (@stage is :danced(_) or self == Evening(@party, @seed))
+
+  not @is_over() and self != Evening(@party, @seed)
+}
+
+pub fn Evening.can_have_hint(self) -> Bool {
+  not @served.is_empty() and @butler != :present and not @is_over()
+}
+
 pub fn Evening.is_same_but_for_marks_and_help(self, other: Evening) -> Bool {
   self == Evening { ..other, notebook: @notebook, butler: @butler, has_had_hint: @has_had_hint }
 }
@@ -120,37 +135,6 @@ pub fn Evening.undo_shuffle(edit self, shuffles: Shuffles) {
   if shuffles.holds_in(self) { @seating = shuffles.before }
 }
 
-// The index of the latest dinner that the planned seating would repeat.
-pub fn Evening.repeated_dinner(self) -> Size? {
-  spec tables = @party.tables()
-  claim if result is some(at) { asks_the_same(tables, @served[at], @seating) }
-  claim every at, earlier in @served {
-    if asks_the_same(tables, earlier, @seating) { result is some(latest) and at <= latest }
-  }
-
-  @served.find_last_where(earlier => asks_the_same(@party.tables(), earlier, @seating))
-}
-
-pub fn Evening.would_repeat(self) -> Bool {
-  // One earlier dinner had the same companies, under whichever aunts, and Odile had the same one.
-  spec tables = @party.tables()
-  claim result == any earlier in @served {
-    every table in tables {
-      any other in tables {
-        earlier.guests_in(other.circle) == @seating.guests_in(table.circle)
-          and (other.aunt == :odile) == (table.aunt == :odile)
-      }
-    }
-  }
-
-  // A dinner that's refused could have taught nothing, whoever the couples are.
-  claim if result {
-    any earlier in @served { teaches_nothing_after(tables, earlier, @seating) }
-  }
-
-  @repeated_dinner() is not none
-}
-
 // A dinner is never repeated, so a second press of the button can't cost the player one.
 pub fn Evening.serve(edit self) {
   claim identical(self, Evening { ..old self, served: @served })
@@ -181,10 +165,6 @@ pub fn Evening.toggle_butler(edit self) {
 
   if @is_over() { return }
   @butler = if @butler == :present { :dismissed } else { :present }
-}
-
-pub fn Evening.can_have_hint(self) -> Bool {
-  not @served.is_empty() and @butler != :present and not @is_over()
 }
 
 // A hint costs nothing but the Unaided record.
@@ -253,87 +233,4 @@ pub fn Evening.dance(edit self) {
   claim @stage == if old @stage is :lining_up(line_up) { :danced(line_up) } else { old @stage }
 
   if @stage is :lining_up(line_up) { @stage = :danced(line_up) }
-}
-
-pub fn Evening.is_won(self) -> Bool {
-  claim result
-    == (@stage is :danced(line_up)
-      and every couple in secret_of(@party, @seed).couples { are_partners(line_up, couple) })
-
-  @stage is :danced(line_up) and unites(line_up, secret_of(@party, @seed))
-}
-
-// The dance is judged by the same couples that the aunts reported on, so a host who lines up the
-// last pairing that's possible can't lose.
-pub fn a_certain_host_wins(take evening: Evening) -> Bool {
-  claim result
-
-  possibilities = Game.replay(evening.party, evening.seed, evening.served).possibilities()
-  if evening.is_over() or possibilities.size != 1 { return true }
-  evening.line_up(possibilities[0].couples)
-  evening.dance()
-  evening.is_won()
-}
-
-pub fn Evening.roses(self) -> Roses {
-  claim (result > 0) == @is_won()
-  claim (result >= 2) == (@is_won() and @served.size <= @party.par + 2)
-  claim (result == 3) == (@is_won() and @served.size <= @party.par)
-
-  roses_for(@is_won(), @served.size, @party.par)
-}
-
-// The same deal begun again, just before the dinner at this index, with `seating` planned for it.
-pub fn Evening.before_dinner(self, at: Size, seating: Seating) -> Evening {
-  require at < @served.size
-
-  // The earlier dinners are kept, and nothing else that the host did: no mark, and no line-up.
-  claim identical(result, Evening {
-    ..Evening(@party, @seed),
-    seating,
-    served: result.served,
-    butler: result.butler,
-    has_had_hint: result.has_had_hint,
-  })
-
-  claim result.served == @served[..at]
-
-  // The butler leaves, but the kept dinners may owe something to him or to a hint.
-  claim result.butler != :present
-  claim (result.butler == :never_called) == (@butler == :never_called)
-  claim result.has_had_hint == @has_had_hint
-
-  Evening {
-    party: @party,
-    seed: @seed,
-    seating,
-    served: @served[..at],
-    butler: if @butler == :present { :dismissed } else { @butler },
-    has_had_hint: @has_had_hint,
-  }
-}
-
-// The page works out the count, the bubbles, the ink and the hints from the game that's replayed
-// and from the notebook. After going back, neither has anything from that dinner or a later one.
-pub proof fn going_back_keeps_just_the_earlier_dinners(ended: Evening, at: Size, seating: Seating) {
-  require at < ended.served.size
-
-  spec back = ended.before_dinner(at, seating)
-  claim back.notebook == Notebook()
-  claim if Game.replay(ended.party, ended.seed, ended.served) returns whole {
-    if Game.replay(back.party, back.seed, back.served) returns kept {
-      kept.secret == whole.secret
-        and kept.dinners == whole.dinners[..at]
-        and kept.possibilities()
-          == left_by(whole.dinners[..at], whole.tables, all_pairings(ended.party.couple_count))
-    }
-  }
-}
-
-// Whether starting over would throw away any of the player's work.
-pub fn Evening.is_under_way(self) -> Bool {
-  // Any other evening is finished, or is just as its link would begin it again.
-  claim result != (@stage is :danced(_) or self == Evening(@party, @seed))
-
-  not @is_over() and self != Evening(@party, @seed)
 }
