@@ -40,7 +40,7 @@ test "a deal whose answer has been read is practice, and sets no record" {
   expect records(friend) == ("Par 6 · Best 1 · Unaided 1", 3)
 }
 
-test "going back to a dinner is practice, so it neither sets a record nor loses one" {
+test "trying a dinner again is practice, so it neither sets a record nor loses one" {
   set_time_limit(120s)
   (was_won, dinner) = each((false, 1), (false, 2), (true, 1))
   tab = open_tab(link)

@@ -85,7 +85,7 @@ test "a saved game keeps a repeat that it was served, and the prompt names the l
   expect scores(tab) == ["100", "0"]
 }
 
-test "going back keeps an older save's repeat, but doesn't serve one again" {
+test "trying again keeps an older save's repeat, but doesn't serve one again" {
   set_time_limit(120s)
   tab = open_save(save_with_a_repeat)
   tab.click("Shuffle")

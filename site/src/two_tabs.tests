@@ -124,7 +124,7 @@ test "a tab that's behind doesn't dance unaided after a hint that it hasn't hear
   expect tab.is_visible("It took 1 dinner, 5 under par, with hints.")
 }
 
-test "a tab that's behind doesn't go back into a game that the other tab has left or gone back into" {
+test "a tab that's behind doesn't try again in a game that the other tab has left or tried again" {
   set_time_limit(120s)
   tab = open_party()
   serve(tab)

@@ -35,7 +35,7 @@ pub type Evening {
   pub readonly butler: Butler = :never_called,
   pub readonly has_had_hint: Bool = false,
   pub readonly stage: Stage = :dining,
-  // The line-up that the host left on going back to dinner.
+  // The line-up that the host left on returning to dinner.
   waiting_line_up: Seating? = none,
 }
   // No move changes the secret couples, or takes back or alters a dinner.
@@ -210,13 +210,13 @@ spec fn are_strangers(one: Couple, other: Couple) -> Bool {
 
 // Rubs out the heart and puts everyone back, if nothing has changed since it was drawn.
 pub fn Evening.take_back(edit self, heart: FloorHeart) {
-  spec goes_back = old self == heart.after and old @stage is :lining_up(_)
-  claim if goes_back { @stage == :lining_up(heart.before) } else { identical(self, old self) }
+  spec is_taken_back = old self == heart.after and old @stage is :lining_up(_)
+  claim if is_taken_back { @stage == :lining_up(heart.before) } else { identical(self, old self) }
 
   // That heart is the only mark that changes.
   spec drawn = Jotting { one: heart.couple.first, other: heart.couple.second, is_heart: true }
   claim every mark: Jotting {
-    @notebook.has(mark) == (old @notebook.has(mark) and not (goes_back and mark == drawn))
+    @notebook.has(mark) == (old @notebook.has(mark) and not (is_taken_back and mark == drawn))
   }
 
   if not heart.holds_in(self) { return }

@@ -6,7 +6,7 @@ fn lined_up(pairs: [(Guest, Guest)]) -> Evening {
   evening
 }
 
-test "going back to dinner finds the seating as it was left" {
+test "returning to dinner finds the seating as it was left" {
   var evening = lined_up([(0, 6)])
   evening.swap(1, 9)
   evening.serve()

@@ -76,7 +76,7 @@ pub fn Season.evening_at(self, party: Party) -> Evening? {
   }
 }
 
-// Goes back to the party's evening, or begins one from `seed` if there's none.
+// Resumes the party's evening, or begins one from `seed` if there's none.
 pub fn Season.visit(edit self, party: Party, seed: Seed) {
   claim identical(@current, old @evening_at(party) else Evening(party, seed))
   claim every other: Party {
@@ -126,26 +126,26 @@ pub fn Season.start_over(edit self, party: Party, seed: Seed, seen: Evening?) ->
 
 // Replaces a finished evening with one that goes on from just before the dinner at this index.
 pub fn Season.try_again(edit self, seen: Evening, at: Size, seating: Seating) -> Bool {
-  spec goes_back = result and seen.is_over() and at < seen.served.size
+  spec tries_again = result and seen.is_over() and at < seen.served.size
   claim result == (old @current == seen)
-  claim if goes_back {
-    identical(@current, (old @current).before_dinner(at, seating))
+  claim if tries_again {
+    identical(@current, (old @current).tried_again_from(at, seating))
   } else {
     identical(self, old self)
   }
 
   // The dance has given the couples away, so this deal can set no more records. No other is spent.
-  claim if goes_back { @is_practice() }
+  claim if tries_again { @is_practice() }
   claim every deal: Deal {
     @spent_deals.has(deal)
       == ((old @spent_deals).has(deal)
-        or (goes_back and deal.party == seen.party and deal.seed == seen.seed))
+        or (tries_again and deal.party == seen.party and deal.seed == seen.seed))
   }
 
   if @current != seen { return false }
   if @current.is_over() and at < @current.served.size {
     spend_deal(edit @spent_deals, @current)
-    @current = @current.before_dinner(at, seating)
+    @current = @current.tried_again_from(at, seating)
   }
 
   true

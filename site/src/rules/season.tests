@@ -33,7 +33,7 @@ test "a win after a hint keeps its dinners and roses, but isn't unaided" {
   expect season.best_roses(:vicarage) == 3
 }
 
-test "going back keeps the win that was recorded, and a quicker one afterward isn't" {
+test "trying again keeps the win that was recorded, and a quicker one afterward isn't" {
   var season = Season(Evening(:vicarage, 1))
   win(edit season, 1, 9, false)
   for kept in [4, 0] {
@@ -46,7 +46,7 @@ test "going back keeps the win that was recorded, and a quicker one afterward is
   }
 }
 
-test "there's no going back before the dance, or to a dinner that wasn't served" {
+test "there's no trying again before the dance, or from a dinner that wasn't served" {
   var season = Season(Evening(:vicarage, 1))
   for (move, at) in [(Move.serve, 0), (:line_up(true), 0), (:dance, 1)] {
     make(edit season, move)
@@ -88,7 +88,7 @@ type Move =
   | ring
   | hint
   | line_up(is_right: Bool)
-  | go_back
+  | return_to_dinner
   | dance
   | try_again(at: Size)
 
@@ -103,7 +103,7 @@ fn make(edit season: Season, move: Move) {
     :hint => evening.note_hint()
     :line_up(is_right) =>
       evening.line_up(if is_right { secret_of(evening.party, evening.seed).couples } else { [] })
-    :go_back => evening.return_to_dinner()
+    :return_to_dinner => evening.return_to_dinner()
     :dance => { expect season.dance(copy season.current) }
     :try_again(at) => {
       expect season.try_again(copy season.current, at, Seating.in_order())
@@ -122,7 +122,7 @@ test "whatever is played, the save is read back as it was" (moves: List<Move>) {
 // There are only four deals here, so that they often come round again.
 type Either = Int where 0 <= it <= 1
 type Effort = look | dine | lose | win
-data Outing { party: Either, seed: Either, starts_over: Bool, goes_back: Bool, effort: Effort }
+data Outing { party: Either, seed: Either, starts_over: Bool, tries_again: Bool, effort: Effort }
 type Outings = List<Outing> where it.size <= 20
 
 test "the records are the wins of each deal's first game to have a dinner" (outings: Outings) {
@@ -139,7 +139,7 @@ test "the records are the wins of each deal's first game to have a dinner" (outi
     }
 
     if outing.starts_over or not present.has(party) { present[party] = (at, outing.seed) }
-    if outing.goes_back and season.current.is_over() {
+    if outing.tries_again and season.current.is_over() {
       make(edit season, :try_again(season.current.served.size - 1))
       present[party] = (at, present[party].1)
     }

@@ -10,7 +10,7 @@ import ../words { couple_names }
 
 with test_tabs
 
-test "the floor gives nothing away before the music, and the player can go back to dinner" {
+test "the floor gives nothing away before the music, and the player can return to dinner" {
   tab = open_party()
   expect tab.is_disabled("To the dance")
   serve(tab)
@@ -47,7 +47,7 @@ test "a third dinner settles it, and the butler lines the couples up" {
     == ["It took 3 dinners, 3 under par, with the butler’s help.", "You left nothing to chance."]
 }
 
-test "the butler doesn't go back to a pencilled couple that the host has since parted" {
+test "the butler doesn't reunite a pencilled couple that the host has since parted" {
   tab = open_party()
   serve(tab)
   draw_heart(tab, "Ada and Kit")

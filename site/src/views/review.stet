@@ -70,7 +70,7 @@ view Assessment(number: Int, dinner: Dinner, verdict: Verdict) {
   </li>
 }
 
-// Goes back to just before the dinner that has this number, with the guests in `seating`.
+// Tries again from just before the dinner that has this number, with the guests in `seating`.
 view TryAgain(label: Str, number: Int, seating: Seating) {
   <button
     class="small"

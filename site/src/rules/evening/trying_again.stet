@@ -2,7 +2,7 @@
 part of evening
 
 // The same deal begun again, just before the dinner at this index, with `seating` planned for it.
-pub fn Evening.before_dinner(self, at: Size, seating: Seating) -> Evening {
+pub fn Evening.tried_again_from(self, at: Size, seating: Seating) -> Evening {
   require at < @served.size
 
   // The earlier dinners are kept, and nothing else that the host did: no mark, and no line-up.
@@ -32,14 +32,18 @@ pub fn Evening.before_dinner(self, at: Size, seating: Seating) -> Evening {
 }
 
 // The page works out the count, the bubbles, the ink and the hints from the game that's replayed
-// and from the notebook. After going back, neither has anything from that dinner or a later one.
-pub proof fn going_back_keeps_just_the_earlier_dinners(ended: Evening, at: Size, seating: Seating) {
+// and from the notebook. On trying again, neither has anything from that dinner or a later one.
+pub proof fn trying_again_keeps_just_the_earlier_dinners(
+  ended: Evening,
+  at: Size,
+  seating: Seating,
+) {
   require at < ended.served.size
 
-  spec back = ended.before_dinner(at, seating)
-  claim back.notebook == Notebook()
+  spec again = ended.tried_again_from(at, seating)
+  claim again.notebook == Notebook()
   claim if Game.replay(ended.party, ended.seed, ended.served) returns whole {
-    if Game.replay(back.party, back.seed, back.served) returns kept {
+    if Game.replay(again.party, again.seed, again.served) returns kept {
       kept.secret == whole.secret
         and kept.dinners == whole.dinners[..at]
         and kept.possibilities()

@@ -1,4 +1,4 @@
-test "going back to a dinner is like playing up to it again, apart from the help that was had" {
+test "trying a dinner again is like playing up to it afresh, apart from the help that was had" {
   (kept, has_help) = (each(0..3), each(false, true))
   var played = Evening(:hunt, 5), again = Evening(:hunt, 5)
   for dinner in 0..3 {
@@ -17,5 +17,5 @@ test "going back to a dinner is like playing up to it again, apart from the help
 
   played.line_up([Couple.of(0, 6)])
   played.dance()
-  expect played.before_dinner(kept, played.served[kept]) == again
+  expect played.tried_again_from(kept, played.served[kept]) == again
 }

@@ -1,3 +1,4 @@
+// Try again from here and Try this seating, which the review offers for each dinner.
 import test_tabs { BrowserTab, css, open_tab, wait }
 import ./helpers {
   ask, bubbles, company_of, dance, figure, finish, mark_vicarage_couples, maud_at_two, notebook_row,
@@ -34,7 +35,7 @@ test "every dinner can be tried again, and so can each more even seating" {
     == [["Try again from here"], both, both]
 }
 
-test "going back to a dinner seats its guests again, and keeps just the dinners before it" {
+test "trying a dinner again seats its guests again, and keeps just the dinners before it" {
   set_time_limit(120s)
   tab = win_in_three()
   earlier = tab.texts(css(".assessment:not(:last-child) .entry"))
@@ -66,7 +67,7 @@ test "a more even seating can be served, and leads to another dance and review" 
   expect scores(tab) == ["100", "100"]
 }
 
-test "going back to the first dinner leaves nothing known" {
+test "trying the first dinner again leaves nothing known" {
   set_time_limit(120s)
   tab = win_in_three()
   try_again_from(tab, 1)
@@ -75,7 +76,7 @@ test "going back to the first dinner leaves nothing known" {
   expect tab.is_disabled("To the dance") and tab.is_disabled("Hint")
 }
 
-test "going back sends the butler away, in every tab and after a reload" {
+test "trying again sends the butler away, in every tab and after a reload" {
   set_time_limit(120s)
   tab = open_party()
   serve_three_dinners(tab)
@@ -99,7 +100,7 @@ test "going back sends the butler away, in every tab and after a reload" {
   expect tab.is_visible("It took 3 dinners, 3 under par, with the butler’s help.")
 }
 
-test "a hint from before going back is remembered, but its marks aren't" {
+test "a hint from before trying again is remembered, but its marks aren't" {
   set_time_limit(120s)
   tab = open_party()
   serve_three_dinners(tab)
@@ -113,7 +114,7 @@ test "a hint from before going back is remembered, but its marks aren't" {
   expect tab.is_visible("It took 1 dinner, 5 under par, with hints.")
 }
 
-test "a lost game can be gone back into, and Odile gets the guests that were suggested for her" {
+test "a lost game can be tried again, and Odile gets the guests that were suggested for her" {
   set_time_limit(120s)
   tab = open_party(:riviera, 3)
   serve(tab)
@@ -134,7 +135,7 @@ fn shows_whole_room(tab: BrowserTab, window_height: Int) -> Bool {
   0.0 <= room.y and room.y + room.height <= F64(window_height)
 }
 
-test "going back by keyboard brings the tables into view, and the focus to them" {
+test "trying again by keyboard brings the tables into view, and the focus to them" {
   set_time_limit(120s)
   tab = win_in_three()
   tab.resize(360, 760)
