@@ -50,17 +50,17 @@ pub fn Clue.allows(self, pairing: Pairing) -> Bool {
 
 pub fn leaves(reason: [Clue], pairing: Pairing) -> Bool { reason.all(clue => clue.allows(pairing)) }
 
-// Whether the mark is true of each of the suspects that these reports leave.
-pub fn proves(reason: [Clue], mark: Jotting, suspects: [Pairing]) -> Bool {
-  suspects.all(pairing => mark.is_true_of(pairing) or not leaves(reason, pairing))
+// Whether the jotting is true of each of the suspects that these reports leave.
+pub fn proves(reason: [Clue], jotting: Jotting, suspects: [Pairing]) -> Bool {
+  suspects.all(pairing => jotting.is_true_of(pairing) or not leaves(reason, pairing))
 }
 
-// Drops each report that the proof of this mark can spare.
-pub fn pared(clues: [Clue], mark: Jotting, suspects: [Pairing]) -> List<Clue> {
-  claim if proves(clues, mark, suspects) { proves(result, mark, suspects) }
+// Drops each report that the proof of this jotting can spare.
+pub fn pared(clues: [Clue], jotting: Jotting, suspects: [Pairing]) -> List<Clue> {
+  claim if proves(clues, jotting, suspects) { proves(result, jotting, suspects) }
   claim every clue in result { clues.has(clue) }
 
-  rivals = suspects.filter(pairing => not mark.is_true_of(pairing))
+  rivals = suspects.filter(pairing => not jotting.is_true_of(pairing))
   var reason: List<Clue> = clues
   for clue in clues {
     fewer = reason.filter(other => other != clue)

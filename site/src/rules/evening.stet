@@ -213,10 +213,11 @@ pub fn Evening.take_back(edit self, heart: FloorHeart) {
   spec is_taken_back = old self == heart.after and old @stage is :lining_up(_)
   claim if is_taken_back { @stage == :lining_up(heart.before) } else { identical(self, old self) }
 
-  // That heart is the only mark that changes.
+  // That heart is the only jotting that changes.
   spec drawn = Jotting { one: heart.couple.first, other: heart.couple.second, is_heart: true }
-  claim every mark: Jotting {
-    @notebook.has(mark) == (old @notebook.has(mark) and not (is_taken_back and mark == drawn))
+  claim every jotting: Jotting {
+    @notebook.has(jotting)
+      == (old @notebook.has(jotting) and not (is_taken_back and jotting == drawn))
   }
 
   if not heart.holds_in(self) { return }

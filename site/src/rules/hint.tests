@@ -25,8 +25,8 @@ fn worlds_of(game: Game) -> List<World> {
   })
 }
 
-fn holds(mark: Jotting, world: World) -> Bool {
-  (world.matches[mark.one] == mark.other) == mark.is_heart
+fn holds(jotting: Jotting, world: World) -> Bool {
+  (world.matches[jotting.one] == jotting.other) == jotting.is_heart
 }
 
 type Model {
@@ -34,7 +34,7 @@ type Model {
   possible_count: Int,
   mistakes: List<Jotting> = [],
   guesses: List<Jotting> = [],
-  // The sheet with only the ink and the sound marks.
+  // The sheet with only the ink and the sound jottings.
   given: Sheet,
   // For each two guests, what would rule out each of the given worlds that match them.
   threats: List<List<List<Int>>>,
@@ -54,22 +54,22 @@ fn Model.of(game: Game, notebook: Notebook, worlds: [World]) -> Model {
         }
 
         if not is_drawn or ink.mark(one, other) != :blank { continue }
-        mark = Jotting { one, other, is_heart }
-        count = possible.count(world => holds(mark, world))
+        jotting = Jotting { one, other, is_heart }
+        count = possible.count(world => holds(jotting, world))
         if count == 0 {
-          mistakes.push(mark)
+          mistakes.push(jotting)
         } else if count < possible.size {
-          guesses.push(mark)
+          guesses.push(jotting)
         } else {
-          sound.push(mark)
+          sound.push(jotting)
         }
       }
     }
   }
 
   var fair_copy = Notebook()
-  for mark in sound {
-    for _ in 0..if mark.is_heart { 2 } else { 1 } { fair_copy.cycle(mark.one, mark.other) }
+  for jotting in sound {
+    for _ in 0..if jotting.is_heart { 2 } else { 1 } { fair_copy.cycle(jotting.one, jotting.other) }
   }
 
   given = Sheet.during(game, fair_copy, none, false)
@@ -95,9 +95,9 @@ fn Model.choices(self, guest: Guest, reports: Int) -> List<Guest> {
   guests.filter(other => @threats[guest][other].any(threat => threat & reports == 0))
 }
 
-fn Model.disproves(self, reports: Int, mark: Jotting) -> Bool {
-  choices = @choices(mark.one, reports)
-  if mark.is_heart { not choices.has(mark.other) } else { choices == [mark.other] }
+fn Model.disproves(self, reports: Int, jotting: Jotting) -> Bool {
+  choices = @choices(jotting.one, reports)
+  if jotting.is_heart { not choices.has(jotting.other) } else { choices == [jotting.other] }
 }
 
 fn Model.is_step(self, guest: Guest, choices: [Guest]) -> Bool {
@@ -171,7 +171,7 @@ fn game_of(party: Party, dinner_count: Int, is_hard: Bool, edit rng: random.Rng)
   game
 }
 
-// A few marks, of which some are true and some are anywhere.
+// A few jottings, of which some are true and some are anywhere.
 fn scribbled(game: Game, edit rng: random.Rng) -> Notebook {
   var notebook = Notebook()
   for _ in 0..rng.below(10) {

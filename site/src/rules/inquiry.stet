@@ -12,9 +12,9 @@ import ./sieve { Lead, shortest_leads }
 pub type Inquiry {
   clues: List<Clue>,
   possibilities: List<Pairing>,
-  // The pencil marks that aren't under ink.
-  marks: List<Jotting>,
-  // The ink and the sound marks.
+  // The notebook's jottings that aren't under ink.
+  pencilled: List<Jotting>,
+  // The ink and the sound jottings.
   givens: List<Jotting>,
   // The pairings that fit the givens and the party's rules, whatever the reports say.
   suspects: List<Pairing>,
@@ -27,48 +27,55 @@ pub type Inquiry {
 
 pub fn Inquiry.of(game: Game, notebook: Notebook) -> Inquiry {
   claim result.possibilities == game.possibilities()
-  claim every mark: Jotting { result.marks.has(mark) == is_in_pencil(game, notebook, mark) }
-  claim every mark: Jotting { result.givens.has(mark) == is_given(game, notebook, mark) }
+  claim every jotting: Jotting {
+    result.pencilled.has(jotting) == is_in_pencil(game, notebook, jotting)
+  }
+
+  claim every jotting: Jotting {
+    result.givens.has(jotting) == is_given(game, notebook, jotting)
+  }
+
   claim every clue in result.clues { clue.is_from(game) }
   claim every pairing: Pairing {
     result.suspects.has(pairing) == fits_what_is_given(game, notebook, pairing)
   }
 
   possibilities = game.possibilities()
-  marks = all_jottings().filter(mark => notebook.has(mark) and not is_inked(game, mark))
+  pencilled =
+    all_jottings().filter(jotting => notebook.has(jotting) and not is_inked(game, jotting))
   givens = givens_of(game, notebook, possibilities)
   suspects = all_pairings(game.party.couple_count)
     .filter(pairing => givens.all(given => given.is_true_of(pairing)))
-  Inquiry { clues: clues_of(game), possibilities, marks, givens, suspects }
+  Inquiry { clues: clues_of(game), possibilities, pencilled, givens, suspects }
 }
 
 fn givens_of(game: Game, notebook: Notebook, possibilities: [Pairing]) -> List<Jotting> {
   proved require possibilities == game.possibilities()
-  claim every mark: Jotting { result.has(mark) == is_given(game, notebook, mark) }
-  claim every mark in result { mark.is_sound(possibilities) }
+  claim every jotting: Jotting { result.has(jotting) == is_given(game, notebook, jotting) }
+  claim every jotting in result { jotting.is_sound(possibilities) }
 
-  prove every mark: Jotting {
+  prove every jotting: Jotting {
     every pairing in possibilities {
-      plain_fact(game, mark.one, mark.other).is_true_of(pairing, mark.one, mark.other)
+      plain_fact(game, jotting.one, jotting.other).is_true_of(pairing, jotting.one, jotting.other)
     }
   } by {
-    facts.plain_facts_fit_every_possibility(game, pairing, mark.one, mark.other)
+    facts.plain_facts_fit_every_possibility(game, pairing, jotting.one, jotting.other)
   }
 
-  all_jottings().filter(mark => {
-    if is_inked(game, mark) {
-      not mark.is_heart
+  all_jottings().filter(jotting => {
+    if is_inked(game, jotting) {
+      not jotting.is_heart
     } else {
-      notebook.has(mark) and mark.is_sound(possibilities)
+      notebook.has(jotting) and jotting.is_sound(possibilities)
     }
   })
 }
 
 // Without the butler, the only ink is crosses.
-fn is_inked(game: Game, mark: Jotting) -> Bool {
-  claim plain_fact(game, mark.one, mark.other) == if result { :ruled_out } else { :open }
+fn is_inked(game: Game, jotting: Jotting) -> Bool {
+  claim plain_fact(game, jotting.one, jotting.other) == if result { :ruled_out } else { :open }
 
-  plain_fact(game, mark.one, mark.other) == :ruled_out
+  plain_fact(game, jotting.one, jotting.other) == :ruled_out
 }
 
 pub fn Inquiry.hint(self) -> Hint {
@@ -78,40 +85,43 @@ pub fn Inquiry.hint(self) -> Hint {
     if leaves(result.reason, pairing) { result.advice.is_true_of(pairing) }
   }
 
-  claim if result.advice is :mistake(mark) {
-    @marks.has(mark) and mark.is_mistake(@possibilities)
+  claim if result.advice is :mistake(jotting) {
+    @pencilled.has(jotting) and jotting.is_mistake(@possibilities)
   } else {
-    every mark in @marks { not mark.is_mistake(@possibilities) }
+    every jotting in @pencilled { not jotting.is_mistake(@possibilities) }
   }
 
-  claim every mark: Jotting {
-    result.guesses.has(mark)
-      == (@marks.has(mark)
-        and not mark.is_sound(@possibilities)
-        and not mark.is_mistake(@possibilities))
+  claim every jotting: Jotting {
+    result.guesses.has(jotting)
+      == (@pencilled.has(jotting)
+        and not jotting.is_sound(@possibilities)
+        and not jotting.is_mistake(@possibilities))
   }
 
   claim if result.advice is :step(guest, choices) {
-    any mark: Jotting {
-      mark.is_drawn_for(guest, choices) and mark.is_sound(@possibilities) and not @givens.has(mark)
+    any jotting: Jotting {
+      jotting.is_drawn_for(guest, choices)
+        and jotting.is_sound(@possibilities)
+        and not @givens.has(jotting)
     }
   }
 
   claim if result.advice is :nothing_more | :complete {
-    (result.advice == :complete) == (@possibilities.size == 1) and every mark: Jotting {
-      if mark.is_sound(@possibilities) { @shows(mark) }
+    (result.advice == :complete) == (@possibilities.size == 1) and every jotting: Jotting {
+      if jotting.is_sound(@possibilities) { @shows(jotting) }
     }
   }
 
-  guesses =
-    @marks.filter(mark => not mark.is_sound(@possibilities) and not mark.is_mistake(@possibilities))
-  if @marks.first_where(mark => mark.is_mistake(@possibilities)) is some(mistake) {
+  guesses = @pencilled.filter(
+    jotting => not jotting.is_sound(@possibilities) and not jotting.is_mistake(@possibilities)
+  )
+  if @pencilled.first_where(jotting => jotting.is_mistake(@possibilities)) is some(mistake) {
     truth = mistake.opposite()
     reason = @reason_for(truth, shortest_leads(@clues, [truth], @suspects).first())
     return Hint { advice: :mistake(mistake), reason, guesses }
   }
 
-  news = all_jottings().filter(mark => not @shows(mark) and mark.is_sound(@possibilities))
+  news = all_jottings().filter(jotting => not @shows(jotting) and jotting.is_sound(@possibilities))
   if news.is_empty() {
     return Hint {
       advice: if @possibilities.size == 1 { :complete } else { :nothing_more },
@@ -137,10 +147,10 @@ proof fn a_step_draws_something_new(
   require goal.has(guest) and not inquiry.shows(goal) and proves(reason, goal, inquiry.suspects)
   require every clue in reason { inquiry.clues.has(clue) }
   require inquiry.are_choices(choices, guest, reason)
-  claim any mark: Jotting {
-    mark.is_drawn_for(guest, choices)
-      and mark.is_sound(inquiry.possibilities)
-      and not inquiry.givens.has(mark)
+  claim any jotting: Jotting {
+    jotting.is_drawn_for(guest, choices)
+      and jotting.is_sound(inquiry.possibilities)
+      and not inquiry.givens.has(jotting)
   }
 
   prove every it in inquiry.suspects {
@@ -172,7 +182,7 @@ spec fn Inquiry.are_choices(self, choices: [Guest], guest: Guest, reason: [Clue]
   }
 }
 
-fn Inquiry.shows(self, mark: Jotting) -> Bool { @givens.any(given => given.shows(mark)) }
+fn Inquiry.shows(self, jotting: Jotting) -> Bool { @givens.any(given => given.shows(jotting)) }
 
 // A guest to look at, something in their row that the notebook doesn't show, and how to prove it.
 data Step { guest: Guest, goal: Jotting, lead: Lead? }
@@ -189,7 +199,7 @@ fn Inquiry.best_step(self, news: [Jotting]) -> Step {
     for lead in leads {
       found = lead.goals.map(at => news[at]).filter(goal => goal.has(guest))
       goal = found.first() else continue
-      left = shown - found.count(mark => not mark.is_heart)
+      left = shown - found.count(jotting => not jotting.is_heart)
       if left < fewest { (best, fewest) = (Step { guest, goal, lead }, left) }
     }
   }

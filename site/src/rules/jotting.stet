@@ -1,4 +1,5 @@
-// What a mark in the notebook says, and whether the reports bear it out.
+// A jotting is what one cross, heart or ring says of its two guests, whether or not it's drawn. How
+// a square of the notebook looks is another thing, which sheet.stet calls its `Mark`.
 import ./pairing { Guest, Pairing, guest_count }
 
 // A heart says that its two guests are matched, and a cross that they aren't. On the diagonal, a
@@ -7,28 +8,28 @@ pub data Jotting { one: Guest, other: Guest, is_heart: Bool } where one <= other
 
 // Hearts and rings come before crosses, and each kind is in reading order.
 pub fn all_jottings() -> List<Jotting> {
-  claim every mark: Jotting { result.has(mark) }
+  claim every jotting: Jotting { result.has(jotting) }
 
   in_reading_order(true) + in_reading_order(false)
 }
 
 fn in_reading_order(is_heart: Bool) -> List<Jotting> {
-  claim every mark: Jotting { result.has(mark) == (mark.is_heart == is_heart) }
+  claim every jotting: Jotting { result.has(jotting) == (jotting.is_heart == is_heart) }
 
-  var marks = List<Jotting>()
+  var jottings = List<Jotting>()
   for one in 0..guest_count {
     for other in one..guest_count {
-      invariant every mark: Jotting {
-        marks.has(mark)
-          == (mark.is_heart == is_heart
-            and (mark.one < one or (mark.one == one and mark.other < other)))
+      invariant every jotting: Jotting {
+        jottings.has(jotting)
+          == (jotting.is_heart == is_heart
+            and (jotting.one < one or (jotting.one == one and jotting.other < other)))
       }
 
-      marks.push(Jotting { one, other, is_heart })
+      jottings.push(Jotting { one, other, is_heart })
     }
   }
 
-  marks
+  jottings
 }
 
 pub fn Jotting.of(one: Guest, other: Guest, is_heart: Bool) -> Jotting {
@@ -43,7 +44,7 @@ pub spec fn Jotting.across_from(self, guest: Guest) -> Guest {
   if @one == guest { @other } else { @one }
 }
 
-// Whether this is one of the marks that say that the guest has just these choices.
+// Whether this is one of the jottings that say that the guest has just these choices.
 pub spec fn Jotting.is_drawn_for(self, guest: Guest, choices: [Guest]) -> Bool {
   @has(guest)
     and if @is_heart {
@@ -58,12 +59,12 @@ pub fn Jotting.is_at(self, row: Guest, column: Guest) -> Bool {
 }
 
 // Besides itself, a heart shows a cross in every other square of its guests' rows.
-pub fn Jotting.shows(self, mark: Jotting) -> Bool {
-  mark == self
+pub fn Jotting.shows(self, jotting: Jotting) -> Bool {
+  jotting == self
     or (@is_heart
-      and not mark.is_heart
-      and mark != @opposite()
-      and (mark.has(@one) or mark.has(@other)))
+      and not jotting.is_heart
+      and jotting != @opposite()
+      and (jotting.has(@one) or jotting.has(@other)))
 }
 
 pub fn Jotting.is_true_of(self, pairing: Pairing) -> Bool {
@@ -78,7 +79,7 @@ pub fn Jotting.is_mistake(self, possibilities: [Pairing]) -> Bool {
   not possibilities.any(pairing => @is_true_of(pairing))
 }
 
-test "a mark is sound if it's true of every pairing, and a mistake if it's true of none" {
+test "a jotting is sound if it's true of every pairing, and a mistake if it's true of none" {
   // Guest 0 loves either 1 or 2, and 3 is unattached.
   possibilities = [1, 2].filter_map(loved => Pairing.of([pairing.Couple.of(0, loved)]))
   for (one, other, is_sound, is_mistake) in [

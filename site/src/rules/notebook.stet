@@ -23,8 +23,12 @@ pub fn Notebook.has_cross(self, one: Guest, other: Guest) -> Bool {
   @crosses.has(in_order(one, other))
 }
 
-pub fn Notebook.has(self, mark: Jotting) -> Bool {
-  if mark.is_heart { @hearts[mark.one] == mark.other } else { @has_cross(mark.one, mark.other) }
+pub fn Notebook.has(self, jotting: Jotting) -> Bool {
+  if jotting.is_heart {
+    @hearts[jotting.one] == jotting.other
+  } else {
+    @has_cross(jotting.one, jotting.other)
+  }
 }
 
 // No other square's mark has been lost, apart from a heart that one of these two had.
@@ -55,7 +59,7 @@ pub fn Notebook.cycle(edit self, one: Guest, other: Guest) {
 }
 
 pub fn Notebook.rub_out(edit self, wrong: Jotting) {
-  claim every mark: Jotting { @has(mark) == (old @has(mark) and mark != wrong) }
+  claim every jotting: Jotting { @has(jotting) == (old @has(jotting) and jotting != wrong) }
 
   if not wrong.is_heart {
     @crosses.retain(cross => cross != (wrong.one, wrong.other))
@@ -66,10 +70,12 @@ pub fn Notebook.rub_out(edit self, wrong: Jotting) {
 
 // Draws the heart or ring if there's one choice, and otherwise crosses out the rest of the row.
 pub fn Notebook.pencil_in(edit self, guest: Guest, choices: [Guest]) {
-  // No mark is lost, apart from a heart that a new heart's guest had.
-  claim every mark: Jotting {
-    is_displaced = mark.is_heart and choices is [only] and (mark.has(guest) or mark.has(only))
-    @has(mark) == (mark.is_drawn_for(guest, choices) or (old @has(mark) and not is_displaced))
+  // No jotting is lost, apart from a heart that a new heart's guest had.
+  claim every jotting: Jotting {
+    is_displaced =
+      jotting.is_heart and choices is [only] and (jotting.has(guest) or jotting.has(only))
+    @has(jotting)
+      == (jotting.is_drawn_for(guest, choices) or (old @has(jotting) and not is_displaced))
   }
 
   if choices is [only] {
@@ -78,10 +84,10 @@ pub fn Notebook.pencil_in(edit self, guest: Guest, choices: [Guest]) {
   }
 
   for other in 0..guest_count {
-    invariant every mark: Jotting {
-      @has(mark)
-        == (old @has(mark)
-          or (mark.is_drawn_for(guest, choices) and mark.across_from(guest) < other))
+    invariant every jotting: Jotting {
+      @has(jotting)
+        == (old @has(jotting)
+          or (jotting.is_drawn_for(guest, choices) and jotting.across_from(guest) < other))
     }
 
     if not choices.has(other) and not @has_cross(guest, other) {

@@ -65,19 +65,19 @@ view Words(hint: Hint, is_told: Bool) {
 }
 
 table opening(advice: Advice) -> Text {
-  :mistake(mark)  => "Your {mark_name(mark)} can’t be right."
-  :step(guest, _) => "Look at {name_of(guest)}."
-  :nothing_more   => "Nothing more follows from these reports."
-  :complete       => "Your notebook is complete."
+  :mistake(jotting) => "Your {jotting_name(jotting)} can’t be right."
+  :step(guest, _)   => "Look at {name_of(guest)}."
+  :nothing_more     => "Nothing more follows from these reports."
+  :complete         => "Your notebook is complete."
 }
 
-fn mark_name(mark: Jotting) -> Text {
-  one = name_of(mark.one)
-  if mark.one == mark.other {
-    return if mark.is_heart { "ring for {one}" } else { "cross for {one} being unattached" }
+fn jotting_name(jotting: Jotting) -> Text {
+  one = name_of(jotting.one)
+  if jotting.one == jotting.other {
+    return if jotting.is_heart { "ring for {one}" } else { "cross for {one} being unattached" }
   }
 
-  "{if mark.is_heart { "heart" } else { "cross" }} for {one} and {name_of(mark.other)}"
+  "{if jotting.is_heart { "heart" } else { "cross" }} for {one} and {name_of(jotting.other)}"
 }
 
 fn conclusion(guest: Guest, choices: [Guest]) -> Text {
