@@ -221,7 +221,7 @@ pub fn Evening.take_back(edit self, heart: FloorHeart) {
   }
 
   if not heart.holds_in(self) { return }
-  @notebook.rub_out(Jotting.of(heart.couple.first, heart.couple.second, true))
+  @notebook.rub_out(Jotting.heart(heart.couple.first, heart.couple.second))
   @stage = :lining_up(heart.before)
 }
 

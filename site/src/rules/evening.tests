@@ -22,7 +22,7 @@ test "no move changes an evening that's over" {
   danced = copy evening
   evening.shuffle(5)
   evening.cycle_mark(1, 2)
-  evening.follow_hint(:mistake(Jotting.of(0, 6, false)))
+  evening.follow_hint(:mistake(Jotting.cross(0, 6)))
   evening.follow_hint(:step(1, [2]))
   evening.erase_marks()
   expect evening == danced

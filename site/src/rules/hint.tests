@@ -222,7 +222,7 @@ test "a reason of more than three reports has none to spare, for a step or a mis
   if has_mistake { notebook.pencil_in(0, [1]) }
   hint = hint_for(game, notebook)
   expect hint.advice
-    == if has_mistake { :mistake(Jotting.of(0, 1, true)) } else { :step(0, [0, 3, 4]) }
+    == if has_mistake { :mistake(Jotting.heart(0, 1)) } else { :step(0, [0, 3, 4]) }
   expect hint.reason.size == 4
   Model.of(game, notebook, worlds_of(game)).expect_to_allow(hint, game)
 }

@@ -165,7 +165,7 @@ proof fn a_step_draws_something_new(
   prove choices.has(inquiry.possibilities[0].match_of(guest))
 
   if choices is [only] {
-    spec heart = Jotting.of(guest, only, true)
+    spec heart = Jotting.heart(guest, only)
     prove heart.shows(goal)
       and heart.is_sound(inquiry.possibilities)
       and heart.is_drawn_for(guest, choices)
@@ -195,7 +195,7 @@ fn Inquiry.best_step(self, news: [Jotting]) -> Step {
   leads = shortest_leads(@clues, news, @suspects)
   var best = Step { guest: news[0].one, goal: news[0], lead: none }, fewest = guest_count + 1
   for guest in guests {
-    shown = guests.count(other => not @shows(Jotting.of(guest, other, false)))
+    shown = guests.count(other => not @shows(Jotting.cross(guest, other)))
     for lead in leads {
       found = lead.goals.map(at => news[at]).filter(goal => goal.has(guest))
       goal = found.first() else continue

@@ -32,9 +32,15 @@ fn in_reading_order(is_heart: Bool) -> List<Jotting> {
   jottings
 }
 
-pub fn Jotting.of(one: Guest, other: Guest, is_heart: Bool) -> Jotting {
-  Jotting { one: min(one, other), other: max(one, other), is_heart }
+// The two guests may be given in either order, here and for a cross.
+pub fn Jotting.heart(one: Guest, other: Guest) -> Jotting {
+  Jotting { one: min(one, other), other: max(one, other), is_heart: true }
 }
+
+pub fn Jotting.cross(one: Guest, other: Guest) -> Jotting { Jotting.heart(one, other).opposite() }
+
+// Its row and column. The mirror image of that square shows it too.
+pub fn Jotting.square(self) -> (Guest, Guest) { (@one, @other) }
 
 pub fn Jotting.opposite(self) -> Jotting { Jotting { ..self, is_heart: not @is_heart } }
 
@@ -55,7 +61,7 @@ pub spec fn Jotting.is_drawn_for(self, guest: Guest, choices: [Guest]) -> Bool {
 }
 
 pub fn Jotting.is_at(self, row: Guest, column: Guest) -> Bool {
-  self == Jotting.of(row, column, @is_heart)
+  @square() == (row, column) or @square() == (column, row)
 }
 
 // Besides itself, a heart shows a cross in every other square of its guests' rows.
@@ -85,7 +91,7 @@ test "a jotting is sound if it's true of every pairing, and a mistake if it's tr
   for (one, other, is_sound, is_mistake) in [
     (0, 1, false, false), (2, 2, false, false), (3, 3, true, false), (3, 0, false, true),
   ] {
-    heart = Jotting.of(one, other, true)
+    heart = Jotting.heart(one, other)
     cross = heart.opposite()
     expect heart.is_sound(possibilities) == is_sound and cross.is_mistake(possibilities) == is_sound
     expect heart.is_mistake(possibilities) == is_mistake

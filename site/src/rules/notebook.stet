@@ -6,6 +6,7 @@ import ./pairing { Guest, guest_count }
 pub type Notebook {
   // Whom each guest shares a heart with.
   pub readonly hearts: List<Guest?>,
+  // The `square` of each cross. They aren't whole jottings, since this is how saves have them.
   crosses: List<(Guest, Guest)>,
 } where hearts.size == guest_count
   // A heart is on both of its guests, so nobody can be given two.
@@ -19,22 +20,23 @@ pub fn Notebook.new() -> Notebook {
   Notebook { hearts: List.filled(guest_count, none), crosses: [] }
 }
 
-pub fn Notebook.has_cross(self, one: Guest, other: Guest) -> Bool {
-  @crosses.has(in_order(one, other))
-}
-
 pub fn Notebook.has(self, jotting: Jotting) -> Bool {
   if jotting.is_heart {
     @hearts[jotting.one] == jotting.other
   } else {
-    @has_cross(jotting.one, jotting.other)
+    @crosses.has(jotting.square())
   }
+}
+
+pub fn Notebook.has_cross(self, one: Guest, other: Guest) -> Bool {
+  @has(Jotting.cross(one, other))
 }
 
 // No other square's mark has been lost, apart from a heart that one of these two had.
 pub spec fn Notebook.keeps_other_marks(self, before: Notebook, one: Guest, other: Guest) -> Bool {
-  keeps_crosses = every cross: (Guest, Guest) {
-    cross == in_order(one, other) or @crosses.has(cross) == before.crosses.has(cross)
+  keeps_crosses = every square: (Guest, Guest) {
+    square == Jotting.cross(one, other).square()
+      or @crosses.has(square) == before.crosses.has(square)
   }
 
   keeps_crosses and every guest: Guest {
@@ -48,13 +50,14 @@ pub spec fn Notebook.keeps_other_marks(self, before: Notebook, one: Guest, other
 pub fn Notebook.cycle(edit self, one: Guest, other: Guest) {
   claim @keeps_other_marks(old self, one, other)
 
-  if @hearts[one] == other {
-    @rub_out_heart(one)
-  } else if @has_cross(one, other) {
-    @crosses.retain(cross => cross != in_order(one, other))
-    @draw_heart(one, other)
+  (cross, heart) = (Jotting.cross(one, other), Jotting.heart(one, other))
+  if @has(heart) {
+    @rub_out(heart)
+  } else if @has(cross) {
+    @rub_out(cross)
+    @draw(heart)
   } else {
-    @crosses.push(in_order(one, other))
+    @draw(cross)
   }
 }
 
@@ -62,7 +65,7 @@ pub fn Notebook.rub_out(edit self, wrong: Jotting) {
   claim every jotting: Jotting { @has(jotting) == (old @has(jotting) and jotting != wrong) }
 
   if not wrong.is_heart {
-    @crosses.retain(cross => cross != (wrong.one, wrong.other))
+    @crosses.retain(square => square != wrong.square())
   } else if @has(wrong) {
     @rub_out_heart(wrong.one)
   }
@@ -79,7 +82,7 @@ pub fn Notebook.pencil_in(edit self, guest: Guest, choices: [Guest]) {
   }
 
   if choices is [only] {
-    @draw_heart(guest, only)
+    @draw(Jotting.heart(guest, only))
     return
   }
 
@@ -90,17 +93,21 @@ pub fn Notebook.pencil_in(edit self, guest: Guest, choices: [Guest]) {
           or (jotting.is_drawn_for(guest, choices) and jotting.across_from(guest) < other))
     }
 
-    if not choices.has(other) and not @has_cross(guest, other) {
-      @crosses.push(in_order(guest, other))
-    }
+    if not choices.has(other) { @draw(Jotting.cross(guest, other)) }
   }
 }
 
-fn Notebook.draw_heart(edit self, one: Guest, other: Guest) {
-  @rub_out_heart(one)
-  @rub_out_heart(other)
-  @hearts[one] = other
-  @hearts[other] = one
+// A heart replaces any that its guests had.
+fn Notebook.draw(edit self, jotting: Jotting) {
+  if jotting.is_heart {
+    (one, other) = jotting.square()
+    @rub_out_heart(one)
+    @rub_out_heart(other)
+    @hearts[one] = other
+    @hearts[other] = one
+  } else if not @has(jotting) {
+    @crosses.push(jotting.square())
+  }
 }
 
 fn Notebook.rub_out_heart(edit self, guest: Guest) {
@@ -108,8 +115,6 @@ fn Notebook.rub_out_heart(edit self, guest: Guest) {
   @hearts[guest] = none
   @hearts[other] = none
 }
-
-fn in_order(one: Guest, other: Guest) -> (Guest, Guest) { (min(one, other), max(one, other)) }
 
 test "a mark goes from blank to cross to heart to blank, from either side" {
   var notebook = Notebook()
@@ -125,9 +130,9 @@ test "rubbing out blanks one square, from either side, and no other" {
   var notebook = Notebook()
   for (one, other) in [(2, 5), (2, 9), (2, 7), (2, 7)] { notebook.cycle(one, other) }
 
-  notebook.rub_out(Jotting.of(5, 2, false))
+  notebook.rub_out(Jotting.cross(5, 2))
   expect notebook.hearts[2] == 7 and notebook.crosses == [(2, 9)]
-  notebook.rub_out(Jotting.of(7, 2, true))
+  notebook.rub_out(Jotting.heart(7, 2))
   expect notebook.hearts == Notebook().hearts and notebook.crosses == [(2, 9)]
 }
 
