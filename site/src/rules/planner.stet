@@ -14,7 +14,8 @@ fn company_of(members: [Guest]) -> Company { Company(members.sum(guest => 1 << g
 
 fn includes(company: Company, guest: Guest) -> Bool { (company >> guest) & 1 == 1 }
 
-// Some of the pairings, with a bit for each, so that 32 are sorted at once.
+// Some of the pairings, such as those in one of a Split's piles. It has a bit for each, so that 32
+// are sorted at once: the first 32 in its first word, and so on.
 type Pile = List<u32>
 
 // Of several seatings that are as even, it always finds the same one, so a review doesn't change on

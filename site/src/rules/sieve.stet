@@ -9,20 +9,22 @@ const most_reports = 3
 // Some reports and the goals that they prove, each by their indexes and in order.
 pub data Lead { clues: List<Size>, goals: List<Size> }
 
-// Some of the suspects, with a bit for each, so that 32 are sifted at once.
-type Pile = List<u32>
+// Some of the suspects, with a bit for each, so that 32 are sifted at once. Neighbors in the list
+// are much alike, so they're dealt round the words like cards. An overlap then tends to show in the
+// first few words.
+type SuspectSet = List<u32>
 
 // `allowed` has the suspects that each report leaves, and `rivals` those that each goal is false
 // of.
-type Sieve { allowed: List<Pile>, rivals: List<Pile> }
+type Sieve { allowed: List<SuspectSet>, rivals: List<SuspectSet> }
 
 // Each smallest choice of reports that leaves only suspects of which some goal is true. There are
 // none if that takes more than three.
 pub fn shortest_leads(clues: [Clue], goals: [Jotting], suspects: [Pairing]) -> List<Lead> {
-  whole = pile_of(suspects, _ => true)
-  matching = matching_piles(suspects)
+  whole = set_of(suspects, _ => true)
+  matching = matching_sets(suspects)
   sieve = Sieve {
-    allowed: clues.map(clue => pile_of(suspects, pairing => clue.allows(pairing))),
+    allowed: clues.map(clue => set_of(suspects, pairing => clue.allows(pairing))),
     rivals: goals.map(goal => {
       matched = matching[goal.one][goal.other]
       List.filled_by(whole.size, at => if goal.is_heart {
@@ -41,9 +43,9 @@ pub fn shortest_leads(clues: [Clue], goals: [Jotting], suspects: [Pairing]) -> L
   leads
 }
 
-// Tries each way to add `more` later reports to those that are `chosen`, which leave the pile
-// `left`.
-fn Sieve.sift(self, chosen: [Size], left: Pile, more: Size, edit leads: List<Lead>) {
+// Tries each way to add `more` later reports to those that are `chosen`, which leave the
+// suspects in `left`.
+fn Sieve.sift(self, chosen: [Size], left: SuspectSet, more: Size, edit leads: List<Lead>) {
   if more == 0 {
     var proved = List<Size>()
     for goal, rivals in @rivals {
@@ -63,35 +65,33 @@ fn Sieve.sift(self, chosen: [Size], left: Pile, more: Size, edit leads: List<Lea
   }
 }
 
-fn overlaps(pile: Pile, other: Pile) -> Bool {
-  for at, word in pile {
+fn overlaps(set: SuspectSet, other: SuspectSet) -> Bool {
+  for at, word in set {
     if word & other[at] != 0 { return true }
   }
 
   false
 }
 
-// Neighbors in the list are much alike, so they're dealt to different words. An overlap then tends
-// to show in the first few.
-fn put(edit pile: Pile, index: Size) { pile[index % pile.size] |= u32(1) << (index / pile.size) }
+fn put(edit set: SuspectSet, index: Size) { set[index % set.size] |= u32(1) << (index / set.size) }
 
-fn empty_pile(suspects: [Pairing]) -> Pile { List.filled(suspects.size.ceil_div(32), u32(0)) }
+fn empty_set(suspects: [Pairing]) -> SuspectSet { List.filled(suspects.size.ceil_div(32), u32(0)) }
 
-fn pile_of(suspects: [Pairing], belongs: fn(Pairing) -> Bool) -> Pile {
-  var pile = empty_pile(suspects)
+fn set_of(suspects: [Pairing], belongs: fn(Pairing) -> Bool) -> SuspectSet {
+  var set = empty_set(suspects)
   for index, pairing in suspects {
-    if belongs(pairing) { put(edit pile, index) }
+    if belongs(pairing) { put(edit set, index) }
   }
 
-  pile
+  set
 }
 
 // For each two guests, the suspects that match them.
-fn matching_piles(suspects: [Pairing]) -> List<List<Pile>> {
-  var piles = List.filled(guest_count, List.filled(guest_count, empty_pile(suspects)))
+fn matching_sets(suspects: [Pairing]) -> List<List<SuspectSet>> {
+  var sets = List.filled(guest_count, List.filled(guest_count, empty_set(suspects)))
   for index, pairing in suspects {
-    for guest in guests { put(edit piles[guest][pairing.match_of(guest)], index) }
+    for guest in guests { put(edit sets[guest][pairing.match_of(guest)], index) }
   }
 
-  piles
+  sets
 }
