@@ -1,5 +1,6 @@
+// Moving guests about the room: picking them, dragging them, and telling a click from a drag.
 import random
-import test_tabs { becomes_true, css, open_blank_tab, open_tab, wait }
+import test_tabs { BrowserTab, becomes_true, css, open_blank_tab, open_tab, wait }
 import ../cast { name_of }
 import ../helpers {
   company_of, figure, open_party, open_save, picked, press_along, save_in, serve, serve_two_dinners,
@@ -131,6 +132,23 @@ test "a press that slips and then leaves its guest is a drag" {
   expect company_of(tab, "Prudence") == "FGHK" and picked(tab) == []
 }
 
+fn lifted(tab: BrowserTab) -> List<Text> { tab.texts(css(".guest.lifted")) }
+
+test "a mouse lifts its guest only on leaving them, and they stay lifted if it comes back" {
+  tab = open_tab("/")
+  tab.click(figure("Ada"))
+  tab.point_at(figure("Kit"), 25.0, 35.0)
+  tab.pointer_down()
+  tab.point_at(figure("Kit"), 45.0, 35.0)
+  expect lifted(tab) == [] and picked(tab) == ["Ada"]
+  tab.hover(figure("Edith"))
+  expect lifted(tab) == ["Kit"] and picked(tab) == []
+  tab.hover(figure("Kit"))
+  expect lifted(tab) == ["Kit"]
+  tab.pointer_up()
+  expect lifted(tab) == []
+}
+
 test "a mouse that wobbles anywhere on a face or a card does just what a still click does" {
   set_time_limit(120s)
   (party, width) = each((Party.vicarage, 1280), (Party.regatta, 700), (Party.masquerade, 390))
@@ -176,4 +194,17 @@ test "a finger that moves at once scrolls the page, and neither picks nor swaps"
   tab.finger_up()
   expect becomes_true(2s, () => tab.bounding_box(css("#room")).y < top)
   expect company_of(tab, "Maud") == "ABCD" and picked(tab) == ["Ada"]
+}
+
+test "a finger that rests on a guest lifts them at once, even after a mouse's click on them" {
+  tab = open_blank_tab()
+  tab.add_touch_screen()
+  tab.visit("/")
+  press_along(tab, tab.bounding_box(figure("Kit")), [(0.0, 0.0), (each(0.0, 10.0), 0.0)])
+  expect picked(tab) == ["Kit"] and lifted(tab) == []
+  tab.finger_down(figure("Kit"), 30.0, 30.0)
+  wait(1s)
+  expect picked(tab) == [] and lifted(tab) == ["Kit"] and tab.count(css(".ghost-figure")) == 1
+  tab.cancel_touch()
+  expect lifted(tab) == [] and tab.count(css(".ghost-figure")) == 0
 }
