@@ -36,24 +36,41 @@ pub fn show_room() {
   Window.focus("room")
 }
 
+// What a press on a guest has become. A click carries nobody, and is left to the Figure to hear.
+type Press = click(Guest) | drag(guest: Guest, to: Point)
+
 pub view Room() {
-  // The guest who is being dragged, and where to.
-  var carried: (Guest, Point)? = none
+  // There's one from when a mouse has moved a little, or a finger has rested, until it's let go.
+  var press: Press? = none
 
-  // A mouse press is a click, and carries nobody, until it leaves the guest on whom it began.
-  var clicking: Guest? = none
-
-  live target = if @carried is some((_, point)) { spot_under(@spots, point) } else { none }
-  live drag = dragging.drag<Guest>(
-    on.lift: carry(value),
+  live target = if @press is some(:drag(_, point)) { spot_under(@spots, point) } else { none }
+  live drag = dragging.drag<Press>(
+    on.lift: {
+      @press = value
+      follow()
+    },
     on.follow: follow(),
     on.drop: drop(),
-    on.cancel: @carried = none,
+    on.cancel: @press = none,
   )
 
-  fn press(guest: Guest, pointer: PointerEvent) {
-    if play.is_over or not @drag.begin(guest, pointer.handle) { return }
-    @clicking = if pointer.touch or pointer.pen { none } else { guest }
+  // Only a mouse's press starts out as a click.
+  fn begin(guest: Guest, pointer: PointerEvent) {
+    if play.is_over { return }
+    is_mouse = not pointer.touch and not pointer.pen
+    @drag.begin(
+      if is_mouse { :click(guest) } else { :drag(guest, @spots[guest].at) },
+      pointer.handle,
+    )
+  }
+
+  // A click becomes a drag when it leaves the guest on whom it began, and never turns back.
+  fn follow() {
+    match @press {
+      some(:click(guest)) => if not is_pointer_on(guest) { carry(guest) }
+      some(:drag(guest, _)) => carry(guest)
+      none => {}
+    }
   }
 
   fn is_pointer_on(guest: Guest) -> Bool {
@@ -62,27 +79,21 @@ pub view Room() {
   }
 
   fn carry(guest: Guest) {
-    if @clicking == guest and is_pointer_on(guest) { return }
-    @clicking = none
     box = page.rect("#room") else return
     scale = @plan.width() / box.width
-    @carried =
-      (guest, Point { x: (@drag.pointer.x - box.x) * scale, y: (@drag.pointer.y - box.y) * scale })
+    point = Point { x: (@drag.pointer.x - box.x) * scale, y: (@drag.pointer.y - box.y) * scale }
+    @press = :drag(guest, point)
     play.put_down()
-  }
-
-  fn follow() {
-    if (@carried?.0 else @clicking) is some(guest) { carry(guest) }
   }
 
   fn give_up() {
     @drag.stop()
-    @carried = none
+    @press = none
   }
 
   fn drop() {
-    if @carried is some((guest, _)) and @target is some(other) { play.swap(guest, other) }
-    @carried = none
+    if @press is some(:drag(guest, _)) and @target is some(other) { play.swap(guest, other) }
+    @press = none
   }
 
   <div class="room" class.ballroom={play.stage != :dining}>
@@ -104,12 +115,12 @@ pub view Room() {
           guest={guest}
           spot={@spots[guest]}
           id="guest-{guest}"
-          class.lifted={@carried?.0 == guest}
+          class.lifted={@press is some(:drag(carried, _)) and carried == guest}
           class.target={@target == guest}
-          on.pointerdown={press(guest, event)}
+          on.pointerdown={begin(guest, event)}
         />
       }
-      if @carried is some((guest, point)) { <Ghost guest={guest} at={point}/> }
+      if @press is some(:drag(guest, point)) { <Ghost guest={guest} at={point}/> }
     </svg>
   </div>
 }
