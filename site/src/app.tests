@@ -2,8 +2,8 @@
 import test_tabs { BrowserTab, css, open_tab, wait }
 import ./cast { name_of }
 import ./helpers {
-  bubbles, dances_with, draw_heart, figure, finish, open_party, scores, serve, serve_two_dinners,
-  standing, swap,
+  bubbles, dances_with, draw_heart, figure, finish, mark_vicarage_couples, open_party,
+  outcome_lines, scores, serve, serve_two_dinners, standing, swap,
 }
 import ./rules/game { secret_of }
 import ./rules/pairing { guests }
@@ -11,6 +11,43 @@ import ./rules/party { Party }
 import ./words { couple_names }
 
 with test_tabs
+
+test "the short game in README.md plays as shown" {
+  set_time_limit(120s)
+  tab = open_party()
+  expect standing(tab) == ["0", "6", "13,860"]
+  serve(tab)
+  expect standing(tab) == ["1", "6", "5,472"]
+  for (one, other) in [("Basil", "Greta"), ("Dev", "Hugo"), ("Felix", "Leela")] {
+    swap(tab, one, other)
+  }
+
+  serve(tab)
+  expect standing(tab) == ["2", "6", "10"]
+  for (one, other) in [("Clara", "Basil"), ("Hugo", "Dev")] { swap(tab, one, other) }
+
+  serve(tab)
+  expect standing(tab) == ["3", "6", "1"]
+  mark_vicarage_couples(tab)
+  finish(tab)
+  expect tab.texts(css(".assessment .entry")) == [
+    "Maud: No couples Ada Basil Clara Dev",
+    "Prudence: No couples Edith Felix Greta Hugo",
+    "Winifred: No couples Iris Jasper Kit Leela",
+    "Maud: 2 couples Ada Clara Greta Hugo",
+    "Prudence: 1 couple Basil Dev Edith Leela",
+    "Winifred: No couples Felix Iris Jasper Kit",
+    "Maud: 1 couple Ada Basil Dev Greta",
+    "Prudence: 2 couples Clara Edith Hugo Leela",
+    "Winifred: No couples Felix Iris Jasper Kit",
+  ]
+  expect tab.is_visible("Every couple danced together!") and tab.count(css(".outcome .won")) == 3
+  expect outcome_lines(tab)
+    == ["It took 3 dinners, 3 under par, without the butler.", "You left nothing to chance."]
+
+  // The third dinner's piles are 4, 4, 1 and 1, where the best are 3, 3 and four of 1.
+  expect scores(tab) == ["100", "68", "54"]
+}
 
 test "the aunts report on a dinner, and the possibilities shrink" {
   tab = open_party()
